@@ -1,0 +1,137 @@
+// Lines an answer up with the melody, by both pitch and leap.
+//
+// A written note is in order if it has the right pitch, or if it's the right leap from the note
+// before it. Of all the ways to line the two up, this finds one that needs the fewest slips, and
+// among those, one with the fewest notes off pitch.
+import ./scale { Note }
+
+// A slip outweighs all the off-pitch notes that a melody can have.
+pub const slip_cost = 100
+
+pub type Mark =
+  | right    // It has the right pitch.
+  | carried  // Its pitch is off, but only because an earlier one was. Its leap is right.
+  | wrong    // Neither its pitch nor its leap is right.
+  | dropped  // It was played and not written.
+  | extra    // It was written and not played.
+
+// One of the melody's leaps, beside the leap that was written for it. Either may be 0.
+pub data Hearing { played: Int, written: Int }
+
+// A played note over a written one, or one of them alone.
+pub data Column {
+  // How many of the melody's notes come before this column.
+  position: Int,
+  played: Note?,
+  written: Note?,
+  mark: Mark,
+  // This is none unless both ends of the leap into this note were written.
+  leap: Hearing?,
+  follows_gap: Bool,
+}
+
+// Notes that are dropped in a row are one slip, which is charged to the first of them.
+pub fn Column.is_slip(self) -> Bool {
+  @mark is :wrong | :extra or (@mark == :dropped and not @follows_gap)
+}
+
+pub fn Column.is_off_pitch(self) -> Bool { @mark is :carried | :wrong }
+
+fn Column.cost(self) -> Int {
+  (if @is_slip() { slip_cost } else { 0 }) + (if @is_off_pitch() { 1 } else { 0 })
+}
+
+pub fn align(melody: [Note], answer: [Note]) -> List<Column> {
+  var search = Search { melody, answer }, cursor = Cursor {}, columns = List<Column>()
+  while not search.is_finished(cursor) {
+    (column, _) = search.best_column(cursor)
+    cursor = cursor.after(column)
+    columns.push(column)
+  }
+
+  columns
+}
+
+// How much of the melody and the answer has been lined up, and all that matters about how.
+data Cursor {
+  played: Int = 0,
+  written: Int = 0,
+  // How far above the melody the answer was, at the last note that's in both.
+  shift: Int = 0,
+  follows_gap: Bool = false,
+}
+
+fn Cursor.after(self, column: Column) -> Cursor {
+  match (column.played, column.written) {
+    (some(played), some(written)) => Cursor {
+      played: @played + 1,
+      written: @written + 1,
+      shift: written - played,
+    }
+    (some(_), none) => Cursor { ..self, played: @played + 1, follows_gap: true }
+    (none, _) => Cursor { ..self, written: @written + 1 }
+  }
+}
+
+fn pair(melody: [Note], answer: [Note], cursor: Cursor) -> Column {
+  Cursor { played: position, follows_gap, .. } = cursor
+  (played, written) = (melody[position], answer[cursor.written])
+  shift = written - played
+  mark: Mark = if shift == 0 { :right } else if shift == cursor.shift { :carried } else { :wrong }
+
+  var leap: Hearing? = none
+  if position > 0 and not follows_gap {
+    size = played - melody[position - 1]
+    leap = Hearing { played: size, written: size + shift - cursor.shift }
+  }
+
+  Column { position, played, written, mark, leap, follows_gap }
+}
+
+fn drop(melody: [Note], cursor: Cursor) -> Column {
+  Cursor { played: position, follows_gap, .. } = cursor
+  played = melody[position]
+  Column { position, played, written: none, mark: :dropped, leap: none, follows_gap }
+}
+
+fn add(answer: [Note], cursor: Cursor) -> Column {
+  Cursor { played: position, follows_gap, .. } = cursor
+  written = answer[cursor.written]
+  Column { position, played: none, written, mark: :extra, leap: none, follows_gap }
+}
+
+// Remembers the cost of finishing from each cursor, so that none is worked out twice.
+type Search { melody: [Note], answer: [Note], known: Map<Cursor, Int> = Map() }
+
+fn Search.is_finished(self, cursor: Cursor) -> Bool {
+  cursor.played == @melody.size and cursor.written == @answer.size
+}
+
+// Returns the best column to put next, and the cost of finishing that way. A tie goes to a pair,
+// and then to a dropped note.
+fn Search.best_column(edit self, cursor: Cursor) -> (Column, Int) {
+  if cursor.played == @melody.size { return @priced(cursor, add(@answer, cursor)) }
+  dropping = @priced(cursor, drop(@melody, cursor))
+  if cursor.written == @answer.size { return dropping }
+
+  pairing = @priced(cursor, pair(@melody, @answer, cursor))
+  adding = @priced(cursor, add(@answer, cursor))
+  cheaper(cheaper(pairing, dropping), adding)
+}
+
+fn cheaper(first: (Column, Int), second: (Column, Int)) -> (Column, Int) {
+  if second.1 < first.1 { second } else { first }
+}
+
+fn Search.priced(edit self, cursor: Cursor, column: Column) -> (Column, Int) {
+  (column, column.cost() + @cost_to_finish(cursor.after(column)))
+}
+
+fn Search.cost_to_finish(edit self, cursor: Cursor) -> Int {
+  if @is_finished(cursor) { return 0 }
+  if @known.get(cursor) is some(cost) { return cost }
+
+  (_, cost) = @best_column(cursor)
+  @known[cursor] = cost
+  cost
+}
