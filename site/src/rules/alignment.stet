@@ -30,15 +30,22 @@ pub data Column {
   follows_gap: Bool,
 }
 
-// Notes that are dropped in a row are one slip, which is charged to the first of them.
-pub fn Column.is_slip(self) -> Bool {
-  @mark is :wrong | :extra or (@mark == :dropped and not @follows_gap)
+pub fn Column.slips(self) -> Int {
+  match @mark {
+    :right | :carried => 0
+    :wrong => 1
+    // Notes that are dropped in a row are one slip, which is charged to the first of them.
+    :dropped => if @follows_gap { 0 } else { 1 }
+    // People seldom invent a note. If it were as cheap as mishearing one, a few wrong notes would
+    // be explained by sliding the answer along until something happened to match.
+    :extra => 2
+  }
 }
 
 pub fn Column.is_off_pitch(self) -> Bool { @mark is :carried | :wrong }
 
 fn Column.cost(self) -> Int {
-  (if @is_slip() { slip_cost } else { 0 }) + (if @is_off_pitch() { 1 } else { 0 })
+  slip_cost * @slips() + (if @is_off_pitch() { 1 } else { 0 })
 }
 
 pub fn align(melody: [Note], answer: [Note]) -> List<Column> {

@@ -27,6 +27,14 @@ test "of two readings with as many slips, the one with more right pitches wins" 
   expect marks("12345", "1346") == "right dropped right right wrong"
 }
 
+test "a few wrong notes aren't explained away as extra and dropped ones" {
+  expect marks("1358", "1234") == "right wrong wrong wrong"
+}
+
+test "a dropped note is still found when the answer is padded to the right length" {
+  expect marks("135864", "158642") == "right dropped right right right right extra"
+}
+
 test "a leap is measured only where both of its ends were written" {
   leaps = align(notes("263758"), notes("25247")).map(column => column.leap)
   expect leaps == [
@@ -41,14 +49,14 @@ test "a leap is measured only where both of its ends were written" {
 
 // This tries every way to choose which notes are paired, as one bit for each note.
 fn fewest_slips(melody: [Note], answer: [Note]) -> Int {
-  var fewest = melody.size + answer.size
+  var fewest = melody.size + 2 * answer.size
   for played_bits in 0..1 << melody.size {
     for written_bits in 0..1 << answer.size {
       played = chosen(played_bits, melody.size)
       written = chosen(written_bits, answer.size)
       if played.size != written.size { continue }
 
-      var slips = answer.size - written.size, shift = 0, next = 0
+      var slips = 2 * (answer.size - written.size), shift = 0, next = 0
       for i, at in played {
         offset = answer[written[i]] - melody[at]
         if at > next { slips += 1 }
@@ -72,7 +80,7 @@ type Phrase = List<Note> where it.size <= 6
 
 test "no way of pairing the notes needs fewer slips" (melody: Phrase, answer: Phrase) {
   columns = align(melody, answer)
-  expect columns.count(column => column.is_slip()) == fewest_slips(melody, answer)
+  expect columns.sum(column => column.slips()) == fewest_slips(melody, answer)
   expect columns.filter_map(column => column.played) == melody
   expect columns.filter_map(column => column.written) == answer
 }

@@ -1,0 +1,132 @@
+// Turns an alignment into named mistakes, each of which is put down to hearing or to memory.
+import ./alignment { Column, Hearing }
+import ./scale { Note }
+
+// This many missed notes together suggest guessing, and not mishearing.
+const string_of_wrong_notes = 3
+
+pub type Cause = hearing | memory
+
+pub table Kind    | cause: Cause | label: Str {
+  wrong_direction | :hearing     | "Wrong direction"
+  shrunk          | :hearing     | "Leap too small"
+  stretched       | :hearing     | "Leap too big"
+  wrong_entry     | :hearing     | "Came in on the wrong note"
+  dropped_note    | :memory      | "Dropped note"
+  extra_note      | :memory      | "Extra note"
+  lost_opening    | :memory      | "Forgotten opening"
+  lost_middle     | :memory      | "Forgotten middle"
+  lost_ending     | :memory      | "Forgotten ending"
+  lost_tune       | :memory      | "Forgotten tune"
+}
+
+// It covers the columns from `start` up to, but not including, `end`.
+pub data Mistake { kind: Kind, start: Int, end: Int }
+
+pub data Diagnosis { columns: List<Column>, mistakes: List<Mistake> }
+
+pub fn diagnose(melody: [Note], answer: [Note]) -> Diagnosis {
+  columns = alignment.align(melody, answer)
+  Diagnosis { mistakes: find_mistakes(columns), columns }
+}
+
+// Says how a leap was misheard, or gives none if it was right. A leap that's written as a repeated
+// note has shrunk to nothing.
+pub fn kind_of(leap: Hearing) -> Kind? {
+  if leap.written == leap.played { return none }
+  if (leap.played > 0 and leap.written < 0) or (leap.played < 0 and leap.written > 0) {
+    return :wrong_direction
+  }
+
+  if leap.written.abs() < leap.played.abs() { :shrunk } else { :stretched }
+}
+
+fn is_faulty(column: Column) -> Bool { column.mark is :wrong | :dropped | :extra }
+
+// A lone right pitch between two faults is likely to be luck, so it doesn't end their run.
+fn is_in_run(columns: [Column], at: Int) -> Bool {
+  is_faulty(columns[at]) or (0 < at < columns.size - 1 and is_lucky(columns[at - 1..at + 2]))
+}
+
+fn is_lucky(three: [Column]) -> Bool {
+  [before, column, after] = three else return false
+  is_faulty(before) and column.mark == :right and is_faulty(after)
+}
+
+// Each run of faulty columns is explained as a whole.
+fn find_mistakes(columns: [Column]) -> List<Mistake> {
+  var mistakes = List<Mistake>(), start = 0
+  for end in 0..=columns.size {
+    if end < columns.size and is_in_run(columns, end) { continue }
+    mistakes.append(explain_run(columns, start, end))
+    start = end + 1
+  }
+
+  mistakes
+}
+
+fn explain_run(columns: [Column], start: Int, end: Int) -> List<Mistake> {
+  if is_forgotten(columns[start..end]) {
+    return [Mistake { kind: lost_part(start == 0, end == columns.size), start, end }]
+  }
+
+  var mistakes = List<Mistake>()
+  for at in start..end {
+    if is_faulty(columns[at]) { mistakes.push(single_mistake(columns[at], at)) }
+  }
+
+  mistakes
+}
+
+// Someone who gets every size wrong but follows each rise and fall has remembered the tune, so
+// that's left to be explained as so many misheard leaps.
+fn is_forgotten(run: [Column]) -> Bool {
+  has_long_gap = run.any(column => column.mark == :dropped and column.follows_gap)
+  missed = run.count(column => column.mark is :wrong | :dropped)
+  has_long_gap or (missed >= string_of_wrong_notes and not run.all(keeps_direction))
+}
+
+fn keeps_direction(column: Column) -> Bool {
+  // The melody's first note has no direction to get wrong.
+  leap = column.leap else return column.mark == :wrong and column.position == 0
+  (leap.played > 0 and leap.written > 0) or (leap.played < 0 and leap.written < 0)
+}
+
+table lost_part(is_at_start: Bool, is_at_end: Bool) -> Kind {
+  true  | true  => :lost_tune
+  true  | false => :lost_opening
+  false | true  => :lost_ending
+  false | false => :lost_middle
+}
+
+fn single_mistake(column: Column, at: Int) -> Mistake {
+  kind: Kind = match column.mark {
+    :dropped => :dropped_note
+    :extra => :extra_note
+    else => if column.leap is some(leap) { kind_of(leap) else :wrong_entry } else { :wrong_entry }
+  }
+
+  Mistake { kind, start: at, end: at + 1 }
+}
+
+pub fn Kind.is_lost_stretch(self) -> Bool {
+  self is :lost_opening | :lost_middle | :lost_ending | :lost_tune
+}
+
+pub fn Diagnosis.count(self, cause: Cause) -> Int {
+  @mistakes.count(mistake => mistake.kind.cause == cause)
+}
+
+// The leaps that tell us something about the listener's ear. A guess in a forgotten stretch
+// doesn't, and nor does the leap by which she gets back to the right pitch after a wrong note.
+pub fn Diagnosis.hearings(self) -> List<Hearing> {
+  var hearings = List<Hearing>()
+  for at, column in @columns {
+    leap = column.leap else continue
+    is_guess = @mistakes.any(it => it.kind.is_lost_stretch() and it.start <= at < it.end)
+    is_recovery = column.mark == :right and leap.written != leap.played
+    if not is_guess and not is_recovery { hearings.push(leap) }
+  }
+
+  hearings
+}

@@ -1,0 +1,69 @@
+import ./notation { notes }
+
+fn found(melody: Str, answer: Str) -> Text {
+  mistakes = diagnose(notes(melody), notes(answer)).mistakes
+  mistakes.map(it => "{it.kind.name} {it.start}..{it.end}").join(", ")
+}
+
+fn heard(melody: Str, answer: Str) -> List<(Int, Int)> {
+  diagnose(notes(melody), notes(answer)).hearings().map(leap => (leap.played, leap.written))
+}
+
+expect found("15432", "15432") == ""
+
+test "a misheard leap is named by its direction and its size" {
+  expect found("26543", "25432") == "shrunk 1..2"
+  expect found("26543", "27654") == "stretched 1..2"
+  expect found("73456", "74567") == "shrunk 1..2"
+  expect found("73456", "72345") == "stretched 1..2"
+  expect found("46565", "42121") == "wrong_direction 1..2"
+  expect found("45676", "44565") == "shrunk 1..2"
+  expect found("13531", "24642") == "wrong_entry 0..1"
+}
+
+test "a dropped note or an extra one is a mistake by itself" {
+  expect found("135864", "15864") == "dropped_note 1..2"
+  expect found("135864", "35864") == "dropped_note 0..1"
+  expect found("135864", "13586") == "dropped_note 5..6"
+  expect found("1358", "13458") == "extra_note 2..3"
+  expect found("135", "135888") == "extra_note 3..4, extra_note 4..5, extra_note 5..6"
+}
+
+test "a stretch that's left out is named by where it was" {
+  expect found("1356421", "13421") == "lost_middle 2..4"
+  expect found("1356421", "6421") == "lost_opening 0..3"
+  expect found("1356421", "1356") == "lost_ending 4..7"
+  expect found("1356421", "") == "lost_tune 0..7"
+}
+
+test "a string of wrong notes is one forgotten stretch, and says nothing about the ear" {
+  expect found("1356421", "1328721") == "lost_middle 2..5"
+  expect heard("1356421", "1328721") == [(2, 2), (-1, -1)]
+}
+
+test "one lucky guess doesn't split a forgotten stretch" {
+  expect found("13564721", "134") == "lost_ending 2..8"
+}
+
+test "two slips with a right note between them stay two slips" {
+  expect found("1356421", "1366321") == "stretched 2..3, stretched 4..5"
+  expect found("1356421", "13621") == "dropped_note 2..3, dropped_note 4..5"
+}
+
+test "two wrong leaps in a row are still put down to hearing" {
+  expect found("1356421", "1328421") == "wrong_direction 2..3, stretched 3..4"
+}
+
+test "shrinking every leap, but following the shape, is put down to hearing" {
+  expect found("1358", "1234") == "shrunk 1..2, shrunk 2..3, shrunk 3..4"
+  expect found("1358", "4567") == "wrong_entry 0..1, shrunk 1..2, shrunk 2..3, shrunk 3..4"
+}
+
+test "a misheard leap and a dropped note in one answer are told apart" {
+  expect found("2687535", "257424") == "shrunk 1..2, dropped_note 3..4"
+}
+
+test "carried leaps count as heard, and a recovery doesn't count at all" {
+  expect heard("26543", "25432") == [(4, 3), (-1, -1), (-1, -1), (-1, -1)]
+  expect heard("13531", "13631") == [(2, 2), (2, 3), (-2, -2)]
+}
