@@ -3,6 +3,7 @@
 // A written note is in order if it has the right pitch, or if it's the right leap from the note
 // before it. Of all the ways to line the two up, this finds one that needs the fewest slips, and
 // among those, one with the fewest notes off pitch.
+import ./least_cost { least_cost }
 import ./scale { Note }
 
 // A slip outweighs all the off-pitch notes that a melody can have.
@@ -44,13 +45,28 @@ pub fn Column.slips(self) -> Int {
 
 pub fn Column.is_off_pitch(self) -> Bool { @mark is :carried | :wrong }
 
-fn Column.cost(self) -> Int {
+pub fn Column.cost(self) -> Int {
   slip_cost * @slips() + (if @is_off_pitch() { 1 } else { 0 })
 }
 
 pub fn align(melody: [Note], answer: [Note]) -> List<Column> {
+  // Every note that was played or written is in a column, in its order.
+  claim result.filter_map(column => column.played) == melody
+  claim result.filter_map(column => column.written) == answer
+
+  // No other alignment costs less.
+  claim result.sum(column => column.cost()) == least_cost(melody, answer, 0, false)
+
   var search = Search { melody, answer }, cursor = Cursor {}, columns = List<Column>()
   while not search.is_finished(cursor) {
+    invariant search.melody == melody
+      and search.answer == answer
+      and cursor.is_within(melody, answer)
+    invariant columns.filter_map(column => column.played) == melody[..cursor.played]
+    invariant columns.filter_map(column => column.written) == answer[..cursor.written]
+    invariant columns.sum(column => column.cost()) + cost_from(melody, answer, cursor)
+      == least_cost(melody, answer, 0, false)
+
     (column, _) = search.best_column(cursor)
     cursor = cursor.after(column)
     columns.push(column)
@@ -66,6 +82,16 @@ data Cursor {
   // How far above the melody the answer was, at the last note that's in both.
   shift: Int = 0,
   follows_gap: Bool = false,
+}
+
+fn Cursor.is_within(self, melody: [Note], answer: [Note]) -> Bool {
+  0 <= @played <= melody.size and 0 <= @written <= answer.size
+}
+
+spec fn cost_from(melody: [Note], answer: [Note], cursor: Cursor) -> Int {
+  require cursor.is_within(melody, answer)
+
+  least_cost(melody[cursor.played..], answer[cursor.written..], cursor.shift, cursor.follows_gap)
 }
 
 fn Cursor.after(self, column: Column) -> Cursor {
@@ -107,8 +133,18 @@ fn add(answer: [Note], cursor: Cursor) -> Column {
   Column { position, played: none, written, mark: :extra, leap: none, follows_gap }
 }
 
+spec fn can_come_next(melody: [Note], answer: [Note], cursor: Cursor, column: Column) -> Bool {
+  (has_played, has_written) = (cursor.played < melody.size, cursor.written < answer.size)
+  (has_played and has_written and column == pair(melody, answer, cursor))
+    or (has_played and column == drop(melody, cursor))
+    or (has_written and column == add(answer, cursor))
+}
+
 // Remembers the cost of finishing from each cursor, so that none is worked out twice.
 type Search { melody: [Note], answer: [Note], known: Map<Cursor, Int> = Map() }
+  claim every cursor, cost in @known {
+    cursor.is_within(@melody, @answer) and cost == cost_from(@melody, @answer, cursor)
+  }
 
 fn Search.is_finished(self, cursor: Cursor) -> Bool {
   cursor.played == @melody.size and cursor.written == @answer.size
@@ -117,6 +153,12 @@ fn Search.is_finished(self, cursor: Cursor) -> Bool {
 // Returns the best column to put next, and the cost of finishing that way. A tie goes to a pair,
 // and then to a dropped note.
 fn Search.best_column(edit self, cursor: Cursor) -> (Column, Int) {
+  proved require cursor.is_within(@melody, @answer) and not @is_finished(cursor)
+  claim @melody == old @melody and @answer == old @answer
+  claim can_come_next(@melody, @answer, cursor, result.0)
+  claim result.1 == cost_from(@melody, @answer, cursor)
+  claim result.1 == result.0.cost() + cost_from(@melody, @answer, cursor.after(result.0))
+
   if cursor.played == @melody.size { return @priced(cursor, add(@answer, cursor)) }
   dropping = @priced(cursor, drop(@melody, cursor))
   if cursor.written == @answer.size { return dropping }
@@ -131,10 +173,19 @@ fn cheaper(first: (Column, Int), second: (Column, Int)) -> (Column, Int) {
 }
 
 fn Search.priced(edit self, cursor: Cursor, column: Column) -> (Column, Int) {
+  proved require cursor.after(column).is_within(@melody, @answer)
+  claim @melody == old @melody and @answer == old @answer
+  claim result.0 == column
+    and result.1 == column.cost() + cost_from(@melody, @answer, cursor.after(column))
+
   (column, column.cost() + @cost_to_finish(cursor.after(column)))
 }
 
 fn Search.cost_to_finish(edit self, cursor: Cursor) -> Int {
+  proved require cursor.is_within(@melody, @answer)
+  claim @melody == old @melody and @answer == old @answer
+  claim result == cost_from(@melody, @answer, cursor)
+
   if @is_finished(cursor) { return 0 }
   if @known.get(cursor) is some(cost) { return cost }
 

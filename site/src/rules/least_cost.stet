@@ -1,0 +1,85 @@
+// Defines the cost of the best alignment by trying every one, and proves some facts about it. None
+// of this is built into the page. alignment.stet proves that it finds an alignment of this cost.
+import ./alignment { slip_cost }
+import ./scale { Note }
+
+// `shift` is how far above the melody the answer was just before this point.
+pub spec fn least_cost(melody: [Note], answer: [Note], shift: Int, follows_gap: Bool) -> Int {
+  claim result >= 0
+  decreases melody.size + answer.size
+
+  if melody.is_empty() and answer.is_empty() { return 0 }
+  if melody.is_empty() {
+    return 2 * slip_cost + least_cost(melody, answer[1..], shift, follows_gap)
+  }
+
+  dropping =
+    (if follows_gap { 0 } else { slip_cost }) + least_cost(melody[1..], answer, shift, true)
+  if answer.is_empty() { return dropping }
+
+  offset = answer[0] - melody[0]
+  pairing = pair_cost(shift, offset) + least_cost(melody[1..], answer[1..], offset, false)
+  adding = 2 * slip_cost + least_cost(melody, answer[1..], shift, follows_gap)
+  min(pairing, min(dropping, adding))
+}
+
+spec fn pair_cost(shift: Int, offset: Int) -> Int {
+  if offset == 0 { 0 } else if offset == shift { 1 } else { slip_cost + 1 }
+}
+
+// An answer that keeps a steady distance from the melody needs no slips.
+pub proof fn cost_in_parallel(melody: [Note], answer: [Note], shift: Int, follows_gap: Bool) {
+  require answer.size == melody.size
+  require every i in 0..melody.size { answer[i] - melody[i] == shift }
+  claim least_cost(melody, answer, shift, follows_gap) <= (if shift == 0 { 0 } else { melody.size })
+
+  if melody.size > 0 { cost_in_parallel(melody[1..], answer[1..], shift, false) }
+}
+
+// An answer that's right until `at`, and keeps a steady distance from there on, needs one slip.
+pub proof fn cost_of_one_shift(melody: [Note], answer: [Note], at: Int, shift: Int) {
+  require answer.size == melody.size and 0 <= at < melody.size
+  require every i in 0..melody.size {
+    answer[i] - melody[i] == (if i < at { 0 } else { shift })
+  }
+
+  claim least_cost(melody, answer, 0, false) <= slip_cost + melody.size
+
+  if at > 0 {
+    cost_of_one_shift(melody[1..], answer[1..], at - 1, shift)
+  } else {
+    cost_in_parallel(melody[1..], answer[1..], shift, false)
+  }
+}
+
+// Starting from another shift costs at most one slip more, and starting in a gap never costs more.
+proof fn cost_from_elsewhere(melody: [Note], answer: [Note], shift: Int, other: Int, gap: Bool) {
+  claim least_cost(melody, answer, shift, true)
+    <= pair_cost(shift, other) + least_cost(melody, answer, other, gap)
+  decreases melody.size + answer.size
+
+  if melody.size > 0 { cost_from_elsewhere(melody[1..], answer, shift, other, true) }
+  if answer.size > 0 { cost_from_elsewhere(melody, answer[1..], shift, other, gap) }
+}
+
+// Leaving a note out of any answer costs at most one slip more.
+pub proof fn cost_of_one_drop(melody: [Note], answer: [Note], at: Int, shift: Int, gap: Bool) {
+  require 0 <= at < answer.size
+  claim least_cost(melody, answer.without(at), shift, gap)
+    <= least_cost(melody, answer, shift, gap) + slip_cost
+  decreases melody.size + answer.size
+
+  if melody.size > 0 { cost_of_one_drop(melody[1..], answer, at, shift, true) }
+  if at == 0 {
+    prove answer.without(at) == answer[1..]
+    if melody.size > 0 {
+      cost_from_elsewhere(melody[1..], answer[1..], shift, answer[0] - melody[0], false)
+    }
+  } else {
+    prove answer.without(at)[1..] == answer[1..].without(at - 1)
+    cost_of_one_drop(melody, answer[1..], at - 1, shift, gap)
+    if melody.size > 0 {
+      cost_of_one_drop(melody[1..], answer[1..], at - 1, answer[0] - melody[0], false)
+    }
+  }
+}
