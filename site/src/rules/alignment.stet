@@ -56,6 +56,10 @@ pub fn align(melody: [Note], answer: [Note]) -> List<Column> {
 
   // No other alignment costs less.
   claim result.sum(column => column.cost()) == least_cost(melody, answer, 0, false)
+  claim adds_up(result, melody.size, answer.size)
+  claim if count(result, :dropped) + count(result, :extra) == 0 {
+    is_in_step(melody, answer, result)
+  }
 
   var search = Search { melody, answer }, cursor = Cursor {}, columns = List<Column>()
   while not search.is_finished(cursor) {
@@ -66,6 +70,11 @@ pub fn align(melody: [Note], answer: [Note]) -> List<Column> {
     invariant columns.filter_map(column => column.written) == answer[..cursor.written]
     invariant columns.sum(column => column.cost()) + cost_from(melody, answer, cursor)
       == least_cost(melody, answer, 0, false)
+    invariant adds_up(columns, cursor.played, cursor.written)
+    invariant if cursor.follows_gap { count(columns, :dropped) > 0 }
+    invariant if count(columns, :dropped) + count(columns, :extra) == 0 {
+      is_in_step(melody, answer, columns) and cursor == in_step(melody, answer, columns.size)
+    }
 
     (column, _) = search.best_column(cursor)
     cursor = cursor.after(column)
@@ -73,6 +82,41 @@ pub fn align(melody: [Note], answer: [Note]) -> List<Column> {
   }
 
   columns
+}
+
+pub spec fn count(columns: [Column], mark: Mark) -> Int {
+  columns.count(column => column.mark == mark)
+}
+
+// Ties the marks to the number of notes, to the slips and to the cost.
+spec fn adds_up(columns: [Column], played: Int, written: Int) -> Bool {
+  (wrong, dropped, extra) =
+    (count(columns, :wrong), count(columns, :dropped), count(columns, :extra))
+  off_pitch = count(columns, :carried) + wrong
+  paired = count(columns, :right) + off_pitch
+  slips = columns.sum(column => column.slips())
+  played == paired + dropped
+    and written == paired + extra
+    and columns.size == played + extra
+    and wrong + min(dropped, 1) + 2 * extra <= slips <= wrong + dropped + 2 * extra
+    and columns.sum(column => column.cost()) == slip_cost * slips + off_pitch
+}
+
+// With nothing dropped or extra, each written note is simply under the played one in its place.
+pub spec fn is_in_step(melody: [Note], answer: [Note], columns: [Column]) -> Bool {
+  columns.size <= min(melody.size, answer.size) and every i in 0..columns.size {
+    columns[i] == pair(melody, answer, in_step(melody, answer, i))
+  }
+}
+
+spec fn in_step(melody: [Note], answer: [Note], at: Int) -> Cursor {
+  require 0 <= at <= min(melody.size, answer.size)
+
+  Cursor {
+    played: at,
+    written: at,
+    shift: if at == 0 { 0 } else { answer[at - 1] - melody[at - 1] },
+  }
 }
 
 // How much of the melody and the answer has been lined up, and all that matters about how.

@@ -55,14 +55,33 @@ fn is_lucky(three: [Column]) -> Bool {
 
 // Each run of faulty columns is explained as a whole.
 fn find_mistakes(columns: [Column]) -> List<Mistake> {
+  claim result.is_empty() == not columns.any(is_faulty)
+  claim every at in 0..columns.size {
+    if is_only_fault(columns, at) { result == [single_mistake(columns[at], at)] }
+  }
+
   var mistakes = List<Mistake>(), start = 0
   for end in 0..=columns.size {
+    invariant 0 <= start <= end and (end > columns.size) == (start > columns.size)
+    invariant every at in start..end { is_in_run(columns, at) }
+    invariant mistakes.is_empty()
+      == (every at in 0..min(start, columns.size) { not is_faulty(columns[at]) })
+    invariant every at in 0..columns.size {
+      if is_only_fault(columns, at) and at < start { mistakes == [single_mistake(columns[at], at)] }
+    }
+
     if end < columns.size and is_in_run(columns, end) { continue }
     mistakes.append(explain_run(columns, start, end))
     start = end + 1
   }
 
   mistakes
+}
+
+pub spec fn is_only_fault(columns: [Column], at: Int) -> Bool {
+  require 0 <= at < columns.size
+
+  every i in 0..columns.size { is_faulty(columns[i]) == (i == at) } and not columns[at].follows_gap
 }
 
 fn explain_run(columns: [Column], start: Int, end: Int) -> List<Mistake> {

@@ -1,4 +1,5 @@
 import ./notation { notes }
+import ./scale { Note }
 
 fn found(melody: Str, answer: Str) -> Text {
   mistakes = diagnose(notes(melody), notes(answer)).mistakes
@@ -66,4 +67,27 @@ test "a misheard leap and a dropped note in one answer are told apart" {
 test "carried leaps count as heard, and a recovery doesn't count at all" {
   expect heard("26543", "25432") == [(4, 3), (-1, -1), (-1, -1), (-1, -1)]
   expect heard("13531", "13631") == [(2, 2), (2, 3), (-2, -2)]
+}
+
+type Melody = List<Note> where 3 <= it.size <= 12
+
+test "any stretch that's left out is one mistake of memory" (melody: Melody) {
+  for from in 0..melody.size - 1 {
+    for to in from + 2..=melody.size {
+      found = diagnose(melody, melody[..from] + melody[to..])
+      expect found.mistakes is [only] and only.kind.is_lost_stretch()
+      expect found.columns.count(column => column.mark == :right) == melody.size - (to - from)
+    }
+  }
+}
+
+type Answer = List<Note> where it.size <= 15
+
+test "mistakes are in order, and each fault is in just one" (melody: Melody, answer: Answer) {
+  Diagnosis { columns, mistakes } = diagnose(melody, answer)
+  expect every i in 1..mistakes.size { mistakes[i - 1].end <= mistakes[i].start }
+  for at, column in columns {
+    if column.mark is :right | :carried { continue }
+    expect mistakes.count(mistake => mistake.start <= at < mistake.end) == 1
+  }
 }

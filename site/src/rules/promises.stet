@@ -1,0 +1,107 @@
+// What the page promises about its marking, proved for every melody and every answer.
+import ./alignment { Column, count }
+import ./diagnosis { diagnose }
+import ./least_cost
+import ./scale { Note, longest_melody }
+
+spec fn leap_into(notes: [Note], at: Int) -> Int {
+  require 1 <= at < notes.size
+
+  notes[at] - notes[at - 1]
+}
+
+spec fn slips(columns: [Column]) -> Int { columns.sum(column => column.slips()) }
+
+// One wrong leap followed by correct leaps is one hearing mistake, in that place and of that kind.
+pub proof fn one_wrong_leap_is_one_mistake(melody: [Note], answer: [Note], at: Int) {
+  require answer.size == melody.size <= longest_melody and 1 <= at < melody.size
+  require answer[0] == melody[0]
+  require every i in 1..melody.size { (leap_into(answer, i) != leap_into(melody, i)) == (i == at) }
+
+  spec mistakes = diagnose(melody, answer).mistakes
+  spec played = leap_into(melody, at)
+  spec written = leap_into(answer, at)
+  claim mistakes.size == 1 and mistakes[0].kind.cause == :hearing
+  claim mistakes[0].start == at and mistakes[0].end == at + 1
+  claim (mistakes[0].kind == :wrong_direction) == (played * written < 0)
+  claim (mistakes[0].kind == :shrunk) == (played * written >= 0 and written.abs() < played.abs())
+  claim (mistakes[0].kind == :stretched) == (played * written >= 0 and written.abs() > played.abs())
+
+  prove every i in 0..melody.size {
+    answer[i] - melody[i] == (if i < at { 0 } else { written - played })
+  } by {
+    wrong_leap_shifts_the_rest(melody, answer, at, i)
+  }
+
+  least_cost.cost_of_one_shift(melody, answer, at, written - played)
+
+  // A dropped note would need an extra one to make up the length, which costs too much.
+  spec columns = alignment.align(melody, answer)
+  prove count(columns, :dropped) == 0
+    and count(columns, :extra) == 0
+    and columns.size == melody.size
+  prove every i in 0..melody.size { (columns[i].mark == :wrong) == (i == at) }
+  prove columns[at].leap is some(leap) and leap.played == played and leap.written == written
+  prove diagnosis.is_only_fault(columns, at)
+}
+
+proof fn wrong_leap_shifts_the_rest(melody: [Note], answer: [Note], at: Int, later: Int) {
+  require answer.size == melody.size and 1 <= at < melody.size and 0 <= later < melody.size
+  require answer[0] == melody[0]
+  require every i in 1..melody.size { i == at or leap_into(answer, i) == leap_into(melody, i) }
+
+  spec error = leap_into(answer, at) - leap_into(melody, at)
+  claim answer[later] - melody[later] == (if later < at { 0 } else { error })
+
+  if later > 0 { wrong_leap_shifts_the_rest(melody, answer, at, later - 1) }
+}
+
+// If a note is dropped and the rest are written, that's the only mistake, and the rest are right.
+pub proof fn one_dropped_note_is_one_mistake(melody: [Note], at: Int) {
+  require 0 <= at < melody.size
+
+  spec found = diagnose(melody, melody.without(at))
+  claim found.mistakes.size == 1 and found.mistakes[0].kind == :dropped_note
+  claim found.columns.count(column => column.mark == :right) == melody.size - 1
+
+  least_cost.cost_in_parallel(melody, melody, 0, false)
+  least_cost.cost_of_one_drop(melody, melody, at, 0, false)
+}
+
+// Whatever else is wrong with an answer, leaving out one more note adds at most one slip. Each note
+// that's marked wrong is a slip, so a dropped note can't spoil the ones after it.
+pub proof fn a_dropped_note_adds_at_most_one_slip(melody: [Note], answer: [Note], at: Int) {
+  require melody.size <= longest_melody and 0 <= at < answer.size
+
+  spec whole = diagnose(melody, answer).columns
+  spec shortened = diagnose(melody, answer.without(at)).columns
+  claim slips(shortened) <= slips(whole) + 1
+  claim shortened.count(column => column.mark == :wrong) <= slips(whole) + 1
+
+  least_cost.cost_of_one_drop(melody, answer, at, 0, false)
+}
+
+// A right answer is never faulted, and a wrong one is never passed.
+pub proof fn only_the_melody_has_no_mistakes(melody: [Note], answer: [Note]) {
+  claim diagnose(melody, answer).mistakes.is_empty() == (answer == melody)
+
+  spec columns = alignment.align(melody, answer)
+  if answer == melody { least_cost.cost_in_parallel(melody, answer, 0, false) }
+  if diagnose(melody, answer).mistakes.is_empty() {
+    prove count(columns, :dropped) == 0
+      and count(columns, :extra) == 0
+      and columns.size == melody.size
+    prove answer.size == melody.size
+    prove every i in 0..melody.size { answer[i] == melody[i] } by {
+      no_fault_keeps_pitch(melody, answer, columns, i)
+    }
+  }
+}
+
+proof fn no_fault_keeps_pitch(melody: [Note], answer: [Note], columns: [Column], at: Int) {
+  require alignment.is_in_step(melody, answer, columns) and 0 <= at < columns.size
+  require every column in columns { column.mark != :wrong }
+  claim answer[at] == melody[at]
+
+  if at > 0 { no_fault_keeps_pitch(melody, answer, columns, at - 1) }
+}
