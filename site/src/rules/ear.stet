@@ -1,0 +1,92 @@
+// What's known about how the listener hears each leap, and which one she should practice next.
+import random
+import ./alignment { Hearing }
+import ./diagnosis { Kind }
+import ./scale { Leap, top_note }
+
+pub const most_trouble = 9
+pub const hearings_kept = 12
+
+// This is how many right hearings it will take to clear a leap.
+pub type Trouble = Int where 0 <= it <= most_trouble
+
+// A leap as it was written, which may be a repeated note.
+pub type Written = Int where -top_note <= it <= top_note
+
+pub data Record { trouble: Trouble = 0, recent: List<Written> = [] }
+
+pub data Ear { records: Map<Leap, Record> = Map() }
+
+pub fn Ear.trouble(self, leap: Leap) -> Trouble { @records.get(leap)?.trouble else 0 }
+
+// How the leap was written the last few times, oldest first.
+pub fn Ear.recent(self, leap: Leap) -> List<Written> { @records.get(leap)?.recent else [] }
+
+// The troublesome leaps, worst first.
+pub fn Ear.troubles(self) -> List<Leap> {
+  scale.leaps.filter(leap => @trouble(leap) > 0).sorted_by(leap => -@trouble(leap))
+}
+
+// Shrinking is the habit that the page is most out to cure.
+table trouble_from(miss: Kind?) -> Int {
+  none          => -1
+  some(:shrunk) => 3
+  else          => 2
+}
+
+pub fn Ear.learn(edit self, hearing: Hearing) {
+  claim every leap: Leap {
+    if leap != hearing.played { @trouble(leap) == old @trouble(leap) }
+  }
+
+  claim every leap: Leap {
+    if leap == hearing.played and -top_note <= hearing.written <= top_note {
+      if hearing.written == leap {
+        @trouble(leap) <= old @trouble(leap)
+      } else {
+        @trouble(leap) > 0
+      }
+    }
+  }
+
+  // A repeated note in the melody isn't a leap.
+  leap = Leap.of(hearing.played) else return
+  edit record = @records.get_or_insert(leap, Record {})
+  record.trouble =
+    (record.trouble + trouble_from(diagnosis.kind_of(hearing))).clamp(0, most_trouble)
+  record.recent.push(Written(hearing.written))
+  if record.recent.size > hearings_kept { _ = record.recent.remove(0) }
+}
+
+// Every fourth tune looks for new trouble, so that one bad leap can't crowd out the rest.
+pub fn is_scouting(tunes_done: Int) -> Bool { tunes_done % 4 == 3 }
+
+// Draws a leap from a hat, in which a troublesome leap has a ticket for each point of trouble.
+pub fn Ear.choose_leap(self, tunes_done: Int, edit rng: random.Rng) -> Leap {
+  claim every leap: Leap {
+    if @trouble(leap) > 0 and not is_scouting(tunes_done) { @trouble(result) > 0 }
+  }
+
+  var hat = List<Leap>()
+  if not is_scouting(tunes_done) {
+    hat = scale.leaps.flat_map(leap => List.filled(@trouble(leap), leap))
+  }
+
+  if hat.is_empty() {
+    hat = scale.leaps.flat_map(leap => List.filled(@curiosity(leap), leap))
+  }
+
+  hat[rng.below(hat.size)]
+}
+
+// Favors the leaps that have been tried least. Steps turn up in every tune anyway, and the widest
+// leaps are rare in music.
+fn Ear.curiosity(self, leap: Leap) -> Size {
+  interest = match leap.abs() {
+    1 => 1
+    2..=5 => 4
+    else => 2
+  }
+
+  Size(interest * max(1, 7 - 2 * @recent(leap).size))
+}
