@@ -1,0 +1,60 @@
+// All that's known about the listener, and how an answer changes it. Her ear chooses the next
+// tune's leap, and her memory its length.
+import random
+import ./composer { Tune }
+import ./diagnosis { Diagnosis, Kind }
+import ./ear { Ear }
+import ./memory { Memory }
+import ./scale { Leap, Note, longest_melody, shortest_melody }
+
+pub const attempts_kept = 200
+
+// An answer may run a little longer than its tune.
+pub const spare_notes = 2
+
+pub type Melody = List<Note> where shortest_melody <= it.size <= longest_melody
+pub type Answer = List<Note> where it.size <= longest_melody + spare_notes
+
+pub data Attempt { melody: Melody, leap: Leap, answer: Answer, listens: Int }
+
+pub fn Attempt.diagnose(self) -> Diagnosis { diagnosis.diagnose(@melody, @answer) }
+
+// An attempt in the history. Its mistakes are kept so that a list needn't align every row again.
+pub data Entry { number: Int, attempt: Attempt, mistakes: List<Kind> }
+
+pub data Progress { ear: Ear = Ear {}, memory: Memory = Memory {}, history: List<Entry> = [] }
+
+pub fn Progress.tunes_done(self) -> Int { @history.last()?.number else 0 }
+
+pub fn Progress.record(edit self, attempt: Attempt) {
+  spec has_slipped = attempt.diagnose().mistakes.any(mistake => mistake.kind.cause == :memory)
+  spec length = old @memory.length
+
+  // However many leaps she mishears, only her memory can shorten the tunes, or stop them growing.
+  claim if has_slipped { @memory.length == max(length - 1, shortest_melody) }
+  claim if not has_slipped {
+    is_earned = old @memory.has_held_one and attempt.listens <= memory.fair_listens
+    @memory.length == (if is_earned { min(length + 1, longest_melody) } else { length })
+  }
+
+  found = attempt.diagnose()
+  for hearing in found.hearings() { @ear.learn(hearing) }
+  @memory = @memory.after(memory.recall_of(found.count(:memory), attempt.listens))
+
+  mistakes = found.mistakes.map(mistake => mistake.kind)
+  @history.push(Entry { number: @tunes_done() + 1, attempt, mistakes })
+  if @history.size > attempts_kept { _ = @history.remove(0) }
+}
+
+// `chosen` is a leap that the listener has asked to practice.
+pub fn Progress.next_tune(self, chosen: Leap?, edit rng: random.Rng) -> Tune {
+  claim result.notes.size == @memory.length
+  claim if chosen is some(leap) { result.leap == leap }
+  claim every leap: Leap {
+    is_due = chosen is none and @ear.trouble(leap) > 0 and not ear.is_scouting(@tunes_done())
+    if is_due { @ear.trouble(result.leap) > 0 }
+  }
+
+  leap = chosen else @ear.choose_leap(@tunes_done(), edit rng)
+  composer.compose(leap, @memory.length, edit rng)
+}

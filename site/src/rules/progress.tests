@@ -1,0 +1,94 @@
+import random
+import ./composer { Tune }
+import ./notation { notes }
+import ./scale { Note }
+
+fn attempt(melody: Str, answer: Str, listens: Int = 1) -> Attempt {
+  Attempt { melody: Melody(notes(melody)), leap: 4, answer: Answer(notes(answer)), listens }
+}
+
+fn lengths_after(attempts: [Attempt]) -> List<Int> {
+  var progress = Progress {}, lengths = List<Int>()
+  for next in attempts {
+    progress.record(next)
+    lengths.push(progress.memory.length)
+  }
+
+  lengths
+}
+
+test "tunes grow after two that are held, and shrink after one that slips" {
+  (held, slipped) = (attempt("2654", "2654"), attempt("2654", "264"))
+  expect lengths_after([held, held, held, slipped, held, held]) == [4, 5, 5, 4, 4, 5]
+  expect lengths_after(List.filled(3, slipped)) == [3, 3, 3]
+  expect lengths_after(List.filled(30, held)).last() == 12
+}
+
+test "a misheard leap doesn't hold the length back" {
+  expect lengths_after(List.filled(4, attempt("2654", "2543"))) == [4, 5, 5, 6]
+}
+
+test "a tune that took three listens leaves the length alone" {
+  (twice, thrice) = (attempt("2654", "2654", listens: 2), attempt("2654", "2654", listens: 3))
+  expect lengths_after([twice, thrice, thrice, twice]) == [4, 4, 4, 5]
+}
+
+test "forgetting makes no trouble for any leap" {
+  var progress = Progress {}
+  progress.record(attempt("1356421", each("", "1321", "136421", "1328721")))
+  expect progress.ear.troubles() == []
+}
+
+test "the history keeps the latest 200 tunes, and goes on counting" {
+  var progress = Progress {}
+  for _ in 0..205 { progress.record(attempt("2654", "2543")) }
+  expect progress.history.size == 200 and progress.history[0].number == 6
+  expect progress.tunes_done() == 205 and progress.history[199].mistakes == [:shrunk]
+}
+
+// Plays sixty tunes to a made-up listener, and returns the last forty with where she ended up.
+fn practice(seed: Int, listener: fn(Tune) -> List<Note>) -> (List<Tune>, Progress) {
+  var rng = random.new(seed), progress = Progress {}, tunes = List<Tune>()
+  for _ in 0..60 {
+    tune = progress.next_tune(none, edit rng)
+    answer = Answer(listener(tune))
+    progress.record(Attempt { melody: Melody(tune.notes), leap: tune.leap, answer, listens: 1 })
+    tunes.push(tune)
+  }
+
+  (tunes[20..], progress)
+}
+
+// She hears each rise of a fifth or more as one note smaller, and carries on from there.
+fn shrink_wide_rises(tune: Tune) -> List<Note> {
+  var answer: List<Note> = [tune.notes[0]]
+  for i in 1..tune.notes.size {
+    leap = tune.notes[i] - tune.notes[i - 1]
+    heard = if leap >= 4 { leap - 1 } else { leap }
+    answer.push((answer[i - 1] + heard).clamp(0, 7))
+  }
+
+  answer
+}
+
+test "a listener who shrinks wide rises gets tunes full of them, and long ones" {
+  (tunes, progress) = practice(each(1..=5), shrink_wide_rises)
+  expect tunes.count(tune => tune.leap >= 4) >= 24
+  expect progress.ear.troubles()[0] >= 4
+  expect progress.memory.length >= 11
+}
+
+// She holds six notes, which are the first four and the last two.
+fn forget_the_middle(tune: Tune) -> List<Note> {
+  if tune.notes.size <= 6 {
+    tune.notes
+  } else {
+    tune.notes[..4] + tune.notes[tune.notes.size - 2..]
+  }
+}
+
+test "a listener who holds six notes gets tunes of about six, and no troublesome leaps" {
+  (tunes, progress) = practice(each(1..=5), forget_the_middle)
+  expect tunes.all(tune => tune.notes.size is 6 | 7)
+  expect progress.ear.troubles() == []
+}
