@@ -26,3 +26,33 @@ pub table semitones_above_do(note: Note) -> Int {
   6 => 11
   7 => 12
 }
+
+// `do_pitch` is a MIDI number, in which middle C is 60 and each semitone adds one.
+pub table Key | do_pitch: Int | letters: Str {
+  a           | 57            | "A B C♯ D E F♯ G♯ A′"
+  b_flat      | 58            | "B♭ C D E♭ F G A B♭′"
+  c           | 60            | "C D E F G A B C′"
+  d           | 62            | "D E F♯ G A B C♯ D′"
+  e_flat      | 63            | "E♭ F G A♭ B♭ C D E♭′"
+  f           | 65            | "F G A B♭ C D E F′"
+  g           | 67            | "G A B C D E F♯ G′"
+}
+
+pub fn Key.pitch(self, note: Note) -> Int { @do_pitch + semitones_above_do(note) }
+
+pub type Naming = syllables | numbers | letters
+
+// Calls the notes by name, in one key and one style.
+pub data Names { naming: Naming, key: Key }
+
+pub fn Names.of(self, note: Note) -> Text {
+  row = match @naming {
+    :syllables => "do re mi fa sol la ti do′"
+    :numbers => "1 2 3 4 5 6 7 8"
+    :letters => @key.letters
+  }
+
+  row.words().list()[note]
+}
+
+pub fn Key.title(self) -> Text { "{Names { naming: :letters, key: self }.of(0)} major" }

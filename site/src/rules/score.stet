@@ -1,0 +1,47 @@
+// Works out what to sound and when, for a key, a tune or a part of one.
+import ./scale { Key, Note }
+
+pub table Tempo | label: Str | beat: Duration {
+  slow          | "Slow"     | 900ms
+  steady        | "Steady"   | 620ms
+  quick         | "Quick"    | 420ms
+}
+
+// What the page lights up during a beat. A note is known by its place in the tune or the answer.
+pub type Cue = key | rest | played(Int) | written(Int) | pressed(Note)
+
+// Some pitches that sound together. With none, it's a rest.
+pub data Beat { pitches: List<Int>, length: Duration, cue: Cue }
+
+pub fn rest(length: Duration) -> Beat { Beat { pitches: [], length, cue: :rest } }
+
+// The chords I, IV, V and I, and then do by itself, so that the listener knows where home is.
+pub fn cadence(key: Key) -> List<Beat> {
+  [
+    chord(key, [-12, 0, 4, 7], 450ms),
+    chord(key, [-7, 0, 5, 9], 450ms),
+    chord(key, [-5, -1, 2, 7], 450ms),
+    chord(key, [-12, 0, 4, 7], 750ms),
+    chord(key, [0], 700ms),
+  ]
+}
+
+fn chord(key: Key, semitones: [Int], length: Duration) -> Beat {
+  Beat { pitches: semitones.map(above_do => key.do_pitch + above_do), length, cue: :key }
+}
+
+pub fn single(key: Key, note: Note) -> Beat {
+  Beat { pitches: [key.pitch(note)], length: 500ms, cue: :pressed(note) }
+}
+
+pub type Voice = played | written
+
+pub fn phrase(key: Key, tempo: Tempo, voice: Voice, notes: [Note]) -> List<Beat> {
+  List.filled_by(notes.size, i => Beat {
+    pitches: [key.pitch(notes[i])],
+    length: tempo.beat,
+    cue: if voice == :played { :played(i) } else { :written(i) },
+  })
+}
+
+pub fn frequency(pitch: Int) -> F64 { 440.0 * (2.0).pow(F64(pitch - 69) / 12.0) }

@@ -1,0 +1,25 @@
+import ./notation { notes }
+import ./scale { Key, Names, Note }
+
+expect frequency(69) == 440.0 and frequency(57) == 220.0
+expect frequency(60).to_fixed(2) == "261.63"
+
+test "the row is a major scale, and a phrase has a beat for each note" {
+  beats = phrase(:d, :slow, :played, notes("12345678"))
+  expect beats.flat_map(beat => beat.pitches) == [62, 64, 66, 67, 69, 71, 73, 74]
+  expect beats.all(beat => beat.length == 900ms) and beats[2].cue == :played(2)
+}
+
+test "the cadence in C is C, F, G and C, and then middle C" {
+  expect cadence(:c).map(beat => beat.pitches)
+    == [[48, 60, 64, 67], [53, 60, 65, 69], [55, 59, 62, 67], [48, 60, 64, 67], [60]]
+}
+
+test "each key's letters name the pitches that it sounds" (key: Key, note: Note) {
+  name = Names { naming: :letters, key }.of(note)
+  natural = "C D EF G A B".bytes.find(name[0]) else panic("that isn't a letter")
+  accidental = if name.contains("♯") { 1 } else if name.contains("♭") { -1 } else { 0 }
+  expect natural + accidental == key.pitch(note) % 12
+}
+
+expect Key.e_flat.title() == "E♭ major"
