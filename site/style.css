@@ -8,7 +8,17 @@
 
   /* The stage is dark in both themes. */
   --stage: #191a33;
-  --stage-line: #32345a;
+  --stage-line: #34365e;
+  --stage-text: #f6f1e4;
+  --stage-muted: #b4b5d6;
 }
 
-.stage { background: var(--stage); color: white; padding: 1.5rem }
+body { background: light-dark(#f6f2ea, #0f0f1a) }
+
+.page { max-width: 78rem; margin-inline: auto; padding: 0 clamp(0.6rem, 2.5vw, 2rem) 2rem }
+
+.masthead { display: flex; flex-wrap: wrap; align-items: center; gap: 0.25rem 1rem; padding-block: 0.9rem }
+
+.masthead h1 { display: flex; align-items: center; gap: 0.5rem; margin: 0 auto 0 0; font-size: clamp(1.15rem, 4vw, 1.5rem) }
+
+.masthead h1 svg { color: var(--primary-text) }

@@ -1,5 +1,5 @@
 import test_tabs { css, open_tab, wait }
-import ./listener { FakeSpeaker, last_sound }
+import ./listener { FakeSpeaker, last_sound, spell, take_down, write }
 import ./speaker { Speaker }
 
 with test_tabs, Speaker = FakeSpeaker {}
@@ -11,4 +11,63 @@ test "a bar sounds its note, and lights up for a moment" {
   expect tab.texts(css(".bar.lit .name")) == ["sol"]
   wait(1s)
   expect tab.count(css(".bar.lit")) == 0
+}
+
+test "a round sounds a key and then four notes, without showing them" {
+  tab = open_tab("/")
+  tab.click("Start")
+  expect last_sound().map(pitches => pitches.size) == [4, 4, 4, 4, 1, 1, 1, 1, 1]
+  expect tab.is_visible("Here's the key")
+  wait(4200ms)
+  expect tab.is_visible("Listen")
+  expect tab.count(css(".pulse")) == 4 and tab.count(css(".pulse.lit")) == 1
+  expect tab.count(css(".bead")) == 0
+  wait(1400ms)
+  expect tab.is_visible("Your turn")
+}
+
+test "nothing can be written or played over the tune" {
+  tab = open_tab("/")
+  tab.click("Start")
+  wait(4s)
+  for control in ["sol", "Hear the key", "Hear the tune"] { expect tab.is_disabled(control) }
+}
+
+test "notes are drawn as they're written, and can be undone and played back" {
+  tab = open_tab("/")
+  tab.click("Start")
+  home = last_sound()[4][0]
+  _ = take_down()
+  expect tab.is_disabled("Undo")
+  write(tab, [0, 4, 7])
+  tab.click("Undo")
+  write(tab, [2])
+  expect tab.texts(css(".bead")) == ["do", "sol", "mi"]
+  tab.click("Hear yours")
+  expect last_sound() == [[home], [home + 7], [home + 4]]
+}
+
+test "hearing it again plays the same tune, is counted, and keeps the answer" {
+  tab = open_tab("/")
+  tab.click("Start")
+  first = last_sound()
+  tune = take_down()
+  write(tab, tune[..2])
+  tab.click("Hear the key")
+  expect last_sound() == first[..5]
+  tab.click("Hear the tune")
+  expect last_sound() == first[5..]
+  expect tab.texts(css(".facts"))[0].ends_with("major · 4 notes · 2 listens")
+  expect tab.texts(css(".bead")) == spell(tune[..2])
+}
+
+test "an answer can run two notes over, and no more" {
+  tab = open_tab("/")
+  tab.click("Start")
+  _ = take_down()
+  write(tab, [0, 1, 2, 3, 4])
+  expect tab.is_visible("That's 1 note more than the tune had.")
+  write(tab, [5, 6])
+  expect tab.texts(css(".bead")) == ["do", "re", "mi", "fa", "sol", "la"]
+  expect tab.is_visible("There's no room for more. Undo a note, or check your answer.")
 }

@@ -1,4 +1,5 @@
 // Lets a page test hear what the page plays.
+import test_tabs { BrowserTab, wait }
 import ./rules/score { Beat }
 import ./speaker { Speaker }
 
@@ -14,3 +15,22 @@ pub fn last_sound() -> List<List<Int>> {
   call = Speaker.play.calls.last() else return []
   call.args.beats.map(beat => beat.pitches).filter(pitches => not pitches.is_empty())
 }
+
+const major_scale = [0, 2, 4, 5, 7, 9, 11, 12]
+pub const syllables = ["do", "re", "mi", "fa", "sol", "la", "ti", "do′"]
+
+// Waits out a new tune, and takes it down as someone with a perfect ear would: from the do that
+// ends the key's five beats. The notes count from 0.
+pub fn take_down() -> List<Int> {
+  sound = last_sound()
+  wait(15s)
+  sound[5..].map(
+    pitches => Int(major_scale.find(pitches[0] - sound[4][0]) else panic("it's off the row"))
+  )
+}
+
+pub fn write(tab: BrowserTab, notes: [Int]) {
+  for note in notes { tab.click(syllables[note]) }
+}
+
+pub fn spell(notes: [Int]) -> List<Text> { notes.map(note => Text(syllables[note])) }

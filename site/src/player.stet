@@ -2,8 +2,12 @@
 import ./rules/score { Beat, Cue }
 import ./speaker { Speaker }
 
-pub var cue: Cue? = none
+var cue: Cue? = none
 pub var is_silent = false
+
+pub live played = if @cue is some(:played(position)) { some(position) } else { none }
+pub live written = if @cue is some(:written(position)) { some(position) } else { none }
+pub live pressed = if @cue is some(:pressed(note)) { some(note) } else { none }
 
 pub action play(take beats: List<Beat>) {
   restart if running

@@ -1,0 +1,66 @@
+// The tune in hand, and what the listener can do with it.
+import random
+import ./player
+import ./rules/progress { Progress }
+import ./rules/round { Round }
+import ./rules/scale { Key, Names, Note }
+import ./rules/score { Tempo }
+
+pub var progress = Progress {}
+pub var current: Round? = none
+
+// The notes can't be written while the tune is sounding, or it wouldn't be held in memory at all.
+pub var is_listening = false
+
+const tempo = Tempo.steady
+
+pub live key = @current?.key else Key.c
+pub live names = Names { naming: :syllables, key: @key }
+pub live is_writing = @current is some(round) and not round.is_handed_in
+
+pub fn start_tune() {
+  var rng = random.new(Random.below(1 << 48))
+  tune = @progress.next_tune(none, edit rng)
+  @current = Round(tune, Key.all[rng.below(Key.all.size)])
+  present(score.cadence(@key) + [score.rest(700ms)])
+}
+
+pub fn hear_again() {
+  if @is_listening { return }
+  if edit @current is some(round) { round.count_listen() }
+  present([])
+}
+
+action present(take lead_in: List<score.Beat>) {
+  restart if running
+
+  round = @current else return
+  beats = lead_in + score.phrase(round.key, tempo, :played, round.tune.notes)
+  player.play(beats)
+
+  // A quick listener starts to write while the last note is still ringing.
+  @is_listening = true
+  await sleep(score.time_of_last(beats) + 150ms)
+  @is_listening = false
+}
+
+pub fn hear_key() {
+  if not @is_listening { player.play(score.cadence(@key)) }
+}
+
+pub fn hear_answer() {
+  round = @current else return
+  if not @is_listening {
+    player.play(score.phrase(round.key, tempo, :written, round.answer))
+  }
+}
+
+pub fn press(note: Note) {
+  if @is_listening { return }
+  if edit @current is some(round) { round.write(note) }
+  player.play([score.single(@key, note)])
+}
+
+pub fn erase_last() {
+  if edit @current is some(round) { round.erase_last() }
+}

@@ -1,0 +1,43 @@
+.ladder { height: clamp(15.5rem, 100dvh - 27rem, 24rem); padding-inline-start: 2.2rem }
+
+svg { display: block; width: 100%; height: 100%; overflow: visible }
+
+text { dominant-baseline: central; text-anchor: middle; font-size: 12px }
+
+.rung { stroke: var(--stage-line) }
+
+.rung.home { stroke-width: 2.5 }
+
+.rung-name { text-anchor: end; fill: var(--stage-muted) }
+
+.next-slot { fill: #ffffff0a }
+
+.pulse { fill: #4b4e80; transform-box: fill-box; transform-origin: center; transition: scale 250ms, fill 250ms }
+
+.pulse.lit { fill: #ffd98a; scale: 1.9; filter: drop-shadow(0 0 5px #ffd98a); transition-duration: 40ms }
+
+.path { stroke: #e2b35b; stroke-width: 3; stroke-linecap: round }
+
+.bead circle {
+  fill: var(--bead, #f0cd82);
+  transform-box: fill-box;
+  transform-origin: center;
+  transition: scale 150ms;
+  animation: pop 160ms ease-out;
+}
+
+.bead text { fill: var(--stage); font-weight: 700; font-size: 11.5px }
+
+.bead.lit circle { scale: 1.3; filter: drop-shadow(0 0 7px var(--bead, #f0cd82)) }
+
+@keyframes pop { from { scale: 0.4 } }
+
+@media (prefers-reduced-motion: reduce) {
+  .bead circle { animation: none }
+}
+
+@media (max-width: 40rem) {
+  .ladder { padding-inline-start: 1.8rem }
+  .bead circle { r: 11px }
+  .bead text { font-size: 10px }
+}

@@ -1,0 +1,78 @@
+// Draws notes on a ladder that has a rung for each note of the row. Places are in percent, so that
+// the drawing stretches to any size while its notes and words stay legible.
+import ../rules/scale { Names, Note, top_note }
+
+pub data Point { x: F64, y: F64 }
+
+// The middle of one column out of `count`, on a note's rung.
+pub fn place(column: Int, count: Int, note: Note) -> Point {
+  Point { x: across(F64(column) + 0.5, count), y: rung_height(note) }
+}
+
+pub fn across(columns: F64, count: Int) -> F64 { 100.0 * columns / F64(max(count, 1)) }
+
+// The space above the top rung is for numbers and lights.
+fn rung_height(note: Note) -> F64 { 93.0 - 10.5 * F64(note) }
+
+pub fn percent(share: F64) -> Text { "{share.to_fixed(2)}%" }
+
+pub view Ladder(names: Names, label: Str, children: view()) {
+  <div class="ladder">
+    <svg role="img" aria-label={label}>
+      for note in 0..=top_note {
+        y = percent(rung_height(Note(note)))
+        <line class="rung" class.home={note is 0 | 7} x1="0" x2="100%" y1={y} y2={y}/>
+        <text class="rung-name" x="-10" y={y}>{names.of(Note(note))}</text>
+      }
+      children()
+    </svg>
+  </div>
+}
+
+pub view Link(from: Point, to: Point, ...line) {
+  <line x1={percent(from.x)} y1={percent(from.y)} x2={percent(to.x)} y2={percent(to.y)} .../>
+}
+
+// A note that the listener wrote.
+pub view Bead(at: Point, name: Str, is_lit: Bool, ...g) {
+  <g class="bead" class.lit={is_lit} ...>
+    <circle cx={percent(at.x)} cy={percent(at.y)} r="14"/>
+    <text x={percent(at.x)} y={percent(at.y)}>{name}</text>
+  </g>
+}
+
+// An answer as it's being written. The lights along the top count out the tune without giving away
+// its shape.
+pub view Draft(answer: List<Note>, length: Int, names: Names, played: Int?, written: Int?) {
+  live count = max(length, answer.size)
+  live spoken = answer.map(note => names.of(note)).join(" ")
+
+  <Ladder
+    names={names}
+    label={if answer.is_empty() { "No notes yet" } else { "You wrote {@spoken}" }}
+  >
+    if answer.size < length {
+      <rect
+        class="next-slot"
+        x={percent(across(F64(answer.size) + 0.1, @count))}
+        width={percent(across(0.8, @count))}
+        height="100%"
+        rx="10"
+      />
+    }
+    for i in 0..length {
+      x = percent(across(F64(i) + 0.5, @count))
+      <circle class="pulse" class.lit={played == i} cx={x} cy="7%" r="6"/>
+    }
+    for i in 1..answer.size {
+      <Link
+        class="path"
+        from={place(i - 1, @count, answer[i - 1])}
+        to={place(i, @count, answer[i])}
+      />
+    }
+    for i, note in answer key i {
+      <Bead at={place(i, @count, note)} name={names.of(note)} is_lit={written == i}/>
+    }
+  </Ladder>
+}

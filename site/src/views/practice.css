@@ -1,0 +1,39 @@
+.stage {
+  display: grid;
+  grid-template-columns: minmax(0, 1fr);
+  gap: 1rem;
+  padding: clamp(0.9rem, 2.5vw, 1.5rem);
+  border-radius: 20px;
+  color: var(--stage-text);
+  background: radial-gradient(120% 80% at 50% 0, #25274d, var(--stage));
+  box-shadow: 0 18px 40px -22px #191a33;
+  outline: none;
+}
+
+header { display: flex; align-items: start; justify-content: space-between; gap: 1rem; min-height: 3.6rem }
+
+h2 { margin: 0; font-size: 1.6rem; line-height: 1.25 }
+
+header p { margin: 0; color: var(--stage-muted) }
+
+.facts { padding-top: 0.45rem; font-size: 0.85rem; white-space: nowrap }
+
+.controls { display: flex; flex-wrap: wrap; gap: 0.5rem; margin-top: 0.25rem }
+
+.replays { display: flex; gap: 0.5rem; margin-inline-end: auto }
+
+.controls button { min-height: 2.75rem; color: inherit; background: #ffffff12; border-color: #ffffff1f }
+
+.controls button:hover { background: #ffffff24 }
+
+.controls .primary { min-width: 9rem; font-weight: 600; color: var(--stage); background: var(--stage-text) }
+
+.controls .primary:hover { background: white }
+
+@media (max-width: 40rem) {
+  header { flex-direction: column-reverse; justify-content: flex-end; gap: 0; min-height: 6.2rem }
+  h2 { font-size: 1.35rem }
+  .facts { padding: 0 }
+  .replays { width: 100% }
+  .controls button { flex: 1 }
+}

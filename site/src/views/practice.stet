@@ -1,0 +1,110 @@
+// The stage, where a tune is heard and written down.
+import icons { Icon }
+import ../player
+import ../rules/round { Round }
+import ../session
+import ./keyboard { Keyboard }
+import ./ladder { Draft }
+
+pub view Practice() {
+  <section class="stage dark" aria-label="Stage">
+    if session.current is some(round) {
+      <Prompt round={round}/>
+      <Draft
+        answer={round.answer}
+        length={round.tune.notes.size}
+        names={session.names}
+        played={player.played}
+        written={player.written}
+      />
+    }
+    <Keyboard
+      names={session.names}
+      lit={player.pressed}
+      is_locked={session.is_listening}
+      on.press={session.press(value)}
+    />
+    if player.is_silent {
+      <p class="alert warning" role="alert">
+        "This browser can't make sound, so there's nothing to hear."
+      </p>
+    }
+    <div class="controls">
+      if session.current is some(round) {
+        <Replays has_answer={not round.answer.is_empty()}/>
+        <button disabled={round.answer.is_empty()} on.click={session.erase_last()}>
+          <Icon name={icons.delete}/>"Undo"
+        </button>
+      } else {
+        <button class="primary" on.click={session.start_tune()}>
+          <Icon name={icons.play}/>"Start"
+        </button>
+      }
+    </div>
+  </section>
+}
+
+view Prompt(round: Round) {
+  live length = round.tune.notes.size
+
+  <header>
+    <hgroup role="status">
+      if not session.is_listening {
+        <h2>"Your turn"</h2>
+        <p>{advice(round)}</p>
+      } else if player.played is none {
+        <h2>"Here's the key"</h2>
+        <p>"It ends on {session.names.of(0)}, the lowest bar."</p>
+      } else {
+        <h2>"Listen"</h2>
+        <p>"Hold on to all {@length} notes."</p>
+      }
+    </hgroup>
+    <p class="facts">
+      "{round.key.title()} · {@length} notes · {round.listens.with_noun("listen", "listens")}"
+    </p>
+  </header>
+}
+
+fn advice(round: Round) -> Text {
+  missing = round.tune.notes.size - round.answer.size
+  if round.is_full() {
+    return "There's no room for more. Undo a note, or check your answer."
+  }
+
+  if missing < 0 {
+    return "That's {(-missing).with_noun("note", "notes")} more than the tune had."
+  }
+
+  if missing == 0 {
+    return "That's as many notes as the tune had. Check it when you're ready."
+  }
+
+  "Play it back on the bars. If you've lost a part, skip it and carry on."
+}
+
+view Replays(has_answer: Bool) {
+  <div class="replays" role="group" aria-label="Listen again">
+    <button
+      aria-label="Hear the tune"
+      aria-disabled={session.is_listening}
+      on.click={session.hear_again()}
+    >
+      <Icon name={icons.rotate_ccw}/>"Tune"
+    </button>
+    <button
+      aria-label="Hear the key"
+      aria-disabled={session.is_listening}
+      on.click={session.hear_key()}
+    >
+      <Icon name={icons.house}/>"Key"
+    </button>
+    <button
+      aria-label="Hear yours"
+      aria-disabled={session.is_listening or not has_answer}
+      on.click={if has_answer { session.hear_answer() }}
+    >
+      <Icon name={icons.volume_2}/>"Yours"
+    </button>
+  </div>
+}
