@@ -1,0 +1,48 @@
+import ./diagnosis { diagnose }
+import ./notation { notes }
+import ./progress { Answer, Melody }
+import ./scale { Names }
+
+const names = Names { naming: :syllables, key: :c }
+
+fn explained(melody: Str, answer: Str) -> Text {
+  found = diagnose(notes(melody), notes(answer))
+  found.mistakes.map(mistake => explain(found, mistake, names)).join(" / ")
+}
+
+expect a_leap(4) == "a 5th up" and a_leap(-7) == "an octave down" and a_leap(-1) == "a 2nd down"
+
+test "the verdict counts hearing and memory apart" {
+  expect verdict(diagnose(notes("135"), notes("135"))) == "Every note right"
+  expect verdict(diagnose(notes("1358"), notes("1234"))) == "3 hearing mistakes"
+  expect verdict(diagnose(notes("1358"), notes("18"))) == "1 memory slip"
+  both = diagnose(notes("2687535"), notes("257424"))
+  expect verdict(both) == "1 hearing mistake and 1 memory slip"
+  expect tally(both) == "1 of 7 notes on pitch, and 4 more with the right leap."
+}
+
+test "a hearing mistake says what was played, what was written and what it carried off" {
+  expect explained("26543", "25432")
+    == "The tune went a 5th up, from re to la. You wrote a 4th up. The next 3 notes are off pitch only because of that."
+  expect explained("8531", "8561")
+    == "The tune went a 3rd down, from sol to mi. You wrote a 2nd up."
+  expect explained("345", "334")
+    == "The tune went a 2nd up, from mi to fa. You wrote a repeated note. The next note is off pitch only because of that."
+  expect explained("135", "235") == "Note 1 was do, and you wrote re."
+}
+
+test "a memory slip says which notes it was" {
+  expect explained("135864", "15864")
+    == "You left out note 2, mi. That doesn't count against the others."
+  expect explained("135", "81345")
+    == "You added do′ before the tune began. / You added fa after note 2."
+  expect explained("1356421", "13421")
+    == "Notes 3 and 4 were sol la. You left them out, so no leap is blamed."
+  expect explained("1356421", "1328721")
+    == "Notes 3 to 5 were sol la fa. What you wrote there looks like guessing, so no leap is blamed."
+}
+
+test "every mistake can be explained" (melody: Melody, answer: Answer) {
+  found = diagnose(melody, answer)
+  expect found.mistakes.all(mistake => explain(found, mistake, names).ends_with("."))
+}
