@@ -13,7 +13,9 @@
   --stage-muted: #b4b5d6;
 }
 
-body { background: light-dark(#f6f2ea, #0f0f1a) }
+html, body { background: light-dark(#f6f2ea, #0f0f1a) }
+
+h2 { font-family: var(--font-heading) }
 
 .page { max-width: 78rem; margin-inline: auto; padding: 0 clamp(0.6rem, 2.5vw, 2rem) 2rem }
 
@@ -22,3 +24,21 @@ body { background: light-dark(#f6f2ea, #0f0f1a) }
 .masthead h1 { display: flex; align-items: center; gap: 0.5rem; margin: 0 auto 0 0; font-size: clamp(1.15rem, 4vw, 1.5rem) }
 
 .masthead h1 svg { color: var(--primary-text) }
+
+/* This holds a ladder and any legend, and keeps one height so that the bars below never move. */
+.board { display: flex; flex-direction: column; gap: 0.6rem; height: clamp(18rem, 100dvh - 25.5rem, 26rem) }
+
+.panel {
+  display: grid;
+  grid-template-columns: minmax(0, 1fr);
+  align-content: start;
+  gap: 0.7rem;
+  padding: 1.1rem 1.2rem;
+  border: 1px solid var(--border);
+  border-radius: 16px;
+  background: light-dark(#fffdf8, #1a1a28);
+}
+
+.panel h2 { margin: 0; font-size: 1.15rem }
+
+.panel > p { margin: 0; font-size: 0.9rem }

@@ -34,3 +34,33 @@ pub fn write(tab: BrowserTab, notes: [Int]) {
 }
 
 pub fn spell(notes: [Int]) -> List<Text> { notes.map(note => Text(syllables[note])) }
+
+// Reloads the page until it composes a tune that suits the test.
+pub fn start_where(tab: BrowserTab, suits: fn([Int]) -> Bool) -> List<Int> {
+  for _ in 0..500 {
+    tab.click("Start")
+    tune = take_down()
+    if suits(tune) { return tune }
+    tab.reload()
+  }
+
+  panic("no tune suited")
+}
+
+pub fn check(tab: BrowserTab, answer: [Int]) {
+  write(tab, answer)
+  tab.click("Check")
+  wait(1s)
+}
+
+pub fn next_tune(tab: BrowserTab) -> List<Int> {
+  tab.click("Next tune")
+  take_down()
+}
+
+// Starts a tune of four notes that opens with a 5th up, and that stays on the row if that's shrunk.
+pub fn start_with_a_fifth(tab: BrowserTab) -> List<Int> {
+  start_where(tab, tune => tune[1] - tune[0] == 4 and tune[2] > 0 and tune[3] > 0)
+}
+
+pub fn shrunk(tune: [Int]) -> List<Int> { [tune[0], tune[1] - 1, tune[2] - 1, tune[3] - 1] }

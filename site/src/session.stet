@@ -1,6 +1,7 @@
 // The tune in hand, and what the listener can do with it.
 import random
 import ./player
+import ./rules/diagnosis { Mistake }
 import ./rules/progress { Progress }
 import ./rules/round { Round }
 import ./rules/scale { Key, Names, Note }
@@ -18,7 +19,14 @@ pub live key = @current?.key else Key.c
 pub live names = Names { naming: :syllables, key: @key }
 pub live is_writing = @current is some(round) and not round.is_handed_in
 
+pub live marking = if @current is some(round) and round.is_handed_in {
+  some(round.attempt().diagnose())
+} else {
+  none
+}
+
 pub fn start_tune() {
+  if @is_writing or hand_in.running { return }
   var rng = random.new(Random.below(1 << 48))
   tune = @progress.next_tune(none, edit rng)
   @current = Round(tune, Key.all[rng.below(Key.all.size)])
@@ -37,6 +45,8 @@ action present(take lead_in: List<score.Beat>) {
   round = @current else return
   beats = lead_in + score.phrase(round.key, tempo, :played, round.tune.notes)
   player.play(beats)
+
+  if round.is_handed_in { return }
 
   // A quick listener starts to write while the last note is still ringing.
   @is_listening = true
@@ -63,4 +73,19 @@ pub fn press(note: Note) {
 
 pub fn erase_last() {
   if edit @current is some(round) { round.erase_last() }
+}
+
+pub action hand_in() {
+  skip if running
+
+  if @is_listening { return }
+  if edit @current is some(round) and round.hand_in() is some(attempt) { @progress.record(attempt) }
+
+  // "Next tune" appears where "Check" was, and the second half of a double click mustn't press it.
+  await sleep(400ms)
+}
+
+pub fn compare(mistake: Mistake) {
+  found = @marking else return
+  player.play(score.contrast(@key, tempo, found, mistake))
 }

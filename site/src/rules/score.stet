@@ -1,4 +1,5 @@
 // Works out what to sound and when, for a key, a tune or a part of one.
+import ./diagnosis { Diagnosis, Mistake }
 import ./scale { Key, Note }
 
 pub table Tempo | label: Str | beat: Duration {
@@ -42,6 +43,23 @@ pub fn phrase(key: Key, tempo: Tempo, voice: Voice, notes: [Note]) -> List<Beat>
     length: tempo.beat,
     cue: if voice == :played { :played(i) } else { :written(i) },
   })
+}
+
+// Plays the place of a mistake as it was in the tune, and then as it was written. A misheard leap
+// is just its two notes, and anything else has a note of context on each side.
+pub fn contrast(key: Key, tempo: Tempo, found: Diagnosis, mistake: Mistake) -> List<Beat> {
+  columns = found.columns
+  start = columns[..mistake.start].find_last_where(column => column.played is not none) else 0
+  is_leap = mistake.kind.cause == :hearing and mistake.kind != :wrong_entry
+  end = if is_leap { mistake.end } else { min(mistake.end + 1, columns.size) }
+  played = excerpt(key, tempo, :played, columns.map(column => column.played), start, end)
+  written = excerpt(key, tempo, :written, columns.map(column => column.written), start, end)
+  played + [rest(tempo.beat)] + written
+}
+
+fn excerpt(key: Key, tempo: Tempo, voice: Voice, row: [Note?], start: Int, end: Int) -> List<Beat> {
+  skipped = row[..start].count(note => note is not none)
+  phrase(key, tempo, voice, row[..end].filter_map(note => note))[skipped..]
 }
 
 pub fn frequency(pitch: Int) -> F64 { 440.0 * (2.0).pow(F64(pitch - 69) / 12.0) }

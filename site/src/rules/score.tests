@@ -1,3 +1,4 @@
+import ./diagnosis { diagnose }
 import ./notation { notes }
 import ./scale { Key, Names, Note }
 
@@ -23,3 +24,21 @@ test "each key's letters name the pitches that it sounds" (key: Key, note: Note)
 }
 
 expect Key.e_flat.title() == "E♭ major"
+
+fn contrasted(melody: Str, answer: Str) -> List<Beat> {
+  found = diagnose(notes(melody), notes(answer))
+  contrast(:c, :steady, found, found.mistakes[0])
+}
+
+test "a misheard leap is played as it was, and then as it was written" {
+  beats = contrasted("12654", "12543")
+  expect beats.map(beat => beat.pitches) == [[62], [69], [], [62], [67]]
+  expect beats.map(beat => beat.cue) == [:played(1), :played(2), :rest, :written(1), :written(2)]
+}
+
+test "a gap is played with the notes on both sides of it" {
+  beats = contrasted("1356421", "13421")
+  expect beats.map(beat => beat.pitches) == [[64], [67], [69], [65], [], [64], [65]]
+  expect beats.last()?.cue == :written(2)
+  expect contrasted("135", "").map(beat => beat.pitches) == [[60], [64], [67], []]
+}

@@ -1,4 +1,4 @@
-.ladder { height: clamp(15.5rem, 100dvh - 27rem, 24rem); padding-inline-start: 2.2rem }
+.ladder { flex: 1; min-height: 0; padding-inline-start: 2.2rem }
 
 svg { display: block; width: 100%; height: 100%; overflow: visible }
 

@@ -47,32 +47,34 @@ pub view Draft(answer: List<Note>, length: Int, names: Names, played: Int?, writ
   live count = max(length, answer.size)
   live spoken = answer.map(note => names.of(note)).join(" ")
 
-  <Ladder
-    names={names}
-    label={if answer.is_empty() { "No notes yet" } else { "You wrote {@spoken}" }}
-  >
-    if answer.size < length {
-      <rect
-        class="next-slot"
-        x={percent(across(F64(answer.size) + 0.1, @count))}
-        width={percent(across(0.8, @count))}
-        height="100%"
-        rx="10"
-      />
-    }
-    for i in 0..length {
-      x = percent(across(F64(i) + 0.5, @count))
-      <circle class="pulse" class.lit={played == i} cx={x} cy="7%" r="6"/>
-    }
-    for i in 1..answer.size {
-      <Link
-        class="path"
-        from={place(i - 1, @count, answer[i - 1])}
-        to={place(i, @count, answer[i])}
-      />
-    }
-    for i, note in answer key i {
-      <Bead at={place(i, @count, note)} name={names.of(note)} is_lit={written == i}/>
-    }
-  </Ladder>
+  <div class="board">
+    <Ladder
+      names={names}
+      label={if answer.is_empty() { "No notes yet" } else { "You wrote {@spoken}" }}
+    >
+      if answer.size < length {
+        <rect
+          class="next-slot"
+          x={percent(across(F64(answer.size) + 0.1, @count))}
+          width={percent(across(0.8, @count))}
+          height="100%"
+          rx="10"
+        />
+      }
+      for i in 0..length {
+        x = percent(across(F64(i) + 0.5, @count))
+        <circle class="pulse" class.lit={played == i} cx={x} cy="7%" r="6"/>
+      }
+      for i in 1..answer.size {
+        <Link
+          class="path"
+          from={place(i - 1, @count, answer[i - 1])}
+          to={place(i, @count, answer[i])}
+        />
+      }
+      for i, note in answer key i {
+        <Bead at={place(i, @count, note)} name={names.of(note)} is_lit={written == i}/>
+      }
+    </Ladder>
+  </div>
 }

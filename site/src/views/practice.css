@@ -1,3 +1,11 @@
+.practice { display: grid; grid-template-columns: minmax(0, 1fr) 21.5rem; align-items: start; gap: 1.25rem }
+
+aside { display: grid; grid-template-columns: minmax(0, 1fr); gap: 1rem }
+
+@media (max-width: 60rem) {
+  .practice { grid-template-columns: minmax(0, 1fr) }
+}
+
 .stage {
   display: grid;
   grid-template-columns: minmax(0, 1fr);
@@ -12,7 +20,7 @@
 
 header { display: flex; align-items: start; justify-content: space-between; gap: 1rem; min-height: 3.6rem }
 
-h2 { margin: 0; font-size: 1.6rem; line-height: 1.25 }
+header h2 { margin: 0; font-size: 1.6rem; line-height: 1.25 }
 
 header p { margin: 0; color: var(--stage-muted) }
 
@@ -32,7 +40,7 @@ header p { margin: 0; color: var(--stage-muted) }
 
 @media (max-width: 40rem) {
   header { flex-direction: column-reverse; justify-content: flex-end; gap: 0; min-height: 6.2rem }
-  h2 { font-size: 1.35rem }
+  header h2 { font-size: 1.35rem }
   .facts { padding: 0 }
   .replays { width: 100% }
   .controls button { flex: 1 }

@@ -1,22 +1,35 @@
 // The stage, where a tune is heard and written down.
 import icons { Icon }
 import ../player
+import ../rules/diagnosis { Diagnosis }
 import ../rules/round { Round }
+import ../rules/wording
 import ../session
+import ./comparison { Comparison }
+import ./findings { Findings }
 import ./keyboard { Keyboard }
 import ./ladder { Draft }
 
 pub view Practice() {
+  <div class="practice">
+    <Stage/>
+    <aside>
+      if session.marking is some(found) {
+        <section class="panel">
+          <h2>"What happened"</h2>
+          <Findings found={found} names={session.names} on.compare={session.compare(value)}/>
+        </section>
+      }
+    </aside>
+  </div>
+}
+
+view Stage() {
   <section class="stage dark" aria-label="Stage">
-    if session.current is some(round) {
-      <Prompt round={round}/>
-      <Draft
-        answer={round.answer}
-        length={round.tune.notes.size}
-        names={session.names}
-        played={player.played}
-        written={player.written}
-      />
+    match (session.current, session.marking) {
+      (some(round), some(found)) => <Marked round={round} found={found}/>
+      (some(round), none) => <Writing round={round}/>
+      else => {}
     }
     <Keyboard
       names={session.names}
@@ -29,19 +42,66 @@ pub view Practice() {
         "This browser can't make sound, so there's nothing to hear."
       </p>
     }
-    <div class="controls">
-      if session.current is some(round) {
-        <Replays has_answer={not round.answer.is_empty()}/>
-        <button disabled={round.answer.is_empty()} on.click={session.erase_last()}>
-          <Icon name={icons.delete}/>"Undo"
-        </button>
-      } else {
-        <button class="primary" on.click={session.start_tune()}>
-          <Icon name={icons.play}/>"Start"
-        </button>
-      }
-    </div>
+    <Controls/>
   </section>
+}
+
+view Marked(round: Round, found: Diagnosis) {
+  <header>
+    <hgroup role="status">
+      <h2>{wording.verdict(found)}</h2>
+      <p>"{wording.tally(found)} It was composed around {wording.a_leap(round.tune.leap)}."</p>
+    </hgroup>
+    <Facts round={round}/>
+  </header>
+  <Comparison found={found} names={session.names}/>
+}
+
+view Writing(round: Round) {
+  <Prompt round={round}/>
+  <Draft
+    answer={round.answer}
+    length={round.tune.notes.size}
+    names={session.names}
+    played={player.played}
+    written={player.written}
+  />
+}
+
+view Facts(round: Round) {
+  live listens = round.listens.with_noun("listen", "listens")
+
+  <p class="facts">"{round.key.title()} · {round.tune.notes.size} notes · {@listens}"</p>
+}
+
+view Controls() {
+  <div class="controls">
+    match session.current {
+      none => <button class="primary" on.click={session.start_tune()}>
+        <Icon name={icons.play}/>"Start"
+      </button>
+      some(round) => {
+        has_answer = not round.answer.is_empty()
+        <Replays has_answer={has_answer}/>
+        if round.is_handed_in {
+          <button class="primary" on.click={session.start_tune()}>
+            "Next tune"<Icon name={icons.arrow_right}/>
+          </button>
+        } else {
+          <button disabled={not has_answer} on.click={session.erase_last()}>
+            <Icon name={icons.delete}/>"Undo"
+          </button>
+          <button
+            class.primary={has_answer}
+            aria-disabled={session.is_listening}
+            on.click={session.hand_in()}
+          >
+            if has_answer { "Check" } else { "I lost it" }
+          </button>
+        }
+      }
+    }
+  </div>
 }
 
 view Prompt(round: Round) {
@@ -60,9 +120,7 @@ view Prompt(round: Round) {
         <p>"Hold on to all {@length} notes."</p>
       }
     </hgroup>
-    <p class="facts">
-      "{round.key.title()} · {@length} notes · {round.listens.with_noun("listen", "listens")}"
-    </p>
+    <Facts round={round}/>
   </header>
 }
 

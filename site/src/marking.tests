@@ -1,0 +1,91 @@
+import test_tabs { BrowserTab, css, open_tab, wait }
+import ./listener {
+  FakeSpeaker, check, last_sound, next_tune, shrunk, spell, start_where, start_with_a_fifth,
+  take_down, write,
+}
+import ./speaker { Speaker }
+
+with test_tabs, Speaker = FakeSpeaker {}
+
+fn beads(tab: BrowserTab, mark: Str) -> List<Text> { tab.texts(css(".bead[data-mark={mark}]")) }
+
+test "what was sounded is what's marked right" {
+  tab = open_tab("/")
+  tune = start_where(tab, _ => true)
+  check(tab, tune)
+  expect tab.is_visible("Every note right")
+  expect beads(tab, "right") == spell(tune) and tab.count(css(".band")) == 0
+}
+
+test "a shrunk leap that's carried on is one hearing mistake" {
+  tab = open_tab("/")
+  tune = start_with_a_fifth(tab)
+  answer = shrunk(tune)
+  check(tab, answer)
+  expect tab.is_visible("1 hearing mistake")
+  expect tab.has_text(
+    css(".stage header"),
+    "1 of 4 notes on pitch, and 2 more with the right leap.",
+  )
+  expect tab.texts(css(".findings h3")) == ["Leap too small"]
+  expect tab.has_text(css(".findings"), "You wrote a 4th up. The next 2 notes are off pitch only")
+  expect beads(tab, "wrong") == spell(answer[1..2]) and beads(tab, "carried") == spell(answer[2..])
+  expect tab.texts(css(".ring text")) == spell(tune[1..])
+  expect tab.count(css(".answer-link[data-mark=wrong]")) == 1
+  expect tab.count(css(".answer-link[data-mark=right]")) == 2
+
+  tab.click("Compare mistake 1")
+  pitches = last_sound().map(beat => beat[0])
+  expect pitches.size == 4 and pitches[0] == pitches[2]
+  expect pitches[1] - pitches[0] == 7 and pitches[3] - pitches[2] is 5 | 6
+}
+
+test "a dropped note leaves a gap in its own column, and the later notes right" {
+  tab = open_tab("/")
+  tune = start_where(tab, tune => tune[1] != tune[3] and tune[0] != tune[2])
+  check(tab, [tune[0], tune[2], tune[3]])
+  expect tab.is_visible("1 memory slip")
+  expect tab.texts(css(".findings h3")) == ["Dropped note"]
+  expect beads(tab, "right") == spell([tune[0], tune[2], tune[3]])
+  expect tab.attribute(css(".band circle"), "cx") == "37.50%"
+  for (x, note) in [("12.50%", tune[0]), ("62.50%", tune[2]), ("87.50%", tune[3])] {
+    rung = tab.attribute(css(".rung-name", text: spell([note])[0]), "y")
+    expect tab.attribute(css(".bead circle[cx='{x}']"), "cy") == rung
+  }
+}
+
+test "two notes missing from the middle are a forgotten middle" {
+  tab = open_tab("/")
+  tune = start_where(tab, tune => Set.of(tune).size == 4)
+  check(tab, [tune[0], tune[3]])
+  expect tab.texts(css(".findings h3")) == ["Forgotten middle"]
+}
+
+test "giving up shows the tune" {
+  tab = open_tab("/")
+  tune = start_where(tab, _ => true)
+  tab.click("I lost it")
+  expect tab.texts(css(".findings h3")) == ["Forgotten tune"]
+  expect tab.texts(css(".ring text")) == spell(tune)
+}
+
+test "once an answer is marked, the bars and replays no longer change it" {
+  tab = open_tab("/")
+  tune = start_where(tab, _ => true)
+  check(tab, tune)
+  tab.click("Hear the tune")
+  write(tab, [3])
+  expect last_sound().size == 1 and beads(tab, "right") == spell(tune)
+  expect tab.texts(css(".facts"))[0].ends_with("1 listen")
+}
+
+test "a double click on Check doesn't skip the marking" {
+  tab = open_tab("/")
+  write(tab, start_where(tab, _ => true))
+  tab.click("Check")
+  wait(100ms)
+  tab.click("Next tune")
+  expect tab.is_visible("Every note right")
+  wait(1s)
+  expect next_tune(tab).size == 4 and tab.count(css(".bead")) == 0
+}

@@ -1,0 +1,105 @@
+// Draws an answer over its tune, column by column as they were aligned.
+import ../player
+import ../rules/alignment { Column }
+import ../rules/diagnosis { Diagnosis, Mistake }
+import ../rules/scale { Names, Note }
+import ../rules/score { Voice }
+import ./ladder { Bead, Ladder, Link, Point, across, percent, place }
+
+// A note of the tune or of the answer, with the column that it's in.
+data Spot { at: Point, note: Note, column: Column }
+
+fn spots(columns: [Column], voice: Voice) -> List<Spot> {
+  var found = List<Spot>()
+  for i, column in columns {
+    note = (if voice == :played { column.played } else { column.written }) else continue
+    found.push(Spot { at: place(i, columns.size, note), note, column })
+  }
+
+  found
+}
+
+fn spell(voice: [Spot], names: Names) -> Text {
+  if voice.is_empty() { "nothing" } else { voice.map(spot => names.of(spot.note)).join(" ") }
+}
+
+pub view Comparison(found: Diagnosis, names: Names) {
+  live tune = spots(found.columns, :played)
+  live answer = spots(found.columns, :written)
+
+  <div class="board">
+    <Ladder
+      names={names}
+      label="The tune was {spell(@tune, names)}. You wrote {spell(@answer, names)}."
+    >
+      for i, mistake in found.mistakes key i {
+        <Band mistake={mistake} number={i + 1} count={found.columns.size}/>
+      }
+      for i in 1..@tune.size {
+        <Link class="tune-link" from={@tune[i - 1].at} to={@tune[i].at}/>
+      }
+      for i in 1..@answer.size {
+        <Link
+          class="answer-link"
+          data-mark={link_mark(@answer[i].column)}
+          from={@answer[i - 1].at}
+          to={@answer[i].at}
+        />
+      }
+      for i, spot in @tune key i {
+        <Ring spot={spot} names={names} is_lit={player.played == i}/>
+      }
+      for i, spot in @answer key i {
+        <Bead
+          class="note"
+          data-mark={spot.column.mark.name}
+          at={spot.at}
+          name={names.of(spot.note)}
+          is_lit={player.written == i}
+        />
+      }
+    </Ladder>
+    <Legend/>
+  </div>
+}
+
+// The line into a note is colored by its leap, so a carried note has a right line.
+fn link_mark(column: Column) -> Text {
+  if column.leap is some(leap) and leap.written == leap.played { return "right" }
+  if column.mark == :wrong { "wrong" } else { "unjudged" }
+}
+
+view Band(mistake: Mistake, number: Int, count: Int) {
+  live middle = percent(across(F64(mistake.start + mistake.end) / 2.0, count))
+
+  <g class="band" data-cause={mistake.kind.cause.name}>
+    <rect
+      x={percent(across(F64(mistake.start) + 0.06, count))}
+      width={percent(across(F64(mistake.end - mistake.start) - 0.12, count))}
+      height="100%"
+      rx="10"
+    />
+    <circle cx={@middle} cy="6.5%" r="10"/>
+    <text x={@middle} y="6.5%">"{number}"</text>
+  </g>
+}
+
+// A note that was played. A right answer's bead sits inside it, and has the name.
+view Ring(spot: Spot, names: Names, is_lit: Bool) {
+  <g class="ring" class.lit={is_lit}>
+    <circle cx={percent(spot.at.x)} cy={percent(spot.at.y)} r="16"/>
+    if spot.column.mark != :right {
+      <text x={percent(spot.at.x)} y={percent(spot.at.y)}>{names.of(spot.note)}</text>
+    }
+  </g>
+}
+
+view Legend() {
+  <ul class="legend" aria-label="Legend">
+    <li data-mark="played">"The tune"</li>
+    <li data-mark="right">"Right"</li>
+    <li data-mark="carried">"Right leap, off pitch"</li>
+    <li data-mark="wrong">"Wrong"</li>
+    <li data-mark="extra">"Extra"</li>
+  </ul>
+}
