@@ -6,6 +6,10 @@
   --radius: 10px;
   --font-heading: "Iowan Old Style", "Palatino Linotype", Palatino, Georgia, serif;
 
+  /* Hearing is coral and memory is violet, all through the page. */
+  --hearing: light-dark(#c8452f, #ff8f7d);
+  --memory: light-dark(#6b46c8, #cdb0ff);
+
   /* The stage is dark in both themes. */
   --stage: #191a33;
   --stage-line: #34365e;

@@ -2,12 +2,11 @@
 import random
 import ./player
 import ./rules/diagnosis { Mistake }
-import ./rules/progress { Progress }
 import ./rules/round { Round }
 import ./rules/scale { Key, Names, Note }
 import ./rules/score { Tempo }
+import ./saved
 
-pub var progress = Progress {}
 pub var current: Round? = none
 
 // The notes can't be written while the tune is sounding, or it wouldn't be held in memory at all.
@@ -28,7 +27,7 @@ pub live marking = if @current is some(round) and round.is_handed_in {
 pub fn start_tune() {
   if @is_writing or hand_in.running { return }
   var rng = random.new(Random.below(1 << 48))
-  tune = @progress.next_tune(none, edit rng)
+  tune = saved.progress.next_tune(none, edit rng)
   @current = Round(tune, Key.all[rng.below(Key.all.size)])
   present(score.cadence(@key) + [score.rest(700ms)])
 }
@@ -79,7 +78,7 @@ pub action hand_in() {
   skip if running
 
   if @is_listening { return }
-  if edit @current is some(round) and round.hand_in() is some(attempt) { @progress.record(attempt) }
+  if edit @current is some(round) and round.hand_in() is some(attempt) { saved.record(attempt) }
 
   // "Next tune" appears where "Check" was, and the second half of a double click mustn't press it.
   await sleep(400ms)

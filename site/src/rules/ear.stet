@@ -22,6 +22,12 @@ pub fn Ear.trouble(self, leap: Leap) -> Trouble { @records.get(leap)?.trouble el
 // How the leap was written the last few times, oldest first.
 pub fn Ear.recent(self, leap: Leap) -> List<Written> { @records.get(leap)?.recent else [] }
 
+// What the leap has most often been mistaken for. A tie goes to the latest.
+pub fn Ear.usual_miss(self, leap: Leap) -> Written? {
+  misses = @recent(leap).filter(written => written != leap).reversed()
+  misses.min_by(written => -misses.count(other => other == written))
+}
+
 // The troublesome leaps, worst first.
 pub fn Ear.troubles(self) -> List<Leap> {
   scale.leaps.filter(leap => @trouble(leap) > 0).sorted_by(leap => -@trouble(leap))

@@ -32,6 +32,12 @@ test "trouble has a ceiling, and only the latest hearings are kept" {
   expect ear.recent(4) == [2, 2, 2, 2, 2, 2, 2, 2, 2, 2, 2, 3]
 }
 
+test "the usual miss is the commonest one, or else the latest" {
+  expect ear_after([(4, 4), (4, 4), (4, 4), (4, 3), (4, 3), (4, 2)]).usual_miss(4) == 3
+  expect ear_after([(4, 3), (4, 2)]).usual_miss(4) == 2
+  expect ear_after([(4, 4)]).usual_miss(4) is none
+}
+
 test "troublesome leaps are drawn in proportion to their trouble" {
   drawn = draws(ear_after([(4, 3), (4, 3), (-2, -3)]), 0)
   expect drawn.all(leap => leap is 4 | -2)

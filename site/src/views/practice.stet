@@ -4,11 +4,13 @@ import ../player
 import ../rules/diagnosis { Diagnosis }
 import ../rules/round { Round }
 import ../rules/wording
+import ../saved
 import ../session
 import ./comparison { Comparison }
 import ./findings { Findings }
 import ./keyboard { Keyboard }
 import ./ladder { Draft }
+import ./standing { EarPanel, MemoryPanel }
 
 pub view Practice() {
   <div class="practice">
@@ -20,6 +22,8 @@ pub view Practice() {
           <Findings found={found} names={session.names} on.compare={session.compare(value)}/>
         </section>
       }
+      <MemoryPanel memory={saved.progress.memory}/>
+      <EarPanel ear={saved.progress.ear}/>
     </aside>
   </div>
 }

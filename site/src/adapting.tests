@@ -1,0 +1,78 @@
+import test_tabs { BrowserTab, css, open_tab, wait }
+import ./listener { FakeSpeaker, check, next_tune, shrunk, start_where, start_with_a_fifth, write }
+import ./speaker { Speaker }
+
+with test_tabs, Speaker = FakeSpeaker {}
+
+fn memory(tab: BrowserTab) -> List<Text> { tab.texts(css(".memory strong")) }
+
+fn has_a_fifth_up(tune: [Int]) -> Bool {
+  any i in 1..tune.size { tune[i] - tune[i - 1] == 4 }
+}
+
+test "a shrunk leap is listed, and the next tunes are composed around it until it clears" {
+  tab = open_tab("/")
+  check(tab, shrunk(start_with_a_fifth(tab)))
+  expect tab.texts(css(".ear li strong")) == ["5th up"]
+  expect tab.texts(css(".ear li small")) == ["written as a 4th up"]
+  expect tab.count(css(".ear .filled")) == 3
+
+  tune = next_tune(tab)
+  expect has_a_fifth_up(tune)
+  check(tab, tune)
+  expect tab.has_text(css(".stage header"), "It was composed around a 5th up.")
+  expect tab.count(css(".ear .filled")) == 2
+
+  for _ in 0..3 { check(tab, next_tune(tab)) }
+  expect tab.count(css(".ear li")) == 0
+}
+
+test "tunes grow in spite of a misheard leap, and shrink after a dropped note" {
+  tab = open_tab("/")
+  check(tab, shrunk(start_with_a_fifth(tab)))
+  expect memory(tab) == ["4 notes"] and tab.has_text(css(".memory"), "Keep one more tune in mind")
+  check(tab, next_tune(tab))
+  expect memory(tab) == ["5 notes"] and tab.count(css(".memory .filled")) == 5
+
+  longer = next_tune(tab)
+  expect longer.size == 5
+  check(tab, longer[1..])
+  expect memory(tab) == ["4 notes"] and next_tune(tab).size == 4
+}
+
+test "a tune that took three listens doesn't count toward a longer one" {
+  tab = open_tab("/")
+  tune = start_where(tab, _ => true)
+  for _ in 0..2 {
+    tab.click("Hear the tune")
+    wait(5s)
+  }
+
+  check(tab, tune)
+  expect tab.has_text(css(".memory"), "Keep two tunes in mind")
+}
+
+test "progress outlasts a reload" {
+  tab = open_tab("/")
+  check(tab, shrunk(start_with_a_fifth(tab)))
+  tab.reload()
+  expect tab.texts(css(".ear li strong")) == ["5th up"]
+  expect has_a_fifth_up(start_where(tab, _ => true))
+}
+
+test "two tabs that are both in the middle of a tune both count" {
+  (first, second) = (open_tab("/"), open_tab("/"))
+  write(first, start_where(first, _ => true))
+  write(second, start_where(second, _ => true))
+  first.click("Check")
+  second.click("Check")
+  wait(1s)
+  expect memory(first) == ["5 notes"] and memory(second) == ["5 notes"]
+}
+
+test "saved progress that makes no sense is set aside" {
+  tab = open_tab("/")
+  tab.store(:local, "play-back-the-tune.progress", `{"progress":{"memory":{"length":400}}}`)
+  tab.reload()
+  expect start_where(tab, _ => true).size == 4
+}
