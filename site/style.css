@@ -7,8 +7,11 @@
   --font-heading: "Iowan Old Style", "Palatino Linotype", Palatino, Georgia, serif;
 
   /* Hearing is coral and memory is violet, all through the page. */
-  --hearing: light-dark(#c8452f, #ff8f7d);
-  --memory: light-dark(#6b46c8, #cdb0ff);
+  --hearing: #c8452f;
+  --memory: #6b46c8;
+  --right: #14764c;
+  --paper: #f6f2ea;
+  --panel: #fffdf8;
 
   /* The stage is dark in both themes. */
   --stage: #191a33;
@@ -17,7 +20,11 @@
   --stage-muted: #b4b5d6;
 }
 
-html, body { background: light-dark(#f6f2ea, #0f0f1a) }
+@media (prefers-color-scheme: dark) {
+  :root { --hearing: #ff8f7d; --memory: #cdb0ff; --right: #7fe0b4; --paper: #0f0f1a; --panel: #1a1a28 }
+}
+
+html, body { background: var(--paper) }
 
 h2 { font-family: var(--font-heading) }
 
@@ -32,6 +39,10 @@ h2 { font-family: var(--font-heading) }
 /* This holds a ladder and any legend, and keeps one height so that the bars below never move. */
 .board { display: flex; flex-direction: column; gap: 0.6rem; height: clamp(18rem, 100dvh - 25.5rem, 26rem) }
 
+@media (max-width: 40rem) {
+  .board { height: 18.5rem }
+}
+
 .panel {
   display: grid;
   grid-template-columns: minmax(0, 1fr);
@@ -40,7 +51,7 @@ h2 { font-family: var(--font-heading) }
   padding: 1.1rem 1.2rem;
   border: 1px solid var(--border);
   border-radius: 16px;
-  background: light-dark(#fffdf8, #1a1a28);
+  background: var(--panel);
 }
 
 .panel h2 { margin: 0; font-size: 1.15rem }

@@ -71,3 +71,21 @@ test "an answer can run two notes over, and no more" {
   expect tab.texts(css(".bead")) == ["do", "re", "mi", "fa", "sol", "la"]
   expect tab.is_visible("There's no room for more. Undo a note, or check your answer.")
 }
+
+test "the first screen marks four examples as their captions say" {
+  tab = open_tab("/")
+  expect tab.has_text(css(".stage header"), "Six of these notes are off pitch")
+  expect tab.count(css(".bead")) - tab.count(css(".bead[data-mark=right]")) == 6
+  for (example, finding) in [
+    ("Wrong way", "Wrong direction"),
+    ("Dropped note", "Dropped note"),
+    ("Lost middle", "Forgotten middle"),
+    ("Shrunk leap", "Leap too small"),
+  ] {
+    tab.click(example)
+    expect tab.texts(css(".findings h3")) == [finding]
+  }
+
+  expect last_sound().map(beat => beat[0])
+    == [60, 69, 67, 64, 65, 62, 64, 60, 67, 65, 62, 64, 60, 62]
+}

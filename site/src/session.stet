@@ -1,13 +1,15 @@
 // The tune in hand, and what the listener can do with it.
 import random
 import ./player
-import ./rules/diagnosis { Mistake }
+import ./rules/diagnosis { Diagnosis, Mistake }
+import ./rules/examples { Example }
 import ./rules/round { Round }
 import ./rules/scale { Key, Names, Note }
 import ./rules/score { Tempo }
 import ./saved
 
 pub var current: Round? = none
+pub var example = Example.shrunk
 
 // The notes can't be written while the tune is sounding, or it wouldn't be held in memory at all.
 pub var is_listening = false
@@ -18,10 +20,18 @@ pub live key = @current?.key else Key.c
 pub live names = Names { naming: :syllables, key: @key }
 pub live is_writing = @current is some(round) and not round.is_handed_in
 
-pub live marking = if @current is some(round) and round.is_handed_in {
-  some(round.attempt().diagnose())
-} else {
-  none
+// What the stage shows marked, which is an example until the first tune.
+pub live marking: Diagnosis? = match @current {
+  none => @example.diagnose()
+  some(round) if round.is_handed_in => round.attempt().diagnose()
+  else => none
+}
+
+pub fn show_example(example: Example) {
+  @example = example
+  tune = score.phrase(@key, tempo, :played, examples.tune)
+  answer = score.phrase(@key, tempo, :written, example.answer())
+  player.play(tune + [score.rest(700ms)] + answer)
 }
 
 pub fn start_tune() {

@@ -22,4 +22,4 @@ li p { grid-column: 2 / -1; margin: 0; font-size: 0.9rem }
 
 .all-right { display: flex; align-items: center; gap: 0.5rem; margin: 0 }
 
-.all-right :global(svg) { flex: none; color: light-dark(#14764c, #7fe0b4) }
+.all-right :global(svg) { flex: none; color: var(--right) }

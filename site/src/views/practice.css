@@ -26,22 +26,8 @@ header p { margin: 0; color: var(--stage-muted) }
 
 .facts { padding-top: 0.45rem; font-size: 0.85rem; white-space: nowrap }
 
-.controls { display: flex; flex-wrap: wrap; gap: 0.5rem; margin-top: 0.25rem }
-
-.replays { display: flex; gap: 0.5rem; margin-inline-end: auto }
-
-.controls button { min-height: 2.75rem; color: inherit; background: #ffffff12; border-color: #ffffff1f }
-
-.controls button:hover { background: #ffffff24 }
-
-.controls .primary { min-width: 9rem; font-weight: 600; color: var(--stage); background: var(--stage-text) }
-
-.controls .primary:hover { background: white }
-
 @media (max-width: 40rem) {
   header { flex-direction: column-reverse; justify-content: flex-end; gap: 0; min-height: 6.2rem }
   header h2 { font-size: 1.35rem }
   .facts { padding: 0 }
-  .replays { width: 100% }
-  .controls button { flex: 1 }
 }

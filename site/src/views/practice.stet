@@ -1,5 +1,4 @@
 // The stage, where a tune is heard and written down.
-import icons { Icon }
 import ../player
 import ../rules/diagnosis { Diagnosis }
 import ../rules/round { Round }
@@ -7,6 +6,7 @@ import ../rules/wording
 import ../saved
 import ../session
 import ./comparison { Comparison }
+import ./controls { Controls }
 import ./findings { Findings }
 import ./keyboard { Keyboard }
 import ./ladder { Draft }
@@ -18,7 +18,9 @@ pub view Practice() {
     <aside>
       if session.marking is some(found) {
         <section class="panel">
-          <h2>"What happened"</h2>
+          <h2>
+            if session.current is none { "In this example" } else { "What happened" }
+          </h2>
           <Findings found={found} names={session.names} on.compare={session.compare(value)}/>
         </section>
       }
@@ -33,7 +35,8 @@ view Stage() {
     match (session.current, session.marking) {
       (some(round), some(found)) => <Marked round={round} found={found}/>
       (some(round), none) => <Writing round={round}/>
-      else => {}
+      (none, some(found)) => <Welcome found={found}/>
+      (none, none) => {}
     }
     <Keyboard
       names={session.names}
@@ -48,6 +51,16 @@ view Stage() {
     }
     <Controls/>
   </section>
+}
+
+view Welcome(found: Diagnosis) {
+  <header>
+    <hgroup>
+      <h2>"Hear a tune, then play it back"</h2>
+      <p role="status">"Here's an example. {session.example.moral}"</p>
+    </hgroup>
+  </header>
+  <Comparison found={found} names={session.names}/>
 }
 
 view Marked(round: Round, found: Diagnosis) {
@@ -76,36 +89,6 @@ view Facts(round: Round) {
   live listens = round.listens.with_noun("listen", "listens")
 
   <p class="facts">"{round.key.title()} · {round.tune.notes.size} notes · {@listens}"</p>
-}
-
-view Controls() {
-  <div class="controls">
-    match session.current {
-      none => <button class="primary" on.click={session.start_tune()}>
-        <Icon name={icons.play}/>"Start"
-      </button>
-      some(round) => {
-        has_answer = not round.answer.is_empty()
-        <Replays has_answer={has_answer}/>
-        if round.is_handed_in {
-          <button class="primary" on.click={session.start_tune()}>
-            "Next tune"<Icon name={icons.arrow_right}/>
-          </button>
-        } else {
-          <button disabled={not has_answer} on.click={session.erase_last()}>
-            <Icon name={icons.delete}/>"Undo"
-          </button>
-          <button
-            class.primary={has_answer}
-            aria-disabled={session.is_listening}
-            on.click={session.hand_in()}
-          >
-            if has_answer { "Check" } else { "I lost it" }
-          </button>
-        }
-      }
-    }
-  </div>
 }
 
 view Prompt(round: Round) {
@@ -143,30 +126,4 @@ fn advice(round: Round) -> Text {
   }
 
   "Play it back on the bars. If you've lost a part, skip it and carry on."
-}
-
-view Replays(has_answer: Bool) {
-  <div class="replays" role="group" aria-label="Listen again">
-    <button
-      aria-label="Hear the tune"
-      aria-disabled={session.is_listening}
-      on.click={session.hear_again()}
-    >
-      <Icon name={icons.rotate_ccw}/>"Tune"
-    </button>
-    <button
-      aria-label="Hear the key"
-      aria-disabled={session.is_listening}
-      on.click={session.hear_key()}
-    >
-      <Icon name={icons.house}/>"Key"
-    </button>
-    <button
-      aria-label="Hear yours"
-      aria-disabled={session.is_listening or not has_answer}
-      on.click={if has_answer { session.hear_answer() }}
-    >
-      <Icon name={icons.volume_2}/>"Yours"
-    </button>
-  </div>
 }

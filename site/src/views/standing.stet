@@ -17,7 +17,7 @@ pub view MemoryPanel(memory: Memory) {
 fn outlook(memory: Memory) -> Text {
   if memory.length == longest_melody { return "That's as long as the tunes get." }
   tunes = if memory.has_held_one { "one more tune" } else { "two tunes" }
-  "Keep {tunes} in mind, within two listens, to reach {memory.length + 1}. A misheard leap doesn't count against this."
+  "Keep {tunes} in mind, within two listens, and they'll grow. Misheard leaps don't count."
 }
 
 pub view EarPanel(ear: Ear) {
