@@ -5,7 +5,7 @@ import ./rules/diagnosis { Diagnosis, Mistake }
 import ./rules/examples { Example }
 import ./rules/round { Round }
 import ./rules/scale { Key, Names, Note }
-import ./rules/score { Tempo }
+import ./rules/score
 import ./saved
 
 pub var current: Round? = none
@@ -14,11 +14,12 @@ pub var example = Example.shrunk
 // The notes can't be written while the tune is sounding, or it wouldn't be held in memory at all.
 pub var is_listening = false
 
-const tempo = Tempo.steady
-
+live tempo = saved.settings.tempo
 pub live key = @current?.key else Key.c
-pub live names = Names { naming: :syllables, key: @key }
+pub live names = Names { naming: saved.settings.naming, key: @key }
 pub live is_writing = @current is some(round) and not round.is_handed_in
+live is_muted = @is_writing and saved.settings.writes_silently
+pub live can_hear_answer = @current?.answer is some([_, ..]) and not @is_listening and not @is_muted
 
 // What the stage shows marked, which is an example until the first tune.
 pub live marking: Diagnosis? = match @current {
@@ -29,8 +30,8 @@ pub live marking: Diagnosis? = match @current {
 
 pub fn show_example(example: Example) {
   @example = example
-  tune = score.phrase(@key, tempo, :played, examples.tune)
-  answer = score.phrase(@key, tempo, :written, example.answer())
+  tune = score.phrase(@key, @tempo, :played, examples.tune)
+  answer = score.phrase(@key, @tempo, :written, example.answer())
   player.play(tune + [score.rest(700ms)] + answer)
 }
 
@@ -52,7 +53,7 @@ action present(take lead_in: List<score.Beat>) {
   restart if running
 
   round = @current else return
-  beats = lead_in + score.phrase(round.key, tempo, :played, round.tune.notes)
+  beats = lead_in + score.phrase(round.key, @tempo, :played, round.tune.notes)
   player.play(beats)
 
   if round.is_handed_in { return }
@@ -69,15 +70,16 @@ pub fn hear_key() {
 
 pub fn hear_answer() {
   round = @current else return
-  if not @is_listening {
-    player.play(score.phrase(round.key, tempo, :written, round.answer))
+  if @can_hear_answer {
+    player.play(score.phrase(round.key, @tempo, :written, round.answer))
   }
 }
 
 pub fn press(note: Note) {
   if @is_listening { return }
   if edit @current is some(round) { round.write(note) }
-  player.play([score.single(@key, note)])
+  beat = score.single(@key, note)
+  player.play([if @is_muted { score.Beat { ..beat, pitches: [] } } else { beat }])
 }
 
 pub fn erase_last() {
@@ -96,5 +98,5 @@ pub action hand_in() {
 
 pub fn compare(mistake: Mistake) {
   found = @marking else return
-  player.play(score.contrast(@key, tempo, found, mistake))
+  player.play(score.contrast(@key, @tempo, found, mistake))
 }

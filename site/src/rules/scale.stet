@@ -40,7 +40,11 @@ pub table Key | do_pitch: Int | letters: Str {
 
 pub fn Key.pitch(self, note: Note) -> Int { @do_pitch + semitones_above_do(note) }
 
-pub type Naming = syllables | numbers | letters
+pub table Naming | label: Str {
+  syllables      | "do re mi"
+  numbers        | "1 2 3"
+  letters        | "C D E, in the tune's key"
+}
 
 // Calls the notes by name, in one key and one style.
 pub data Names { naming: Naming, key: Key }

@@ -24,7 +24,7 @@ view WelcomeControls() {
 view RoundControls(round: Round) {
   live has_answer = not round.answer.is_empty()
 
-  <Replays has_answer={@has_answer}/>
+  <Replays/>
   if round.is_handed_in {
     <button class="primary" on.click={session.start_tune()}>
       "Next tune"<Icon name={icons.arrow_right}/>
@@ -44,7 +44,7 @@ view RoundControls(round: Round) {
   }
 }
 
-view Replays(has_answer: Bool) {
+view Replays() {
   <div class="group" role="group" aria-label="Listen again">
     <button
       aria-label="Hear the tune"
@@ -62,8 +62,8 @@ view Replays(has_answer: Bool) {
     </button>
     <button
       aria-label="Hear yours"
-      aria-disabled={session.is_listening or not has_answer}
-      on.click={if has_answer { session.hear_answer() }}
+      aria-disabled={not session.can_hear_answer}
+      on.click={session.hear_answer()}
     >
       <Icon name={icons.volume_2}/>"Yours"
     </button>

@@ -1,0 +1,48 @@
+import test_tabs { BrowserTab, css, open_tab, role }
+import ./listener { FakeSpeaker, check, last_sound, start_where, write }
+import ./speaker { Speaker }
+
+with test_tabs, Speaker = FakeSpeaker {}
+
+fn set(tab: BrowserTab, field: Str, choice: Str) {
+  tab.click("Settings")
+  tab.type(field, choice)
+  tab.click("Done")
+}
+
+test "letters follow the key of the tune, and the choice is remembered" {
+  tab = open_tab("/")
+  set(tab, "Note names", "C D E, in the tune's key")
+  tab.reload()
+  expect tab.texts(css(".bar .name")) == ["C", "D", "E", "F", "G", "A", "B", "C′"]
+  _ = start_where(tab, _ => last_sound()[4] == [62])
+  expect tab.texts(css(".bar .name")) == ["D", "E", "F♯", "G", "A", "B", "C♯", "D′"]
+  expect tab.texts(css(".facts"))[0].starts_with("D major")
+}
+
+test "the tempo sets how long each note of the tune lasts" {
+  tab = open_tab("/")
+  set(tab, "Tempo", "Slow")
+  tab.click("Start")
+  expect Speaker.play.calls.last()?.args.beats.last()?.length == 900ms
+}
+
+test "silent bars make no sound until the answer is checked" {
+  tab = open_tab("/")
+  tab.click("Settings")
+  tab.click(role(:switch))
+  tab.click("Done")
+  tune = start_where(tab, _ => true)
+  write(tab, tune[..2])
+  expect last_sound() == [] and tab.count(css(".bead")) == 2 and tab.is_disabled("Hear yours")
+  check(tab, tune[2..])
+  tab.click("Hear yours")
+  expect last_sound().size == 4
+}
+
+test "a browser that can't make sound says so" {
+  tab = open_tab("/")
+  Speaker.play.answer_next(false)
+  tab.click("Start")
+  expect tab.is_visible("This browser can't make sound, so there's nothing to hear.")
+}
