@@ -45,6 +45,7 @@ pub fn start_tune() {
 
 pub fn hear_again() {
   if @is_listening { return }
+  if @current is none { return show_example(@example) }
   if edit @current is some(round) { round.count_listen() }
   present([])
 }
@@ -94,6 +95,12 @@ pub action hand_in() {
 
   // "Next tune" appears where "Check" was, and the second half of a double click mustn't press it.
   await sleep(400ms)
+}
+
+// Takes the next step, but never gives up on a tune by itself.
+pub fn advance() {
+  if not @is_writing { return start_tune() }
+  if @current?.answer is some([_, ..]) { hand_in() }
 }
 
 pub fn compare(mistake: Mistake) {

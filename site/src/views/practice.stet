@@ -31,7 +31,15 @@ pub view Practice() {
 }
 
 view Stage() {
-  <section class="stage dark" aria-label="Stage">
+  // A click leaves the focus on the stage and not on a button, so that Enter still checks the
+  // answer.
+  <section
+    id="stage"
+    class="stage dark"
+    aria-label="Stage"
+    tabindex="-1"
+    on.mousedown.prevent={Window.focus("stage")}
+  >
     match (session.current, session.marking) {
       (some(round), some(found)) => <Marked round={round} found={found}/>
       (some(round), none) => <Writing round={round}/>

@@ -1,0 +1,3 @@
+.hearing { color: var(--hearing) }
+
+.memory { color: var(--memory) }
