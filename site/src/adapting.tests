@@ -52,6 +52,21 @@ test "a tune that took three listens doesn't count toward a longer one" {
   expect tab.has_text(css(".memory"), "Keep two tunes in mind")
 }
 
+test "a leap that the listener chooses is used until she hands the choice back" {
+  tab = open_tab("/")
+  check(tab, shrunk(start_with_a_fifth(tab)))
+  tab.type("Compose the next tunes around", "octave down")
+  for _ in 0..3 {
+    tune = next_tune(tab)
+    expect any i in 1..tune.size { tune[i - 1] == 7 and tune[i] == 0 }
+    tab.click("I lost it")
+    wait(1s)
+  }
+
+  tab.type("Compose the next tunes around", "Whatever I need")
+  expect has_a_fifth_up(next_tune(tab))
+}
+
 test "progress outlasts a reload" {
   tab = open_tab("/")
   check(tab, shrunk(start_with_a_fifth(tab)))

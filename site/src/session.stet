@@ -4,11 +4,14 @@ import ./player
 import ./rules/diagnosis { Diagnosis, Mistake }
 import ./rules/examples { Example }
 import ./rules/round { Round }
-import ./rules/scale { Key, Names, Note }
+import ./rules/scale { Key, Leap, Names, Note }
 import ./rules/score
 import ./saved
 
 pub var current: Round? = none
+
+// A leap that the listener has asked to practice, in place of the page's own choice.
+pub var chosen_leap: Leap? = none
 pub var example = Example.shrunk
 
 // The notes can't be written while the tune is sounding, or it wouldn't be held in memory at all.
@@ -35,10 +38,12 @@ pub fn show_example(example: Example) {
   player.play(tune + [score.rest(700ms)] + answer)
 }
 
+pub fn choose_leap(leap: Leap?) { @chosen_leap = leap }
+
 pub fn start_tune() {
   if @is_writing or hand_in.running { return }
   var rng = random.new(Random.below(1 << 48))
-  tune = saved.progress.next_tune(none, edit rng)
+  tune = saved.progress.next_tune(@chosen_leap, edit rng)
   @current = Round(tune, Key.all[rng.below(Key.all.size)])
   present(score.cadence(@key) + [score.rest(700ms)])
 }

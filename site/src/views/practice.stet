@@ -25,7 +25,11 @@ pub view Practice() {
         </section>
       }
       <MemoryPanel memory={saved.progress.memory}/>
-      <EarPanel ear={saved.progress.ear}/>
+      <EarPanel
+        ear={saved.progress.ear}
+        chosen={session.chosen_leap}
+        on.choose={session.choose_leap(value)}
+      />
     </aside>
   </div>
 }

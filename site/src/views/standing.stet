@@ -1,7 +1,7 @@
 // The two things that shape the next tune: the listener's memory, and her troublesome leaps.
 import ../rules/ear { Ear, most_trouble }
 import ../rules/memory { Memory }
-import ../rules/scale { longest_melody }
+import ../rules/scale { Leap, longest_melody }
 import ../rules/wording
 
 const troubles_shown = 4
@@ -20,7 +20,7 @@ fn outlook(memory: Memory) -> Text {
   "Keep {tunes} in mind, within two listens, and they'll grow. Misheard leaps don't count."
 }
 
-pub view EarPanel(ear: Ear) {
+pub view EarPanel(ear: Ear, chosen: Leap?, on.choose: Leap?) {
   live troubles = ear.troubles()
 
   <section class="panel ear">
@@ -43,9 +43,20 @@ pub view EarPanel(ear: Ear) {
       </ul>
       <p class="muted">
         if @troubles.size > troubles_shown { "And {@troubles.size - troubles_shown} more. " }
-        "New tunes feature these. Each right hearing clears a dot."
+        if chosen is none { "New tunes feature these. " }
+        "Each right hearing clears a dot."
       </p>
     }
+    <label>
+      "Compose the next tunes around"
+      // No leap is 0, so that stands for leaving it to the page.
+      <select value={Int(chosen else 0)} on.change={on.choose(Leap.of(value))}>
+        <option value="0">"Whatever I need"</option>
+        for leap in scale.leaps.reversed() {
+          <option value="{leap}">{wording.leap_name(leap)}</option>
+        }
+      </select>
+    </label>
   </section>
 }
 
