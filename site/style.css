@@ -36,6 +36,16 @@ h2 { font-family: var(--font-heading) }
 
 .masthead h1 svg { color: var(--primary-text) }
 
+.masthead [role="tablist"] { margin: 0 }
+
+[role="tabpanel"] { margin: 0; padding: 0 }
+
+@media (max-width: 40rem) {
+  .masthead { gap: 0; padding-block: 0.4rem 0.6rem }
+  .masthead [role="tablist"] { order: 1; width: 100% }
+  .masthead [role="tab"] { flex: 1; justify-content: center }
+}
+
 /* This holds a ladder and any legend, and keeps one height so that the bars below never move. */
 .board { display: flex; flex-direction: column; gap: 0.6rem; height: clamp(18rem, 100dvh - 25.5rem, 26rem) }
 

@@ -1,22 +1,40 @@
 // A melody ear trainer. The rules are in rules/, and the drawings in views/.
 import icons { Icon }
+import widgets/tabs
 import widgets/tooltips
 import ./keys
+import ./saved
 import ./speaker { Speaker, WebAudio }
 import ./views/help { HelpDialog }
+import ./views/overview { Overview }
 import ./views/practice { Practice }
 import ./views/settings { SettingsDialog }
 
 with Speaker = WebAudio {}
 
+table Screen | label: Str {
+  practice   | "Practice"
+  progress   | "Progress"
+}
+
 type Popup = help | settings
 
 view Page() {
+  var screen = Screen.practice
   var popup: Popup? = none
 
-  <div class="page" on.keydown={keys.handle(event)}>
+  <div class="page" on.keydown={if @screen == :practice { keys.handle(event) }}>
     <header class="masthead">
       <h1><Icon name={icons.ear}/>"Play Back the Tune"</h1>
+      <tabs.Tabs
+        id="screens"
+        aria-label="Screens"
+        items={Screen.all}
+        selected={@screen}
+        on.select={@screen = value}
+      >
+        view label(screen) { {screen.label} }
+      </tabs.Tabs>
       <button
         class="ghost icon"
         aria-label="How it works"
@@ -34,7 +52,14 @@ view Page() {
         <Icon name={icons.sliders_horizontal}/>
       </button>
     </header>
-    <main><Practice/></main>
+    <main>
+      <tabs.Panel id="screens">
+        match @screen {
+          :practice => <Practice/>
+          :progress => <Overview progress={saved.progress}/>
+        }
+      </tabs.Panel>
+    </main>
     match @popup {
       some(:help) => <HelpDialog on.close={@popup = none}/>
       some(:settings) => <SettingsDialog on.close={@popup = none}/>

@@ -1,6 +1,11 @@
 // Lets a page test hear what the page plays.
-import test_tabs { BrowserTab, wait }
+import json
+import test_tabs { BrowserTab, open_tab, wait }
+import ./rules/notation
+import ./rules/progress { Answer, Attempt, Melody, Progress }
+import ./rules/scale
 import ./rules/score { Beat }
+import ./saved
 import ./speaker { Speaker }
 
 pub data FakeSpeaker { can_play: Bool = true }
@@ -64,3 +69,23 @@ pub fn start_with_a_fifth(tab: BrowserTab) -> List<Int> {
 }
 
 pub fn shrunk(tune: [Int]) -> List<Int> { [tune[0], tune[1] - 1, tune[2] - 1, tune[3] - 1] }
+
+// Opens the page for someone who has given these answers. Each is a tune and an answer, in digits.
+pub fn open_after(answers: [(Str, Str)]) -> BrowserTab {
+  var progress = Progress {}
+  for (melody, answer) in answers {
+    tune = notation.notes(melody)
+    leap = scale.Leap(tune[1] - tune[0])
+    progress.record(Attempt {
+      melody: Melody(tune),
+      leap,
+      answer: Answer(notation.notes(answer)),
+      listens: 1,
+    })
+  }
+
+  tab = open_tab("/")
+  tab.store(:local, "play-back-the-tune.progress", json.encode(saved.Saved { progress }))
+  tab.click("Progress")
+  tab
+}

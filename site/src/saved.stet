@@ -5,8 +5,8 @@ import ./rules/progress { Attempt, Progress }
 import ./rules/scale { Naming }
 import ./rules/score { Tempo }
 
-data Saved { progress: Progress = Progress {} }
-Saved is Json
+pub data Saved { progress: Progress = Progress {} }
+pub Saved is Json
 
 pub data Settings {
   naming: Naming = :syllables,

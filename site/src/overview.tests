@@ -1,0 +1,62 @@
+import test_tabs { css, open_tab, wait }
+import ./listener { FakeSpeaker, open_after, start_where, write }
+import ./speaker { Speaker }
+
+with test_tabs, Speaker = FakeSpeaker {}
+
+// These are right, shrunk, shrunk again, and short of a note.
+const answers: List<(Str, Str)> = [
+  ("154", "154"), ("2654", "2543"), ("26543", "25432"), ("135864", "15864"),
+]
+
+test "with no tunes written, the screen says what to do" {
+  tab = open_tab("/")
+  tab.click("Progress")
+  expect tab.is_visible("Nothing to show yet")
+}
+
+test "the figures add up, and a tune that slipped isn't the longest held" {
+  tab = open_after(answers)
+  expect tab.texts(css(".figures dd")) == ["4", "1 of 4", "5 notes", "1"]
+  expect tab.texts(css(".kind-chart li")) == ["Leap too small 2", "Dropped note 1"]
+}
+
+test "someone who has held nothing has no longest tune" {
+  expect open_after([("154", "")]).texts(css(".figures dd")) == ["1", "0 of 1", "None yet", "0"]
+}
+
+test "the length chart has a bar for each tune, and marks the slip" {
+  tab = open_after(answers)
+  expect tab.texts(css(".length-chart li")) == ["3", "4", "5", "6"]
+  expect tab.count(css(".slipped")) == 1
+  expect tab.attribute(css(".slipped"), "aria-label") == "Tune 4: 6 notes, slipped"
+  expect tab.attribute(css(".slipped"), "style")?.contains("50%") == true
+}
+
+test "the length chart shows the latest forty" {
+  tab = open_after(List.filled(42, ("154", "154")))
+  expect tab.count(css(".length-chart li")) == 40
+  expect tab.attribute(css(".length-chart li:first-child"), "aria-label") == "Tune 3: 3 notes, held"
+}
+
+test "a shrunk leap's dot is in the column of what was played, level with what was written" {
+  tab = open_after(answers)
+  shrunk = css(".dot:not(.right)")
+  right = css(".dot[aria-label='5th up, written right 1 time']")
+  expect tab.attribute(shrunk, "aria-label") == "5th up, written as a 4th up 2 times"
+  expect tab.attribute(shrunk, "cx") == "75.00%" and tab.attribute(right, "cx") == "75.00%"
+  expect tab.attribute(shrunk, "cy") == tab.attribute(css(".axis", text: "4th ↑"), "y")
+  expect tab.attribute(right, "cy") == tab.attribute(css(".axis", text: "5th ↑"), "y")
+  expect tab.attribute(right, "cy") == tab.attribute(css(".true-size[x='72.60%']"), "y")
+}
+
+test "a half-written answer waits while the other screen is open" {
+  tab = open_tab("/")
+  _ = start_where(tab, _ => true)
+  write(tab, [0, 4])
+  tab.click("Progress")
+  tab.press("3")
+  wait(1s)
+  tab.click("Practice")
+  expect tab.texts(css(".bead")) == ["do", "sol"]
+}

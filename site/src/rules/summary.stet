@@ -1,0 +1,38 @@
+// The figures that the progress screen shows.
+import ./diagnosis { Kind }
+import ./ear { Ear }
+import ./progress { Entry }
+import ./scale { Leap }
+
+pub fn has_slipped(entry: Entry) -> Bool { entry.mistakes.any(kind => kind.cause == :memory) }
+
+pub fn perfect_count(history: [Entry]) -> Int { history.count(entry => entry.mistakes.is_empty()) }
+
+// The longest tune that was written without a slip of memory.
+pub fn longest_held(history: [Entry]) -> Int? {
+  history.filter(entry => not has_slipped(entry)).map(entry => Int(entry.attempt.melody.size)).max()
+}
+
+pub data KindCount { key kind: Kind, count: Int }
+
+// The kinds of mistake that have been made, commonest first.
+pub fn kind_counts(history: [Entry]) -> List<KindCount> {
+  mistakes = history.flat_map(entry => entry.mistakes)
+  counts = Kind.all.map(kind => KindCount { kind, count: mistakes.count(other => other == kind) })
+  counts.filter(row => row.count > 0).sorted_by(row => -row.count)
+}
+
+// How many times, lately, one leap was written as another or as itself.
+pub data Confusion { played: Leap, written: Int, count: Int }
+
+pub fn confusions(ear: Ear) -> List<Confusion> {
+  var found = List<Confusion>()
+  for played in scale.leaps {
+    recent = ear.recent(played)
+    for written in Set.of(recent) {
+      found.push(Confusion { played, written, count: recent.count(other => other == written) })
+    }
+  }
+
+  found
+}

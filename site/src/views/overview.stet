@@ -1,0 +1,57 @@
+// The progress screen.
+import ../rules/progress { Progress }
+import ../rules/summary
+import ./charts { KindChart, LeapChart, LengthChart }
+
+pub view Overview(progress: Progress) {
+  if progress.history.is_empty() {
+    <section class="panel empty">
+      <h2>"Nothing to show yet"</h2>
+      <p>"Write down a tune or two, and this will show how you hear each leap."</p>
+    </section>
+  } else {
+    <div class="overview">
+      <Figures progress={progress}/>
+      <section class="panel leaps">
+        <h2>"How you hear each leap"</h2>
+        <p class="muted">
+          "Each bar is a leap that was played, and its dots are what you've lately written for it. A dot inside the bar is a leap that you shrank."
+        </p>
+        <LeapChart ear={progress.ear}/>
+      </section>
+      <section class="panel">
+        <h2>"How much you can hold"</h2>
+        <p class="muted">"The notes in each recent tune. Violet marks a memory slip."</p>
+        <LengthChart history={progress.history}/>
+      </section>
+      <Mistakes progress={progress}/>
+    </div>
+  }
+}
+
+view Figures(progress: Progress) {
+  live history = progress.history
+  live longest = summary.longest_held(@history).map(size => "{size} notes") else "None yet"
+
+  <dl class="panel figures">
+    <div><dt>"Tunes written"</dt><dd>"{progress.tunes_done()}"</dd></div>
+    <div>
+      <dt>"Every note right"</dt><dd>"{summary.perfect_count(@history)} of {@history.size}"</dd>
+    </div>
+    <div><dt>"Longest held"</dt><dd>{@longest}</dd></div>
+    <div><dt>"Tricky leaps"</dt><dd>"{progress.ear.troubles().size}"</dd></div>
+  </dl>
+}
+
+view Mistakes(progress: Progress) {
+  live rows = summary.kind_counts(progress.history)
+
+  <section class="panel">
+    <h2>"Your mistakes, by kind"</h2>
+    if @rows.is_empty() {
+      <p class="muted">"You haven't made any."</p>
+    } else {
+      <KindChart rows={@rows}/>
+    }
+  </section>
+}
