@@ -1,5 +1,5 @@
-import test_tabs { css, open_tab, wait }
-import ./listener { FakeSpeaker, open_after, start_where, write }
+import test_tabs { css, open_tab, role, wait }
+import ./listener { FakeSpeaker, check, last_sound, open_after, start_where, write }
 import ./speaker { Speaker }
 
 with test_tabs, Speaker = FakeSpeaker {}
@@ -59,4 +59,38 @@ test "a half-written answer waits while the other screen is open" {
   wait(1s)
   tab.click("Practice")
   expect tab.texts(css(".bead")) == ["do", "sol"]
+}
+
+test "the table lists the tunes, newest first" {
+  tab = open_after(answers)
+  expect tab.texts(css("tbody tr")) == [
+    "Tune 4 3rd up 6 1 Dropped note",
+    "Tune 3 5th up 5 1 Leap too small",
+    "Tune 2 5th up 4 1 Leap too small",
+    "Tune 1 5th up 3 1 Every note right",
+  ]
+}
+
+test "a past tune opens with its own marking" {
+  tab = open_after(answers)
+  tab.click("Tune 2")
+  expect tab.is_visible("Tune 2: 1 hearing mistake")
+  expect tab.texts(css("dialog .bead")) == ["re", "sol", "fa", "mi"]
+  tab.click("Compare mistake 1")
+  expect last_sound() == [[62], [69], [62], [67]]
+  tab.click("Hear yours")
+  expect last_sound() == [[62], [67], [65], [64]]
+  tab.click("Done")
+  expect not tab.is_visible(role(:dialog)) and last_sound() == []
+}
+
+test "a past tune is played in the key that it was heard in" {
+  tab = open_tab("/")
+  tune = start_where(tab, _ => last_sound()[4] != [60])
+  heard = last_sound()[5..].map(beat => beat[0])
+  check(tab, tune)
+  tab.click("Progress")
+  tab.click("Tune 1")
+  tab.click("Hear the tune")
+  expect last_sound().map(beat => beat[0]) == heard
 }

@@ -5,7 +5,7 @@ import ./composer { Tune }
 import ./diagnosis { Diagnosis, Kind }
 import ./ear { Ear }
 import ./memory { Memory }
-import ./scale { Leap, Note, longest_melody, shortest_melody }
+import ./scale { Key, Leap, Note, longest_melody, shortest_melody }
 
 pub const attempts_kept = 200
 
@@ -15,7 +15,7 @@ pub const spare_notes = 2
 pub type Melody = List<Note> where shortest_melody <= it.size <= longest_melody
 pub type Answer = List<Note> where it.size <= longest_melody + spare_notes
 
-pub data Attempt { melody: Melody, leap: Leap, answer: Answer, listens: Int }
+pub data Attempt { melody: Melody, leap: Leap, answer: Answer, listens: Int, key: Key = :c }
 
 pub fn Attempt.diagnose(self) -> Diagnosis { diagnosis.diagnose(@melody, @answer) }
 

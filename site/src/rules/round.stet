@@ -43,5 +43,6 @@ pub fn Round.attempt(self) -> Attempt {
     leap: @tune.leap,
     answer: Answer(@answer),
     listens: @listens,
+    key: @key,
   }
 }

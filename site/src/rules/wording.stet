@@ -1,6 +1,6 @@
 // Puts a diagnosis into words.
 import ./alignment { Column }
-import ./diagnosis { Diagnosis, Mistake }
+import ./diagnosis { Diagnosis, Kind, Mistake }
 import ./scale { Names }
 
 pub table interval(size: Int) -> Str {
@@ -34,6 +34,18 @@ pub fn verdict(found: Diagnosis) -> Text {
     (0, _) => memory
     else => "{hearing} and {memory}"
   }
+}
+
+// Such as "Leap too small ×2, Dropped note".
+pub fn list_kinds(kinds: [Kind]) -> Text {
+  if kinds.is_empty() { return "Every note right" }
+  var parts = List<Text>()
+  for kind in Set.of(kinds) {
+    count = kinds.count(other => other == kind)
+    parts.push(if count == 1 { kind.label } else { "{kind.label} ×{count}" })
+  }
+
+  parts.join(", ")
 }
 
 pub fn tally(found: Diagnosis) -> Text {

@@ -11,6 +11,7 @@ fn explained(melody: Str, answer: Str) -> Text {
 }
 
 expect a_leap(4) == "a 5th up" and a_leap(-7) == "an octave down" and a_leap(-1) == "a 2nd down"
+expect list_kinds([:shrunk, :dropped_note, :shrunk]) == "Leap too small ×2, Dropped note"
 
 test "the verdict counts hearing and memory apart" {
   expect verdict(diagnose(notes("135"), notes("135"))) == "Every note right"

@@ -2,6 +2,8 @@
 
 .leaps { grid-row: span 2 }
 
+.tunes { grid-column: 1 / -1 }
+
 dl.figures { grid-column: 1 / -1; grid-template-columns: repeat(4, 1fr); margin: 0 }
 
 dt { font-size: 0.85rem; font-weight: 400; color: var(--muted-foreground) }

@@ -2,6 +2,7 @@
 import ../rules/progress { Progress }
 import ../rules/summary
 import ./charts { KindChart, LeapChart, LengthChart }
+import ./history { History }
 
 pub view Overview(progress: Progress) {
   if progress.history.is_empty() {
@@ -25,6 +26,10 @@ pub view Overview(progress: Progress) {
         <LengthChart history={progress.history}/>
       </section>
       <Mistakes progress={progress}/>
+      <section class="panel tunes">
+        <h2>"Your tunes"</h2>
+        <History history={progress.history}/>
+      </section>
     </div>
   }
 }

@@ -1,0 +1,88 @@
+// The table of past tunes, any of which can be opened again.
+import fields
+import icons { Icon }
+import extra/data_table
+import widgets/dialog
+import ../player
+import ../rules/progress { Attempt, Entry }
+import ../rules/scale { Names }
+import ../rules/score { Voice }
+import ../rules/wording
+import ../saved
+import ./comparison { Comparison }
+import ./findings { Findings }
+
+data Row { number: Int, notes: Int, leap: Text, listens: Int, result: Text }
+Row is fields.Fields
+
+fn row_of(entry: Entry) -> Row {
+  Attempt { melody, leap, listens, .. } = entry.attempt
+  result = wording.list_kinds(entry.mistakes)
+  Row { number: entry.number, notes: melody.size, leap: wording.leap_name(leap), listens, result }
+}
+
+pub view History(history: List<Entry>) {
+  var opened: Entry? = none
+
+  live rows = history.reversed().map(row_of)
+  live columns = [
+    data_table.column("number", "Tune"),
+    data_table.column("leap", "Composed around"),
+    data_table.column("notes", "Notes"),
+    data_table.column("listens", "Listens"),
+    data_table.column("result", "Result"),
+  ]
+  live table = data_table.table(@rows, row => "{row.number}", @columns)
+
+  fn open(number: Int) {
+    @opened = history.first_where(entry => entry.number == number)
+  }
+
+  fn close() {
+    @opened = none
+    player.play([])
+  }
+
+  <data_table.Table table={@table} label="Your tunes">
+    view cell(row, field) {
+      if field == "number" {
+        <button class="link" on.click={open(row.number)}>"Tune {row.number}"</button>
+      } else {
+        "{@table.cell_text(row, field)}"
+      }
+    }
+  </data_table.Table>
+  if @table.page_count > 1 { <data_table.Footer table={@table}/> }
+  if @opened is some(entry) { <Review entry={entry} on.close={close()}/> }
+}
+
+view Review(entry: Entry, on.close) {
+  live found = entry.attempt.diagnose()
+  live key = entry.attempt.key
+  live tempo = saved.settings.tempo
+  live names = Names { naming: saved.settings.naming, key: @key }
+
+  fn hear(voice: Voice) {
+    notes = if voice == :played { entry.attempt.melody[..] } else { entry.attempt.answer[..] }
+    player.play(score.phrase(@key, @tempo, voice, notes))
+  }
+
+  <dialog.Dialog class="review" aria-label="Tune {entry.number}" on.close={on.close()}>
+    <div class="stack">
+      <h2>"Tune {entry.number}: {wording.verdict(@found)}"</h2>
+      <div class="backdrop dark"><Comparison found={@found} names={@names}/></div>
+      <Findings
+        found={@found}
+        names={@names}
+        on.compare={player.play(score.contrast(@key, @tempo, @found, value))}
+      />
+    </div>
+    <footer>
+      <button on.click={hear(:played)}><Icon name={icons.volume_2}/>"Hear the tune"</button>
+      <button disabled={entry.attempt.answer.is_empty()} on.click={hear(:written)}>
+        <Icon name={icons.volume_2}/>"Hear yours"
+      </button>
+      <button class="primary" autofocus on.click={on.close()}>"Done"</button>
+    </footer>
+  </dialog.Dialog>
+}
