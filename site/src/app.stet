@@ -1,5 +1,6 @@
 // A melody ear trainer. The rules are in rules/, and the drawings in views/.
 import icons { Icon }
+import widgets/dialog
 import widgets/tabs
 import widgets/tooltips
 import ./keys
@@ -11,6 +12,8 @@ import ./views/practice { Practice }
 import ./views/settings { SettingsDialog }
 
 with Speaker = WebAudio {}
+
+claim before saved.erase_progress() { dialog.confirm returned true }
 
 table Screen | label: Str {
   practice   | "Practice"
@@ -65,6 +68,7 @@ view Page() {
       some(:settings) => <SettingsDialog on.close={@popup = none}/>
       none => {}
     }
+    <dialog.ConfirmDialog/>
     <tooltips.Tooltips/>
   </div>
 }

@@ -94,3 +94,33 @@ test "a past tune is played in the key that it was heard in" {
   tab.click("Hear the tune")
   expect last_sound().map(beat => beat[0]) == heard
 }
+
+test "the download has a row for each tune" {
+  tab = open_after([("154", "154"), ("2687535", "257424"), ("318", "")])
+  tab.click("Download CSV")
+  expect tab.downloads()[0].text().lines() == [
+    "tune,key,composed_around,length,listens,played,written,hearing_mistakes,memory_slips,mistakes",
+    "1,c,5th up,3,1,1 5 4,1 5 4,0,0,",
+    "2,c,5th up,7,1,2 6 8 7 5 3 5,2 5 7 4 2 4,1,1,shrunk dropped_note",
+    "3,c,3rd down,3,1,3 1 8,,0,1,lost_tune",
+  ]
+}
+
+test "starting over asks first, and then erases the progress and the tune in hand" {
+  tab = open_after(answers)
+  tab.click("Start over")
+  tab.click("Cancel")
+  expect tab.count(css("tbody tr")) == 4
+
+  tab.click("Practice")
+  tab.click("Start")
+  tab.click("Progress")
+  tab.click("Start over")
+  tab.click("Erase")
+  expect tab.is_visible("Nothing to show yet")
+  tab.click("Practice")
+  expect tab.is_enabled("Start") and tab.is_enabled("sol") and tab.count(css(".ear li")) == 0
+  tab.reload()
+  tab.click("Progress")
+  expect tab.is_visible("Nothing to show yet")
+}

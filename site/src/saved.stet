@@ -22,9 +22,11 @@ live progress_slot = storage.slot("play-back-the-tune.progress", Saved {})
 pub live settings = @settings_slot.value
 pub live progress = @progress_slot.value.progress
 
-pub fn choose(take settings: Settings) { @settings_slot.set(settings) }
+pub fn choose(settings: Settings) { @settings_slot.set(settings) }
 
 // This changes the newest saved value, so that two tabs can't overwrite each other's tunes.
 pub fn record(attempt: Attempt) {
   @progress_slot.change(saved => saved.progress.record(attempt))
 }
+
+pub fn erase_progress() { @progress_slot.set(Saved {}) }

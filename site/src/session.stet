@@ -1,5 +1,6 @@
 // The tune in hand, and what the listener can do with it.
 import random
+import widgets/dialog
 import ./player
 import ./rules/diagnosis { Diagnosis, Mistake }
 import ./rules/examples { Example }
@@ -111,4 +112,24 @@ pub fn advance() {
 pub fn compare(mistake: Mistake) {
   found = @marking else return
   player.play(score.contrast(@key, @tempo, found, mistake))
+}
+
+// Clears the way for the next volunteer, or for a fresh start.
+pub action start_over() {
+  skip if running
+
+  detail = "This erases your tunes, your tricky leaps and your length from this browser."
+  if not await dialog.confirm(
+    "Start over?",
+    detail: detail,
+    accept: "Erase",
+    is_destructive: true,
+  ) {
+    return
+  }
+
+  saved.erase_progress()
+  present.stop()
+  player.play([])
+  (@current, @chosen_leap, @is_listening) = (none, none, false)
 }

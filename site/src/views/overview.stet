@@ -1,6 +1,10 @@
 // The progress screen.
+import browser
+import icons { Icon }
 import ../rules/progress { Progress }
+import ../rules/spreadsheet
 import ../rules/summary
+import ../session
 import ./charts { KindChart, LeapChart, LengthChart }
 import ./history { History }
 
@@ -27,7 +31,18 @@ pub view Overview(progress: Progress) {
       </section>
       <Mistakes progress={progress}/>
       <section class="panel tunes">
-        <h2>"Your tunes"</h2>
+        <header>
+          <h2>"Your tunes"</h2>
+          <button
+            on.click={Files.download(File([spreadsheet.write(progress.history)], "tunes.csv"))}
+          >
+            <Icon name={icons.download}/>"Download CSV"
+          </button>
+          <button class="ghost" on.click={session.start_over()}>"Start over"</button>
+        </header>
+        if progress.tunes_done() > progress.history.size {
+          <p class="muted">"Only the latest {progress.history.size} are kept."</p>
+        }
         <History history={progress.history}/>
       </section>
     </div>

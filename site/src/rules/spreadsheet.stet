@@ -1,0 +1,35 @@
+// Writes the history as CSV, with a row for each tune. Notes count from 1, as they do on the bars.
+import csv
+import ./progress { Attempt, Entry }
+import ./scale { Note }
+import ./wording
+
+const header: List<Text> = [
+  "tune", "key", "composed_around", "length", "listens", "played", "written", "hearing_mistakes",
+  "memory_slips", "mistakes",
+]
+
+pub fn write(history: [Entry]) -> Text {
+  var sheet = csv.Writer.for_people(',')
+  sheet.write_row(header)
+  for entry in history { sheet.write_row(cells(entry)) }
+  sheet.take_text()
+}
+
+fn cells(entry: Entry) -> List<Text> {
+  Attempt { melody, leap, answer, listens, key } = entry.attempt
+  [
+    "{entry.number}",
+    key.name,
+    wording.leap_name(leap),
+    "{melody.size}",
+    "{listens}",
+    digits(melody),
+    digits(answer),
+    "{entry.mistakes.count(kind => kind.cause == :hearing)}",
+    "{entry.mistakes.count(kind => kind.cause == :memory)}",
+    entry.mistakes.map(kind => kind.name).join(" "),
+  ]
+}
+
+fn digits(notes: [Note]) -> Text { notes.map(note => "{note + 1}").join(" ") }
