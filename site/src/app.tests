@@ -1,5 +1,5 @@
 import test_tabs { css, open_tab, wait }
-import ./listener { FakeSpeaker, last_sound, spell, take_down, write }
+import ./listener { FakeSpeaker, last_sound, open_after, spell, take_down, write }
 import ./speaker { Speaker }
 
 with test_tabs, Speaker = FakeSpeaker {}
@@ -88,4 +88,28 @@ test "the first screen marks four examples as their captions say" {
 
   expect last_sound().map(beat => beat[0])
     == [60, 69, 67, 64, 65, 62, 64, 60, 67, 65, 62, 64, 60, 62]
+}
+
+test "every screen fits a small phone, and the bars stay put when an answer is marked" {
+  tab = open_after([("135864213531", "12475311"), ("2654", "2543")])
+  tab.resize(340, 700)
+  expect not tab.overflows_horizontally(css("html"))
+  tab.click("Practice")
+  expect not tab.overflows_horizontally(css("html"))
+  tab.resize(1280, 800)
+  tab.click("Start")
+  write(tab, take_down())
+  before = tab.bounding_box(css(".keyboard"))
+  tab.click("Check")
+  expect tab.bounding_box(css(".keyboard")) == before
+}
+
+test "random clicks, keys and reloads never break the page" {
+  set_time_limit(120s)
+  tab = open_after([("2654", "2543")])
+  tab.click("Practice")
+  tab.click("Start")
+  wait(10s)
+  tab.run_random_steps(80)
+  expect tab.count(css("h1")) == 1
 }

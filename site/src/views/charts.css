@@ -23,7 +23,9 @@ ol, ul, li { margin: 0; padding: 0; list-style: none }
   flex: 1;
   max-width: 1.8rem;
   border-radius: 4px 4px 0 0;
-  font-size: 0.65rem;
+  font-size: 0.6rem;
+  letter-spacing: -0.08em;
+  line-height: 1.8;
   text-align: center;
   background: color-mix(in srgb, var(--right) 28%, transparent);
 }

@@ -54,6 +54,8 @@ text { dominant-baseline: central; text-anchor: middle; font-size: 11.5px }
 .legend li[data-mark="played"]::before { border: 1.5px solid var(--stage-text) }
 
 @media (max-width: 40rem) {
+  .legend { gap: 0 0.55rem; font-size: 0.7rem }
+  .legend li { gap: 0.2rem }
   .ring circle { r: 13px }
   .ring text { font-size: 10px }
 }

@@ -2,7 +2,7 @@
 
 .leaps { grid-row: span 2 }
 
-.tunes { grid-column: 1 / -1 }
+.tunes { --background: var(--panel); grid-column: 1 / -1 }
 
 header { display: flex; flex-wrap: wrap; align-items: center; gap: 0.5rem }
 

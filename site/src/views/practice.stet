@@ -1,6 +1,5 @@
 // The stage, where a tune is heard and written down.
 import ../player
-import ../rules/diagnosis { Diagnosis }
 import ../rules/round { Round }
 import ../rules/wording
 import ../saved
@@ -44,12 +43,12 @@ view Stage() {
     tabindex="-1"
     on.mousedown.prevent={Window.focus("stage")}
   >
-    match (session.current, session.marking) {
-      (some(round), some(found)) => <Marked round={round} found={found}/>
-      (some(round), none) => <Writing round={round}/>
-      (none, some(found)) => <Welcome found={found}/>
-      (none, none) => {}
-    }
+    <header>
+      // This element stays for the whole visit, so that a screen reader announces each change.
+      <hgroup role="status"><Heading/></hgroup>
+      if session.current is some(round) { <Facts round={round}/> }
+    </header>
+    <Board/>
     <Keyboard
       names={session.names}
       lit={player.pressed}
@@ -65,36 +64,18 @@ view Stage() {
   </section>
 }
 
-view Welcome(found: Diagnosis) {
-  <header>
-    <hgroup>
-      <h2>"Hear a tune, then play it back"</h2>
-      <p role="status">"Here's an example. {session.example.moral}"</p>
-    </hgroup>
-  </header>
-  <Comparison found={found} names={session.names}/>
-}
-
-view Marked(round: Round, found: Diagnosis) {
-  <header>
-    <hgroup role="status">
-      <h2>{wording.verdict(found)}</h2>
-      <p>"{wording.tally(found)} It was composed around {wording.a_leap(round.tune.leap)}."</p>
-    </hgroup>
-    <Facts round={round}/>
-  </header>
-  <Comparison found={found} names={session.names}/>
-}
-
-view Writing(round: Round) {
-  <Prompt round={round}/>
-  <Draft
-    answer={round.answer}
-    length={round.tune.notes.size}
-    names={session.names}
-    played={player.played}
-    written={player.written}
-  />
+view Board() {
+  if session.marking is some(found) {
+    <Comparison found={found} names={session.names}/>
+  } else if session.current is some(round) {
+    <Draft
+      answer={round.answer}
+      length={round.tune.notes.size}
+      names={session.names}
+      played={player.played}
+      written={player.written}
+    />
+  }
 }
 
 view Facts(round: Round) {
@@ -103,24 +84,31 @@ view Facts(round: Round) {
   <p class="facts">"{round.key.title()} · {round.tune.notes.size} notes · {@listens}"</p>
 }
 
-view Prompt(round: Round) {
-  live length = round.tune.notes.size
+view Heading() {
+  match (session.current, session.marking) {
+    (none, _) => {
+      <h2>"Hear a tune, then play it back"</h2>
+      <p>"Here's an example. {session.example.moral}"</p>
+    }
+    (some(round), none) => <Prompt round={round}/>
+    (some(round), some(found)) => {
+      <h2>{wording.verdict(found)}</h2>
+      <p>"{wording.tally(found)} It was composed around {wording.a_leap(round.tune.leap)}."</p>
+    }
+  }
+}
 
-  <header>
-    <hgroup role="status">
-      if not session.is_listening {
-        <h2>"Your turn"</h2>
-        <p>{advice(round)}</p>
-      } else if player.played is none {
-        <h2>"Here's the key"</h2>
-        <p>"It ends on {session.names.of(0)}, the lowest bar."</p>
-      } else {
-        <h2>"Listen"</h2>
-        <p>"Hold on to all {@length} notes."</p>
-      }
-    </hgroup>
-    <Facts round={round}/>
-  </header>
+view Prompt(round: Round) {
+  if not session.is_listening {
+    <h2>"Your turn"</h2>
+    <p>{advice(round)}</p>
+  } else if player.played is none {
+    <h2>"Here's the key"</h2>
+    <p>"It ends on {session.names.of(0)}, the lowest bar."</p>
+  } else {
+    <h2>"Listen"</h2>
+    <p>"Hold on to all {round.tune.notes.size} notes."</p>
+  }
 }
 
 fn advice(round: Round) -> Text {

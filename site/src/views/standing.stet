@@ -17,7 +17,7 @@ pub view MemoryPanel(memory: Memory) {
 fn outlook(memory: Memory) -> Text {
   if memory.length == longest_melody { return "That's as long as the tunes get." }
   tunes = if memory.has_held_one { "one more tune" } else { "two tunes" }
-  "Keep {tunes} in mind, within two listens, and they'll grow. Misheard leaps don't count."
+  "Keep {tunes} in mind, within two listens, for longer ones. A misheard leap won't hold you back."
 }
 
 pub view EarPanel(ear: Ear, chosen: Leap?, on.choose: Leap?) {
