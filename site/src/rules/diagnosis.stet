@@ -43,14 +43,10 @@ pub fn kind_of(leap: Hearing) -> Kind? {
 
 fn is_faulty(column: Column) -> Bool { column.mark is :wrong | :dropped | :extra }
 
-// A lone right pitch between two faults is likely to be luck, so it doesn't end their run.
+// One sound note between two faults is likely to be luck, so it doesn't end their run.
 fn is_in_run(columns: [Column], at: Int) -> Bool {
-  is_faulty(columns[at]) or (0 < at < columns.size - 1 and is_lucky(columns[at - 1..at + 2]))
-}
-
-fn is_lucky(three: [Column]) -> Bool {
-  [before, column, after] = three else return false
-  is_faulty(before) and column.mark == :right and is_faulty(after)
+  is_faulty(columns[at])
+    or (0 < at < columns.size - 1 and is_faulty(columns[at - 1]) and is_faulty(columns[at + 1]))
 }
 
 // Each run of faulty columns is explained as a whole.

@@ -1,3 +1,5 @@
+import random
+import ./composer
 import ./notation { notes }
 import ./scale { Note }
 
@@ -44,6 +46,22 @@ test "a string of wrong notes is one forgotten stretch, and says nothing about t
 
 test "one lucky guess doesn't split a forgotten stretch" {
   expect found("13564721", "134") == "lost_ending 2..8"
+}
+
+test "a middle of four wild guesses is nearly always put down to memory" {
+  var rng = random.new(1), caught = 0
+  for _ in 0..500 {
+    tune = composer.compose(scale.leaps[rng.below(14)], 8, edit rng).notes
+    var answer = copy tune
+    for i in 2..6 { answer[i] = Note((tune[i] + rng.between(1, 7)) % 8) }
+    if diagnose(tune, answer).count(:memory) > 0 { caught += 1 }
+  }
+
+  expect caught >= 425
+}
+
+test "two wrong leaps with a right leap between them are two hearing mistakes" {
+  expect found("26543", "25454") == "shrunk 1..2, wrong_direction 3..4"
 }
 
 test "two slips with a right note between them stay two slips" {
