@@ -1,4 +1,4 @@
-import test_tabs { css, open_tab, wait }
+import test_tabs { BrowserTab, css, open_tab, wait }
 import ./listener { FakeSpeaker, last_sound, open_after, spell, take_down, write }
 import ./speaker { Speaker }
 
@@ -112,4 +112,40 @@ test "random clicks, keys and reloads never break the page" {
   wait(10s)
   tab.run_random_steps(80)
   expect tab.count(css("h1")) == 1
+}
+
+fn rung(tab: BrowserTab, name: Str) -> Text {
+  tab.attribute(css(".rung-name", text: name), "y") else panic("there's no such rung")
+}
+
+test "a written note sits on its own rung, and higher notes are higher up" {
+  tab = open_tab("/")
+  tab.click("Start")
+  _ = take_down()
+  write(tab, [1, 5])
+  expect tab.attribute(css(".bead circle[cx='12.50%']"), "cy") == rung(tab, "re")
+  expect tab.attribute(css(".bead circle[cx='37.50%']"), "cy") == rung(tab, "la")
+  expect (rung(tab, "do"), rung(tab, "do′")) == ("93.00%", "19.50%")
+}
+
+test "the lines join each note to the next, and the answer's line spans a gap" {
+  tab = open_tab("/")
+  tab.click("Lost middle")
+
+  // The tune is do la sol mi fa re mi, in seven columns, and the answer is do la re mi.
+  tune_link = css(".tune-link[x1='35.71%'][x2='50.00%']")
+  expect tab.attribute(tune_link, "y1") == rung(tab, "sol")
+    and tab.attribute(tune_link, "y2") == rung(tab, "mi")
+  answer_link = css(".answer-link[x1='21.43%'][x2='78.57%']")
+  expect tab.attribute(answer_link, "y1") == rung(tab, "la")
+    and tab.attribute(answer_link, "y2") == rung(tab, "re")
+}
+
+test "each note lights up as it sounds, first in the tune and then in the answer" {
+  tab = open_tab("/")
+  tab.click("Compare mistake 1")
+  wait(900ms)
+  expect tab.texts(css(".ring.lit")) == ["la"] and tab.count(css(".bead.lit")) == 0
+  wait(1900ms)
+  expect tab.texts(css(".bead.lit")) == ["sol"] and tab.count(css(".ring.lit")) == 0
 }

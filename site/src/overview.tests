@@ -19,6 +19,7 @@ test "the figures add up, and a tune that slipped isn't the longest held" {
   tab = open_after(answers)
   expect tab.texts(css(".figures dd")) == ["4", "1 of 4", "5 notes", "1"]
   expect tab.texts(css(".kind-chart li")) == ["Leap too small 2", "Dropped note 1"]
+  expect tab.attribute(css("[data-cause=memory] .track span"), "style")?.contains("50%") == true
 }
 
 test "someone who has held nothing has no longest tune" {
@@ -123,4 +124,14 @@ test "starting over asks first, and then erases the progress and the tune in han
   tab.reload()
   tab.click("Progress")
   expect tab.is_visible("Nothing to show yet")
+}
+
+test "the table says how many listens a tune took" {
+  tab = open_tab("/")
+  tune = start_where(tab, _ => true)
+  tab.click("Hear the tune")
+  wait(5s)
+  check(tab, tune)
+  tab.click("Progress")
+  expect tab.texts(css("tbody tr"))[0].ends_with(" 4 2 Every note right")
 }
