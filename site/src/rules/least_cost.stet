@@ -71,12 +71,10 @@ pub proof fn cost_of_one_drop(melody: [Note], answer: [Note], at: Int, shift: In
 
   if melody.size > 0 { cost_of_one_drop(melody[1..], answer, at, shift, true) }
   if at == 0 {
-    prove answer.without(at) == answer[1..]
     if melody.size > 0 {
       cost_from_elsewhere(melody[1..], answer[1..], shift, answer[0] - melody[0], false)
     }
   } else {
-    prove answer.without(at)[1..] == answer[1..].without(at - 1)
     cost_of_one_drop(melody, answer[1..], at - 1, shift, gap)
     if melody.size > 0 {
       cost_of_one_drop(melody[1..], answer[1..], at - 1, answer[0] - melody[0], false)

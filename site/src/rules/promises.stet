@@ -27,6 +27,7 @@ pub proof fn one_wrong_leap_is_one_mistake(melody: [Note], answer: [Note], at: I
   claim (mistakes[0].kind == :shrunk) == (played * written >= 0 and written.abs() < played.abs())
   claim (mistakes[0].kind == :stretched) == (played * written >= 0 and written.abs() > played.abs())
 
+  // Every note from the wrong leap on is off by the same amount.
   prove every i in 0..melody.size {
     answer[i] - melody[i] == (if i < at { 0 } else { written - played })
   } by {
@@ -40,7 +41,6 @@ pub proof fn one_wrong_leap_is_one_mistake(melody: [Note], answer: [Note], at: I
   prove count(columns, :dropped) == 0
     and count(columns, :extra) == 0
     and columns.size == melody.size
-  prove every i in 0..melody.size { (columns[i].mark == :wrong) == (i == at) }
   prove columns[at].leap is some(leap) and leap.played == played and leap.written == written
   prove diagnosis.is_only_fault(columns, at)
 }
@@ -88,10 +88,6 @@ pub proof fn only_the_melody_has_no_mistakes(melody: [Note], answer: [Note]) {
   spec columns = alignment.align(melody, answer)
   if answer == melody { least_cost.cost_in_parallel(melody, answer, 0, false) }
   if diagnose(melody, answer).mistakes.is_empty() {
-    prove count(columns, :dropped) == 0
-      and count(columns, :extra) == 0
-      and columns.size == melody.size
-    prove answer.size == melody.size
     prove every i in 0..melody.size { answer[i] == melody[i] } by {
       no_fault_keeps_pitch(melody, answer, columns, i)
     }
