@@ -51,7 +51,8 @@ The claims are in site/src/rules/, and those about marking are gathered in promi
   one mistake. It's a hearing mistake, in that place, and is rightly called a wrong direction, too small
   or too big.
 - If one note is left out of a right answer, that's the only mistake, and every other note is marked
-  right. Whatever else is wrong with an answer, leaving out one more note adds at most one slip.
+  right. Whatever else is wrong with an answer to a melody of up to 12 notes, leaving out one more note
+  adds at most one slip.
 - An answer has no mistakes exactly when it's the melody.
 - The alignment has every note of both, in order, and no other costs less.
 - A composed tune is on the row, has the length that was asked for, and contains its leap. Composing
@@ -62,7 +63,8 @@ The claims are in site/src/rules/, and those about marking are gathered in promi
 - A miss that's counted against a leap makes it tricky, and leaves the other leaps alone. While any leap
   is tricky, the next tune is composed around a tricky one, unless it's a fourth tune or you've chosen a
   leap. Picking out which of an answer's leaps to count is only tested.
-- A round can be handed in only once, and the page erases progress only after you confirm.
+- Handing in a round a second time gives nothing to record, and **Start over** erases your progress only
+  after you confirm.
 
 The claims about marking cover calls that return. That marking never panics is only tested.
 
