@@ -40,7 +40,35 @@ table trouble_from(miss: Kind?) -> Int {
   else          => 2
 }
 
-pub fn Ear.learn(edit self, hearing: Hearing) {
+// Learns from all the leaps of one answer. The misses go last, so that the right hearings of the
+// same leap in that answer can't take their points off again.
+pub fn Ear.learn_from(edit self, hearings: [Hearing]) {
+  // Every leap that was missed is left tricky.
+  claim every hearing in hearings {
+    every leap: Leap {
+      if is_miss_of(hearing, leap) { @trouble(leap) > 0 }
+    }
+  }
+
+  // No other leap gets any trickier.
+  claim every leap: Leap {
+    if @trouble(leap) > old @trouble(leap) { hearings.any(hearing => is_miss_of(hearing, leap)) }
+  }
+
+  for hearing in hearings {
+    if hearing.written == hearing.played { @learn(hearing) }
+  }
+
+  for hearing in hearings {
+    if hearing.written != hearing.played { @learn(hearing) }
+  }
+}
+
+pub spec fn is_miss_of(hearing: Hearing, leap: Leap) -> Bool {
+  hearing.played == leap and hearing.written != leap
+}
+
+fn Ear.learn(edit self, hearing: Hearing) {
   claim every leap: Leap {
     if leap != hearing.played { @trouble(leap) == old @trouble(leap) }
   }

@@ -38,7 +38,7 @@ pub fn Progress.record(edit self, attempt: Attempt) {
   }
 
   found = attempt.diagnose()
-  for hearing in found.hearings() { @ear.learn(hearing) }
+  @ear.learn_from(found.hearings())
   @memory = @memory.after(memory.recall_of(found.count(:memory), attempt.listens))
 
   mistakes = found.mistakes.map(mistake => mistake.kind)

@@ -39,6 +39,27 @@ test "forgetting makes no trouble for any leap" {
   expect progress.ear.troubles() == []
 }
 
+test "a missed leap is left tricky, though the same leap is heard right later in the tune" {
+  var progress = Progress {}
+  progress.record(attempt("5432", "5654"))
+  expect progress.history[0].mistakes == [:wrong_direction]
+  expect progress.ear.troubles() == [-1] and progress.ear.trouble(-1) == 2
+}
+
+test "where a miss falls among the right hearings makes no difference to the trouble" {
+  var progress = Progress {}
+  progress.record(attempt("65432", each("67654", "65654", "65454", "65434")))
+  expect progress.ear.troubles() == [-1] and progress.ear.trouble(-1) == 2
+}
+
+test "right hearings beside a miss still clear the trouble from earlier tunes" {
+  var progress = Progress {}
+  progress.record(attempt("543", "554"))
+  expect progress.ear.trouble(-1) == 3
+  progress.record(attempt("5432", "5654"))
+  expect progress.ear.trouble(-1) == 3 - 2 + 2
+}
+
 test "the history keeps the latest 200 tunes, and goes on counting" {
   var progress = Progress {}
   for _ in 0..205 { progress.record(attempt("2654", "2543")) }
