@@ -4,7 +4,13 @@
 // before it. Of all the ways to line the two up, this finds one that needs the fewest slips, and
 // among those, one with the fewest notes off pitch.
 import ./least_cost { least_cost }
-import ./scale { Note }
+import ./scale { Note, top_note }
+
+must not panic
+
+// The search recurses for each note, so it needs a limit to be sure of fitting on the stack. This
+// is far more than any tune or answer has.
+pub const most_notes = 100
 
 // A slip outweighs all the off-pitch notes that a melody can have.
 pub const slip_cost = 100
@@ -16,19 +22,36 @@ pub type Mark =
   | dropped  // It was played and not written.
   | extra    // It was written and not played.
 
+// How many notes of the melody, or of the answer, come before some point.
+pub type Position = Int where 0 <= it <= most_notes
+
+// How far one note of the row is above another.
+pub type Distance = Int where -top_note <= it <= top_note
+
 // One of the melody's leaps, beside the leap that was written for it. Either may be 0.
-pub data Hearing { played: Int, written: Int }
+pub data Hearing { played: Distance, written: Distance }
 
 // A played note over a written one, or one of them alone.
 pub data Column {
   // How many of the melody's notes come before this column.
-  position: Int,
+  position: Position,
   played: Note?,
   written: Note?,
   mark: Mark,
   // This is none unless both ends of the leap into this note were written.
   leap: Hearing?,
   follows_gap: Bool,
+}
+  where (played is none) == (mark == :extra)
+    and (written is none) == (mark == :dropped)
+    and (leap is none or is_leap_into(played, mark, leap))
+
+// A leap starts on the row, and if it's misheard, its note is either wrong or back on pitch.
+fn is_leap_into(played: Note?, mark: Mark, hearing: Hearing?) -> Bool {
+  (some(landing), some(leap)) = (played, hearing) else return false
+  0 <= landing - leap.played <= top_note
+    and mark != :dropped
+    and (mark == :right or (mark == :wrong) == (leap.written != leap.played))
 }
 
 pub fn Column.slips(self) -> Int {
@@ -50,6 +73,9 @@ pub fn Column.cost(self) -> Int {
 }
 
 pub fn align(melody: [Note], answer: [Note]) -> List<Column> {
+  proved require melody.size <= most_notes and answer.size <= most_notes
+  claim terminates
+
   // Every note that was played or written is in a column, in its order.
   claim result.filter_map(column => column.played) == melody
   claim result.filter_map(column => column.written) == answer
@@ -66,6 +92,7 @@ pub fn align(melody: [Note], answer: [Note]) -> List<Column> {
     invariant search.melody == melody
       and search.answer == answer
       and cursor.is_within(melody, answer)
+    decreases cursor.room_left()
     invariant columns.filter_map(column => column.played) == melody[..cursor.played]
     invariant columns.filter_map(column => column.written) == answer[..cursor.written]
     invariant columns.sum(column => column.cost()) + cost_from(melody, answer, cursor)
@@ -104,13 +131,13 @@ spec fn adds_up(columns: [Column], played: Int, written: Int) -> Bool {
 
 // With nothing dropped or extra, each written note is simply under the played one in its place.
 pub spec fn is_in_step(melody: [Note], answer: [Note], columns: [Column]) -> Bool {
-  columns.size <= min(melody.size, answer.size) and every i in 0..columns.size {
+  columns.size <= min(min(melody.size, answer.size), most_notes) and every i in 0..columns.size {
     columns[i] == pair(melody, answer, in_step(melody, answer, i))
   }
 }
 
 spec fn in_step(melody: [Note], answer: [Note], at: Int) -> Cursor {
-  require 0 <= at <= min(melody.size, answer.size)
+  require 0 <= at <= min(melody.size, answer.size) and at <= most_notes
 
   Cursor {
     played: at,
@@ -121,16 +148,22 @@ spec fn in_step(melody: [Note], answer: [Note], at: Int) -> Cursor {
 
 // How much of the melody and the answer has been lined up, and all that matters about how.
 data Cursor {
-  played: Int = 0,
-  written: Int = 0,
+  played: Position = 0,
+  written: Position = 0,
   // How far above the melody the answer was, at the last note that's in both.
-  shift: Int = 0,
+  shift: Distance = 0,
   follows_gap: Bool = false,
 }
 
 fn Cursor.is_within(self, melody: [Note], answer: [Note]) -> Bool {
-  0 <= @played <= melody.size and 0 <= @written <= answer.size
+  // Outside a gap, the shift leads from the last played note to a note that was written for it.
+  @played <= melody.size
+    and @written <= answer.size
+    and (@played == 0 or @follows_gap or 0 <= melody[@played - 1] + @shift <= top_note)
 }
+
+// Each column uses up some of this, which is why the search ends.
+fn Cursor.room_left(self) -> Int { 2 * most_notes - @played - @written }
 
 spec fn cost_from(melody: [Note], answer: [Note], cursor: Cursor) -> Int {
   require cursor.is_within(melody, answer)
@@ -139,6 +172,9 @@ spec fn cost_from(melody: [Note], answer: [Note], cursor: Cursor) -> Int {
 }
 
 fn Cursor.after(self, column: Column) -> Cursor {
+  require column.played is none or @played < most_notes
+  require column.written is none or @written < most_notes
+
   match (column.played, column.written) {
     (some(played), some(written)) => Cursor {
       played: @played + 1,
@@ -151,6 +187,9 @@ fn Cursor.after(self, column: Column) -> Cursor {
 }
 
 fn pair(melody: [Note], answer: [Note], cursor: Cursor) -> Column {
+  require cursor.is_within(melody, answer)
+  require cursor.played < melody.size and cursor.written < answer.size
+
   Cursor { played: position, follows_gap, .. } = cursor
   (played, written) = (melody[position], answer[cursor.written])
   shift = written - played
@@ -166,18 +205,24 @@ fn pair(melody: [Note], answer: [Note], cursor: Cursor) -> Column {
 }
 
 fn drop(melody: [Note], cursor: Cursor) -> Column {
+  require cursor.played < melody.size
+
   Cursor { played: position, follows_gap, .. } = cursor
   played = melody[position]
   Column { position, played, written: none, mark: :dropped, leap: none, follows_gap }
 }
 
 fn add(answer: [Note], cursor: Cursor) -> Column {
+  require cursor.written < answer.size
+
   Cursor { played: position, follows_gap, .. } = cursor
   written = answer[cursor.written]
   Column { position, played: none, written, mark: :extra, leap: none, follows_gap }
 }
 
 spec fn can_come_next(melody: [Note], answer: [Note], cursor: Cursor, column: Column) -> Bool {
+  require cursor.is_within(melody, answer)
+
   (has_played, has_written) = (cursor.played < melody.size, cursor.written < answer.size)
   (has_played and has_written and column == pair(melody, answer, cursor))
     or (has_played and column == drop(melody, cursor))
@@ -186,6 +231,7 @@ spec fn can_come_next(melody: [Note], answer: [Note], cursor: Cursor, column: Co
 
 // Remembers the cost of finishing from each cursor, so that none is worked out twice.
 type Search { melody: [Note], answer: [Note], known: Map<Cursor, Int> = Map() }
+  where melody.size <= most_notes and answer.size <= most_notes
   claim every cursor, cost in @known {
     cursor.is_within(@melody, @answer) and cost == cost_from(@melody, @answer, cursor)
   }
@@ -202,6 +248,7 @@ fn Search.best_column(edit self, cursor: Cursor) -> (Column, Int) {
   claim can_come_next(@melody, @answer, cursor, result.0)
   claim result.1 == cost_from(@melody, @answer, cursor)
   claim result.1 == result.0.cost() + cost_from(@melody, @answer, cursor.after(result.0))
+  decreases 3 * cursor.room_left() + 1
 
   if cursor.played == @melody.size { return @priced(cursor, add(@answer, cursor)) }
   dropping = @priced(cursor, drop(@melody, cursor))
@@ -217,10 +264,12 @@ fn cheaper(first: (Column, Int), second: (Column, Int)) -> (Column, Int) {
 }
 
 fn Search.priced(edit self, cursor: Cursor, column: Column) -> (Column, Int) {
-  proved require cursor.after(column).is_within(@melody, @answer)
+  proved require cursor.is_within(@melody, @answer)
+    and can_come_next(@melody, @answer, cursor, column)
   claim @melody == old @melody and @answer == old @answer
   claim result.0 == column
     and result.1 == column.cost() + cost_from(@melody, @answer, cursor.after(column))
+  decreases 3 * cursor.room_left()
 
   (column, column.cost() + @cost_to_finish(cursor.after(column)))
 }
@@ -229,6 +278,7 @@ fn Search.cost_to_finish(edit self, cursor: Cursor) -> Int {
   proved require cursor.is_within(@melody, @answer)
   claim @melody == old @melody and @answer == old @answer
   claim result == cost_from(@melody, @answer, cursor)
+  decreases 3 * cursor.room_left() + 2
 
   if @is_finished(cursor) { return 0 }
   if @known.get(cursor) is some(cost) { return cost }

@@ -1,5 +1,5 @@
 // Turns an alignment into named mistakes, each of which is put down to hearing or to memory.
-import ./alignment { Column, Hearing }
+import ./alignment { Column, Hearing, most_notes }
 import ./scale { Note }
 
 // This many missed notes together suggest guessing, and not mishearing.
@@ -26,6 +26,8 @@ pub data Mistake { kind: Kind, start: Int, end: Int }
 pub data Diagnosis { columns: List<Column>, mistakes: List<Mistake> }
 
 pub fn diagnose(melody: [Note], answer: [Note]) -> Diagnosis {
+  proved require melody.size <= most_notes and answer.size <= most_notes
+
   columns = alignment.align(melody, answer)
   Diagnosis { mistakes: find_mistakes(columns), columns }
 }

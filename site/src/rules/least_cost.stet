@@ -5,7 +5,7 @@ import ./scale { Note }
 
 // `shift` is how far above the melody the answer was just before this point.
 pub spec fn least_cost(melody: [Note], answer: [Note], shift: Int, follows_gap: Bool) -> Int {
-  claim result >= 0
+  claim 0 <= result <= slip_cost * melody.size + 2 * slip_cost * answer.size
   decreases melody.size + answer.size
 
   if melody.is_empty() and answer.is_empty() { return 0 }

@@ -1,5 +1,5 @@
 // What the page promises about its marking, proved for every melody and every answer.
-import ./alignment { Column, count }
+import ./alignment { Column, count, most_notes }
 import ./diagnosis { diagnose }
 import ./least_cost
 import ./scale { Note, longest_melody }
@@ -58,7 +58,7 @@ proof fn wrong_leap_shifts_the_rest(melody: [Note], answer: [Note], at: Int, lat
 
 // If a note is dropped and the rest are written, that's the only mistake, and the rest are right.
 pub proof fn one_dropped_note_is_one_mistake(melody: [Note], at: Int) {
-  require 0 <= at < melody.size
+  require 0 <= at < melody.size <= most_notes
 
   spec found = diagnose(melody, melody.without(at))
   claim found.mistakes.size == 1 and found.mistakes[0].kind == :dropped_note
@@ -71,7 +71,7 @@ pub proof fn one_dropped_note_is_one_mistake(melody: [Note], at: Int) {
 // Whatever else is wrong with an answer, leaving out one more note adds at most one slip. Each note
 // that's marked wrong is a slip, so a dropped note can't spoil the ones after it.
 pub proof fn a_dropped_note_adds_at_most_one_slip(melody: [Note], answer: [Note], at: Int) {
-  require melody.size <= longest_melody and 0 <= at < answer.size
+  require melody.size <= longest_melody and 0 <= at < answer.size <= most_notes
 
   spec whole = diagnose(melody, answer).columns
   spec shortened = diagnose(melody, answer.without(at)).columns
@@ -83,6 +83,7 @@ pub proof fn a_dropped_note_adds_at_most_one_slip(melody: [Note], answer: [Note]
 
 // A right answer is never faulted, and a wrong one is never passed.
 pub proof fn only_the_melody_has_no_mistakes(melody: [Note], answer: [Note]) {
+  require melody.size <= most_notes and answer.size <= most_notes
   claim diagnose(melody, answer).mistakes.is_empty() == (answer == melody)
 
   spec columns = alignment.align(melody, answer)

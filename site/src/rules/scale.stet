@@ -28,14 +28,14 @@ pub table semitones_above_do(note: Note) -> Int {
 }
 
 // `do_pitch` is a MIDI number, in which middle C is 60 and each semitone adds one.
-pub table Key | do_pitch: Int | letters: Str {
-  a           | 57            | "A B C♯ D E F♯ G♯ A′"
-  b_flat      | 58            | "B♭ C D E♭ F G A B♭′"
-  c           | 60            | "C D E F G A B C′"
-  d           | 62            | "D E F♯ G A B C♯ D′"
-  e_flat      | 63            | "E♭ F G A♭ B♭ C D E♭′"
-  f           | 65            | "F G A B♭ C D E F′"
-  g           | 67            | "G A B C D E F♯ G′"
+pub table Key | do_pitch: Int | letters: [Str; 8] {
+  a           | 57            | ["A", "B", "C♯", "D", "E", "F♯", "G♯", "A′"]
+  b_flat      | 58            | ["B♭", "C", "D", "E♭", "F", "G", "A", "B♭′"]
+  c           | 60            | ["C", "D", "E", "F", "G", "A", "B", "C′"]
+  d           | 62            | ["D", "E", "F♯", "G", "A", "B", "C♯", "D′"]
+  e_flat      | 63            | ["E♭", "F", "G", "A♭", "B♭", "C", "D", "E♭′"]
+  f           | 65            | ["F", "G", "A", "B♭", "C", "D", "E", "F′"]
+  g           | 67            | ["G", "A", "B", "C", "D", "E", "F♯", "G′"]
 }
 
 pub fn Key.pitch(self, note: Note) -> Int { @do_pitch + semitones_above_do(note) }
@@ -46,17 +46,17 @@ pub table Naming | label: Str {
   letters        | "C D E, in the tune's key"
 }
 
+const syllables = ["do", "re", "mi", "fa", "sol", "la", "ti", "do′"]
+
 // Calls the notes by name, in one key and one style.
 pub data Names { naming: Naming, key: Key }
 
 pub fn Names.of(self, note: Note) -> Text {
-  row = match @naming {
-    :syllables => "do re mi fa sol la ti do′"
-    :numbers => "1 2 3 4 5 6 7 8"
-    :letters => @key.letters
+  match @naming {
+    :syllables => syllables[note]
+    :numbers => "{note + 1}"
+    :letters => @key.letters[note]
   }
-
-  row.words().list()[note]
 }
 
 pub fn Key.title(self) -> Text { "{Names { naming: :letters, key: self }.of(0)} major" }
