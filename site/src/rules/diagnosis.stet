@@ -23,7 +23,37 @@ pub table Kind    | cause: Cause | label: Str {
 // It covers the columns from `start` up to, but not including, `end`.
 pub data Mistake { kind: Kind, start: Int, end: Int }
 
-pub data Diagnosis { columns: List<Column>, mistakes: List<Mistake> }
+pub type Diagnosis { pub readonly columns: List<Column>, pub readonly mistakes: List<Mistake> }
+  claim explains(@mistakes, @columns, 0, @columns.size)
+
+// The mistakes are in order, and each fault from `start` to `end` is in just one of them.
+pub spec fn explains(mistakes: [Mistake], columns: [Column], start: Int, end: Int) -> Bool {
+  require 0 <= start <= end <= columns.size
+
+  (every it in mistakes { start <= it.start < it.end <= end and fits(it, columns) })
+    and (every later in 0..mistakes.size {
+      every earlier in 0..later { mistakes[earlier].end <= mistakes[later].start }
+    })
+    and (every at in start..end {
+      if is_faulty(columns[at]) {
+        any it in mistakes { it.start <= at < it.end }
+      }
+    })
+}
+
+// Anything but a lost stretch is one faulty column, and is named for what's wrong with it.
+spec fn fits(mistake: Mistake, columns: [Column]) -> Bool {
+  require 0 <= mistake.start < mistake.end <= columns.size
+
+  column = columns[mistake.start]
+  mistake.kind.is_lost_stretch()
+    or (mistake.end == mistake.start + 1 and match mistake.kind {
+      :dropped_note => column.mark == :dropped
+      :extra_note => column.mark == :extra
+      :wrong_entry => column.mark == :wrong and column.leap is none
+      else => column.mark == :wrong and column.leap is some(leap) and kind_of(leap) == mistake.kind
+    })
+}
 
 pub fn diagnose(melody: [Note], answer: [Note]) -> Diagnosis {
   proved require melody.size <= most_notes and answer.size <= most_notes
@@ -47,12 +77,15 @@ fn is_faulty(column: Column) -> Bool { column.mark is :wrong | :dropped | :extra
 
 // One sound note between two faults is likely to be luck, so it doesn't end their run.
 fn is_in_run(columns: [Column], at: Int) -> Bool {
+  require 0 <= at < columns.size
+
   is_faulty(columns[at])
     or (0 < at < columns.size - 1 and is_faulty(columns[at - 1]) and is_faulty(columns[at + 1]))
 }
 
 // Each run of faulty columns is explained as a whole.
 fn find_mistakes(columns: [Column]) -> List<Mistake> {
+  claim explains(result, columns, 0, columns.size)
   claim result.is_empty() == not columns.any(is_faulty)
   claim every at in 0..columns.size {
     if is_only_fault(columns, at) { result == [single_mistake(columns[at], at)] }
@@ -61,6 +94,7 @@ fn find_mistakes(columns: [Column]) -> List<Mistake> {
   var mistakes = List<Mistake>(), start = 0
   for end in 0..=columns.size {
     invariant 0 <= start <= end and (end > columns.size) == (start > columns.size)
+    invariant explains(mistakes, columns, 0, min(start, columns.size))
     invariant every at in start..end { is_in_run(columns, at) }
     invariant mistakes.is_empty()
       == (every at in 0..min(start, columns.size) { not is_faulty(columns[at]) })
@@ -83,12 +117,17 @@ pub spec fn is_only_fault(columns: [Column], at: Int) -> Bool {
 }
 
 fn explain_run(columns: [Column], start: Int, end: Int) -> List<Mistake> {
+  require 0 <= start <= end <= columns.size
+  claim explains(result, columns, start, end)
+
   if is_forgotten(columns[start..end]) {
     return [Mistake { kind: lost_part(start == 0, end == columns.size), start, end }]
   }
 
   var mistakes = List<Mistake>()
   for at in start..end {
+    invariant explains(mistakes, columns, start, at)
+
     if is_faulty(columns[at]) { mistakes.push(single_mistake(columns[at], at)) }
   }
 
@@ -116,7 +155,7 @@ table lost_part(is_at_start: Bool, is_at_end: Bool) -> Kind {
   false | false => :lost_middle
 }
 
-fn single_mistake(column: Column, at: Int) -> Mistake {
+fn single_mistake(column: Column, at: Size) -> Mistake {
   kind: Kind = match column.mark {
     :dropped => :dropped_note
     :extra => :extra_note

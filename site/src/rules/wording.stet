@@ -1,7 +1,9 @@
 // Puts a diagnosis into words.
-import ./alignment { Column }
+import ./alignment { Column, Distance }
 import ./diagnosis { Diagnosis, Kind, Mistake }
 import ./scale { Names }
+
+must not panic
 
 pub table interval(size: Int) -> Str {
   1    => "2nd"
@@ -15,13 +17,13 @@ pub table interval(size: Int) -> Str {
 }
 
 // Such as "5th up".
-pub fn leap_name(leap: Int) -> Text {
+pub fn leap_name(leap: Distance) -> Text {
   if leap == 0 { return "repeated note" }
   "{interval(leap.abs())} {if leap > 0 { "up" } else { "down" }}"
 }
 
 // Such as "a 5th up".
-pub fn a_leap(leap: Int) -> Text {
+pub fn a_leap(leap: Distance) -> Text {
   "{if leap.abs() == 7 { "an" } else { "a" }} {leap_name(leap)}"
 }
 
@@ -57,6 +59,8 @@ pub fn tally(found: Diagnosis) -> Text {
 }
 
 pub fn explain(found: Diagnosis, mistake: Mistake, names: Names) -> Text {
+  proved require found.mistakes.has(mistake)
+
   column = found.columns[mistake.start]
   played = column.played.map(note => names.of(note)) else ""
   written = column.written.map(note => names.of(note)) else ""
@@ -75,13 +79,17 @@ pub fn explain(found: Diagnosis, mistake: Mistake, names: Names) -> Text {
 }
 
 fn misheard(column: Column, names: Names) -> Text {
-  (some(leap), some(landing)) = (column.leap, column.played) else panic("it has no leap")
+  proved require column.leap is not none
+
+  (some(leap), some(landing)) = (column.leap, column.played) else never
   span = "{names.of(scale.Note(landing - leap.played))} to {names.of(landing)}"
   "The tune went {a_leap(leap.played)}, from {span}. You wrote {a_leap(leap.written)}."
 }
 
 // Reassures her about the notes that a wrong one carried off with it.
 fn aftermath(found: Diagnosis, mistake: Mistake) -> Text {
+  proved require found.mistakes.has(mistake)
+
   later = found.columns[mistake.end..]
   match later.find_where(column => column.mark != :carried) else later.size {
     0 => ""
@@ -91,6 +99,8 @@ fn aftermath(found: Diagnosis, mistake: Mistake) -> Text {
 }
 
 fn forgotten(stretch: [Column], names: Names) -> Text {
+  proved require not stretch.is_empty()
+
   played = stretch.filter_map(column => column.played).map(note => names.of(note))
   first = stretch[0].position + 1
   last = first + played.size - 1
