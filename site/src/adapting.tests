@@ -1,5 +1,7 @@
 import test_tabs { BrowserTab, css, open_tab, wait }
-import ./listener { FakeSpeaker, check, next_tune, shrunk, start_where, start_with_a_fifth, write }
+import ./listener {
+  FakeSpeaker, check, next_tune, open_after, shrunk, start_where, start_with_a_fifth, write,
+}
 import ./speaker { Speaker }
 
 with test_tabs, Speaker = FakeSpeaker {}
@@ -25,6 +27,14 @@ test "a shrunk leap is listed, and the next tunes are composed around it until i
 
   for _ in 0..3 { check(tab, next_tune(tab)) }
   expect tab.count(css(".ear li")) == 0
+}
+
+test "a reversed step is listed and practiced, though the steps after it were right" {
+  tab = open_after([("5432", "5654")])
+  tab.click("Practice")
+  expect tab.texts(css(".ear li strong")) == ["2nd down"] and tab.count(css(".ear .filled")) == 2
+  check(tab, start_where(tab, _ => true))
+  expect tab.has_text(css(".stage header"), "It was composed around a 2nd down.")
 }
 
 test "tunes grow in spite of a misheard leap, and shrink after a dropped note" {

@@ -1,6 +1,6 @@
 // Turns an alignment into named mistakes, each of which is put down to hearing or to memory.
 import ./alignment { Column, Hearing, most_notes }
-import ./scale { Note }
+import ./scale { Leap, Note }
 
 // This many missed notes together suggest guessing, and not mishearing.
 const string_of_wrong_notes = 3
@@ -173,11 +173,36 @@ pub fn Diagnosis.count(self, cause: Cause) -> Int {
   @mistakes.count(mistake => mistake.kind.cause == cause)
 }
 
+// Whether one of the mistakes says that this leap went the wrong way, or was too small or too big.
+pub spec fn Diagnosis.names_as_misheard(self, leap: Leap) -> Bool {
+  any it in @mistakes { @is_misheard(it, leap) }
+}
+
+spec fn Diagnosis.is_misheard(self, mistake: Mistake, leap: Leap) -> Bool {
+  require 0 <= mistake.start < @columns.size
+
+  mistake.kind is :wrong_direction | :shrunk | :stretched
+    and @columns[mistake.start].leap?.played == leap
+}
+
+pub spec fn is_miss_of(hearing: Hearing, leap: Leap) -> Bool {
+  hearing.played == leap and hearing.written != leap
+}
+
 // The leaps that tell us something about the listener's ear. A guess in a forgotten stretch
 // doesn't, and nor does the leap by which she gets back to the right pitch after a wrong note.
 pub fn Diagnosis.hearings(self) -> List<Hearing> {
+  claim every leap: Leap {
+    result.any(hearing => is_miss_of(hearing, leap)) == @names_as_misheard(leap)
+  }
+
   var hearings = List<Hearing>()
   for at, column in @columns {
+    invariant every sought: Leap {
+      hearings.any(hearing => is_miss_of(hearing, sought))
+        == any it in @mistakes { it.start < at and @is_misheard(it, sought) }
+    }
+
     leap = column.leap else continue
     is_guess = @mistakes.any(it => it.kind.is_lost_stretch() and it.start <= at < it.end)
     is_recovery = column.mark == :right and leap.written != leap.played

@@ -1,7 +1,7 @@
 // What's known about how the listener hears each leap, and which one she should practice next.
 import random
 import ./alignment { Hearing }
-import ./diagnosis { Kind }
+import ./diagnosis { Kind, is_miss_of }
 import ./scale { Leap, top_note }
 
 pub const most_trouble = 9
@@ -64,17 +64,13 @@ pub fn Ear.learn_from(edit self, hearings: [Hearing]) {
   }
 }
 
-pub spec fn is_miss_of(hearing: Hearing, leap: Leap) -> Bool {
-  hearing.played == leap and hearing.written != leap
-}
-
 fn Ear.learn(edit self, hearing: Hearing) {
   claim every leap: Leap {
     if leap != hearing.played { @trouble(leap) == old @trouble(leap) }
   }
 
   claim every leap: Leap {
-    if leap == hearing.played and -top_note <= hearing.written <= top_note {
+    if leap == hearing.played {
       if hearing.written == leap {
         @trouble(leap) <= old @trouble(leap)
       } else {
@@ -88,7 +84,7 @@ fn Ear.learn(edit self, hearing: Hearing) {
   edit record = @records.get_or_insert(leap, Record {})
   record.trouble =
     (record.trouble + trouble_from(diagnosis.kind_of(hearing))).clamp(0, most_trouble)
-  record.recent.push(Written(hearing.written))
+  record.recent.push(hearing.written)
   if record.recent.size > hearings_kept { _ = record.recent.remove(0) }
 }
 

@@ -52,6 +52,21 @@ pub proof fn cost_of_one_shift(melody: [Note], answer: [Note], at: Int, shift: I
   }
 }
 
+// An answer that only lacks the notes from `from` up to `to` needs one slip, or none if that gap
+// has already begun.
+pub proof fn cost_of_one_gap(melody: [Note], answer: [Note], from: Int, to: Int, gap: Bool) {
+  require 0 <= from < to <= melody.size and answer == melody[..from] + melody[to..]
+  claim least_cost(melody, answer, 0, gap) <= (if gap and from == 0 { 0 } else { slip_cost })
+
+  if from > 0 {
+    cost_of_one_gap(melody[1..], answer[1..], from - 1, to - 1, false)
+  } else if to > 1 {
+    cost_of_one_gap(melody[1..], answer, 0, to - 1, true)
+  } else {
+    cost_in_parallel(melody[1..], answer, 0, true)
+  }
+}
+
 // Starting from another shift costs at most one slip more, and starting in a gap never costs more.
 proof fn cost_from_elsewhere(melody: [Note], answer: [Note], shift: Int, other: Int, gap: Bool) {
   claim least_cost(melody, answer, shift, true)

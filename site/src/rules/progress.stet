@@ -37,6 +37,15 @@ pub fn Progress.record(edit self, attempt: Attempt) {
     @memory.length == (if is_earned { min(length + 1, longest_melody) } else { length })
   }
 
+  // A leap that the marking names as misheard is left tricky, and no other gets any trickier.
+  claim every leap: Leap {
+    if attempt.diagnose().names_as_misheard(leap) {
+      @ear.trouble(leap) > 0
+    } else {
+      @ear.trouble(leap) <= old @ear.trouble(leap)
+    }
+  }
+
   found = attempt.diagnose()
   @ear.learn_from(found.hearings())
   @memory = @memory.after(memory.recall_of(found.count(:memory), attempt.listens))

@@ -2,7 +2,8 @@
 import ./alignment { Column, count, most_notes }
 import ./diagnosis { diagnose }
 import ./least_cost
-import ./scale { Note, longest_melody }
+import ./progress { Attempt, Progress }
+import ./scale { Leap, Note, longest_melody, shortest_melody }
 
 spec fn leap_into(notes: [Note], at: Int) -> Int {
   require 1 <= at < notes.size
@@ -12,12 +13,19 @@ spec fn leap_into(notes: [Note], at: Int) -> Int {
 
 spec fn slips(columns: [Column]) -> Int { columns.sum(column => column.slips()) }
 
+// The first note is right, and so is every leap but the one into `at`.
+spec fn has_one_wrong_leap(melody: [Note], answer: [Note], at: Int) -> Bool {
+  answer.size == melody.size
+    and 1 <= at < melody.size
+    and answer[0] == melody[0]
+    and every i in 1..melody.size { (leap_into(answer, i) != leap_into(melody, i)) == (i == at) }
+}
+
 // One wrong leap followed by correct leaps is one hearing mistake, in that place and of that kind.
 pub proof fn one_wrong_leap_is_one_mistake(melody: [Note], answer: [Note], at: Int) {
-  require answer.size == melody.size <= longest_melody and 1 <= at < melody.size
-  require answer[0] == melody[0]
-  require every i in 1..melody.size { (leap_into(answer, i) != leap_into(melody, i)) == (i == at) }
+  require melody.size <= longest_melody and has_one_wrong_leap(melody, answer, at)
 
+  spec columns = alignment.align(melody, answer)
   spec mistakes = diagnose(melody, answer).mistakes
   spec played = leap_into(melody, at)
   spec written = leap_into(answer, at)
@@ -26,6 +34,7 @@ pub proof fn one_wrong_leap_is_one_mistake(melody: [Note], answer: [Note], at: I
   claim (mistakes[0].kind == :wrong_direction) == (played * written < 0)
   claim (mistakes[0].kind == :shrunk) == (played * written >= 0 and written.abs() < played.abs())
   claim (mistakes[0].kind == :stretched) == (played * written >= 0 and written.abs() > played.abs())
+  claim columns[at].leap?.played == played
 
   // Every note from the wrong leap on is off by the same amount.
   prove every i in 0..melody.size {
@@ -37,7 +46,6 @@ pub proof fn one_wrong_leap_is_one_mistake(melody: [Note], answer: [Note], at: I
   least_cost.cost_of_one_shift(melody, answer, at, written - played)
 
   // A dropped note would need an extra one to make up the length, which costs too much.
-  spec columns = alignment.align(melody, answer)
   prove count(columns, :dropped) == 0
     and count(columns, :extra) == 0
     and columns.size == melody.size
@@ -66,6 +74,18 @@ pub proof fn one_dropped_note_is_one_mistake(melody: [Note], at: Int) {
 
   least_cost.cost_in_parallel(melody, melody, 0, false)
   least_cost.cost_of_one_drop(melody, melody, at, 0, false)
+}
+
+// If one stretch of any length is left out and the rest are written, the rest are right, and all
+// that's found is put down to memory.
+pub proof fn one_gap_is_only_a_memory_slip(melody: [Note], answer: [Note], from: Int, to: Int) {
+  require 0 <= from < to <= melody.size <= most_notes and answer == melody[..from] + melody[to..]
+
+  spec found = diagnose(melody, answer)
+  claim found.mistakes.size > 0 and every it in found.mistakes { it.kind.cause == :memory }
+  claim found.columns.count(column => column.mark == :right) == answer.size
+
+  least_cost.cost_of_one_gap(melody, answer, from, to, false)
 }
 
 // Whatever else is wrong with an answer, leaving out one more note adds at most one slip. Each note
@@ -101,4 +121,42 @@ proof fn no_fault_keeps_pitch(melody: [Note], answer: [Note], columns: [Column],
   claim answer[at] == melody[at]
 
   if at > 0 { no_fault_keeps_pitch(melody, answer, columns, at - 1) }
+}
+
+fn after(take progress: Progress, attempt: Attempt) -> Progress {
+  var later = progress
+  later.record(attempt)
+  later
+}
+
+// Whatever she did before, one wrong leap is held against that leap, and not against any other leap
+// or against her memory.
+pub proof fn one_wrong_leap_blames_only_that_leap(before: Progress, attempt: Attempt, at: Int) {
+  require has_one_wrong_leap(attempt.melody, attempt.answer, at)
+
+  spec later = after(before, attempt)
+  claim every leap: Leap {
+    if leap == leap_into(attempt.melody, at) {
+      later.ear.trouble(leap) > 0
+    } else {
+      later.ear.trouble(leap) <= before.ear.trouble(leap)
+    }
+  }
+
+  claim later.memory.length >= before.memory.length
+
+  one_wrong_leap_is_one_mistake(attempt.melody, attempt.answer, at)
+}
+
+// Whatever she did before, one dropped note or one left-out stretch is held against her memory, and
+// not against any leap.
+pub proof fn one_gap_blames_no_leap(before: Progress, attempt: Attempt, from: Int, to: Int) {
+  require 0 <= from < to <= attempt.melody.size
+  require attempt.answer == attempt.melody[..from] + attempt.melody[to..]
+
+  spec later = after(before, attempt)
+  claim every leap: Leap { later.ear.trouble(leap) <= before.ear.trouble(leap) }
+  claim later.memory.length == max(before.memory.length - 1, shortest_melody)
+
+  one_gap_is_only_a_memory_slip(attempt.melody, attempt.answer, from, to)
 }
