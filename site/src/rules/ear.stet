@@ -55,13 +55,42 @@ pub fn Ear.learn_from(edit self, hearings: [Hearing]) {
     if @trouble(leap) > old @trouble(leap) { hearings.any(hearing => is_miss_of(hearing, leap)) }
   }
 
-  for hearing in hearings {
+  // Each right hearing takes a point off, and then each miss adds its points.
+  claim every leap: Leap {
+    cleared = max((old @trouble(leap)) - right_count(hearings, leap), 0)
+    @trouble(leap) == min(cleared + miss_points(hearings, leap), most_trouble)
+  }
+
+  for at, hearing in hearings {
+    invariant every leap: Leap {
+      @trouble(leap) == max((old @trouble(leap)) - right_count(hearings[..at], leap), 0)
+    }
+
     if hearing.written == hearing.played { @learn(hearing) }
   }
 
-  for hearing in hearings {
+  spec cleared_ear = self
+  for at, hearing in hearings {
+    invariant every leap: Leap {
+      @trouble(leap)
+        == min(cleared_ear.trouble(leap) + miss_points(hearings[..at], leap), most_trouble)
+    }
+
     if hearing.written != hearing.played { @learn(hearing) }
   }
+}
+
+spec fn right_count(hearings: [Hearing], leap: Leap) -> Int {
+  hearings.count(hearing => hearing.played == leap and hearing.written == leap)
+}
+
+// A leap that's shrunk, even to a repeated note, is worth 3 points, and any other miss 2.
+spec fn miss_points(hearings: [Hearing], leap: Leap) -> Int {
+  hearings.sum(hearing => match hearing.written {
+    _ if not is_miss_of(hearing, leap) => 0
+    written if 0 <= written < leap or leap < written <= 0 => 3
+    else => 2
+  })
 }
 
 fn Ear.learn(edit self, hearing: Hearing) {
