@@ -11,6 +11,8 @@ import ./views/overview { Overview }
 import ./views/practice { Practice }
 import ./views/settings { SettingsDialog }
 
+must only panic explicitly
+
 with Speaker = WebAudio {}
 
 claim before saved.erase_progress() { dialog.confirm returned true }

@@ -4,7 +4,7 @@ import test_tabs { BrowserTab, open_tab, wait }
 import ./rules/notation
 import ./rules/progress { Answer, Attempt, Melody, Progress }
 import ./rules/scale
-import ./rules/score { Beat }
+import ./rules/score { Beat, Pitch }
 import ./saved
 import ./speaker { Speaker }
 
@@ -16,7 +16,7 @@ pub FakeSpeaker is Speaker {
 }
 
 // The pitches of each beat of the last thing that was played, without its rests.
-pub fn last_sound() -> List<List<Int>> {
+pub fn last_sound() -> List<List<Pitch>> {
   call = Speaker.play.calls.last() else return []
   call.args.beats.map(beat => beat.pitches).filter(pitches => not pitches.is_empty())
 }

@@ -2,7 +2,7 @@
 import random
 import widgets/dialog
 import ./player
-import ./rules/diagnosis { Diagnosis, Mistake }
+import ./rules/diagnosis { Diagnosis }
 import ./rules/examples { Example }
 import ./rules/round { Round }
 import ./rules/scale { Key, Leap, Names, Note }
@@ -107,11 +107,6 @@ pub action hand_in() {
 pub fn advance() {
   if not @is_writing { return start_tune() }
   if @current?.answer is some([_, ..]) { hand_in() }
-}
-
-pub fn compare(mistake: Mistake) {
-  found = @marking else return
-  player.play(score.contrast(@key, @tempo, found, mistake))
 }
 
 // Clears the way for the next volunteer, or for a fresh start.

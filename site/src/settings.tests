@@ -27,6 +27,22 @@ test "the tempo sets how long each note of the tune lasts" {
   expect Speaker.play.calls.last()?.args.beats.last()?.length == 900ms
 }
 
+test "a mistake is compared in the tune's key and at the chosen tempo, now and when reopened" {
+  tab = open_tab("/")
+  set(tab, "Tempo", "Quick")
+  _ = start_where(tab, _ => last_sound()[4] != [60])
+  heard = last_sound()[5..]
+  tab.click("I lost it")
+  if each(false, true) {
+    tab.click("Progress")
+    tab.click("Tune 1")
+  }
+
+  tab.click("Compare mistake 1")
+  expect last_sound() == heard
+  expect Speaker.play.calls.last()?.args.beats[0].length == 420ms
+}
+
 test "silent bars make no sound until the answer is checked" {
   tab = open_tab("/")
   tab.click("Settings")

@@ -1,6 +1,6 @@
 // The page's sound. It's behind a port, so that a test can listen in.
 import browser
-import ./rules/score { Beat }
+import ./rules/score { Beat, Pitch }
 
 pub port Speaker {
   // Starts the beats, one after another, and returns false if this browser can't make sound.
@@ -64,7 +64,7 @@ action wake(context: AudioContext) {
 fn strike(
   context: AudioContext,
   output: GainNode,
-  pitch: Int,
+  pitch: Pitch,
   start: F64,
   seconds: F64,
   loudness: F64,

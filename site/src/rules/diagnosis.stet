@@ -21,7 +21,7 @@ pub table Kind    | cause: Cause | label: Str {
 }
 
 // It covers the columns from `start` up to, but not including, `end`.
-pub data Mistake { kind: Kind, start: Int, end: Int }
+pub data Mistake { kind: Kind, start: Size, end: Size }
 
 pub type Diagnosis { pub readonly columns: List<Column>, pub readonly mistakes: List<Mistake> }
   claim explains(@mistakes, @columns, 0, @columns.size)
@@ -156,6 +156,8 @@ table lost_part(is_at_start: Bool, is_at_end: Bool) -> Kind {
 }
 
 fn single_mistake(column: Column, at: Size) -> Mistake {
+  require at < Size.largest()
+
   kind: Kind = match column.mark {
     :dropped => :dropped_note
     :extra => :extra_note

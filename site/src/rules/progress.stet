@@ -51,7 +51,8 @@ pub fn Progress.record(edit self, attempt: Attempt) {
   @memory = @memory.after(memory.recall_of(found.count(:memory), attempt.listens))
 
   mistakes = found.mistakes.map(mistake => mistake.kind)
-  @history.push(Entry { number: @tunes_done() + 1, attempt, mistakes })
+  number = @tunes_done().checked_add(1) else panic("nobody writes that many tunes")
+  @history.push(Entry { number, attempt, mistakes })
   if @history.size > attempts_kept { _ = @history.remove(0) }
 }
 

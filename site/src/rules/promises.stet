@@ -123,7 +123,14 @@ proof fn no_fault_keeps_pitch(melody: [Note], answer: [Note], columns: [Column],
   if at > 0 { no_fault_keeps_pitch(melody, answer, columns, at - 1) }
 }
 
+spec fn can_count_another(progress: Progress) -> Bool { progress.tunes_done() < Int.max_value() }
+
 fn after(take progress: Progress, attempt: Attempt) -> Progress {
+  proved require can_count_another(progress)
+
+  // `must not panic` in alignment.stet rules out the deep recursion, which a claim can't.
+  claim never panics except ["deep recursion"]
+
   var later = progress
   later.record(attempt)
   later
@@ -132,7 +139,7 @@ fn after(take progress: Progress, attempt: Attempt) -> Progress {
 // Whatever she did before, one wrong leap is held against that leap, and not against any other leap
 // or against her memory.
 pub proof fn one_wrong_leap_blames_only_that_leap(before: Progress, attempt: Attempt, at: Int) {
-  require has_one_wrong_leap(attempt.melody, attempt.answer, at)
+  require can_count_another(before) and has_one_wrong_leap(attempt.melody, attempt.answer, at)
 
   spec later = after(before, attempt)
   claim every leap: Leap {
@@ -151,7 +158,7 @@ pub proof fn one_wrong_leap_blames_only_that_leap(before: Progress, attempt: Att
 // Whatever she did before, one dropped note or one left-out stretch is held against her memory, and
 // not against any leap.
 pub proof fn one_gap_blames_no_leap(before: Progress, attempt: Attempt, from: Int, to: Int) {
-  require 0 <= from < to <= attempt.melody.size
+  require can_count_another(before) and 0 <= from < to <= attempt.melody.size
   require attempt.answer == attempt.melody[..from] + attempt.melody[to..]
 
   spec later = after(before, attempt)

@@ -2,6 +2,8 @@
 import ./diagnosis { Diagnosis, Mistake }
 import ./scale { Key, Note }
 
+must not panic
+
 pub table Tempo | label: Str | beat: Duration {
   slow          | "Slow"     | 900ms
   steady        | "Steady"   | 620ms
@@ -11,8 +13,11 @@ pub table Tempo | label: Str | beat: Duration {
 // What the page lights up during a beat. A note is known by its place in the tune or the answer.
 pub type Cue = key | rest | played(Int) | written(Int) | pressed(Note)
 
+// A MIDI number, in which middle C is 60.
+pub type Pitch = Int where 0 <= it <= 127
+
 // Some pitches that sound together. With none, it's a rest.
-pub data Beat { pitches: List<Int>, length: Duration, cue: Cue }
+pub data Beat { pitches: List<Pitch>, length: Duration, cue: Cue }
 
 pub fn rest(length: Duration) -> Beat { Beat { pitches: [], length, cue: :rest } }
 
@@ -27,7 +32,10 @@ pub fn cadence(key: Key) -> List<Beat> {
   ]
 }
 
-fn chord(key: Key, semitones: [Int], length: Duration) -> Beat {
+// How many semitones a note of a chord is above do.
+type Offset = Int where -12 <= it <= 12
+
+fn chord(key: Key, semitones: [Offset], length: Duration) -> Beat {
   Beat { pitches: semitones.map(above_do => key.do_pitch + above_do), length, cue: :key }
 }
 
@@ -38,6 +46,12 @@ pub fn single(key: Key, note: Note) -> Beat {
 pub type Voice = played | written
 
 pub fn phrase(key: Key, tempo: Tempo, voice: Voice, notes: [Note]) -> List<Beat> {
+  // Each note sounds alone and in its turn, for one beat.
+  claim result.size == notes.size
+  claim every i, beat in result {
+    beat.pitches == [key.pitch(notes[i])] and beat.length == tempo.beat
+  }
+
   List.filled_by(notes.size, i => Beat {
     pitches: [key.pitch(notes[i])],
     length: tempo.beat,
@@ -48,6 +62,8 @@ pub fn phrase(key: Key, tempo: Tempo, voice: Voice, notes: [Note]) -> List<Beat>
 // Plays the place of a mistake as it was in the tune, and then as it was written. A misheard leap
 // is just its two notes, and anything else has a note of context on each side.
 pub fn contrast(key: Key, tempo: Tempo, found: Diagnosis, mistake: Mistake) -> List<Beat> {
+  proved require found.mistakes.has(mistake)
+
   columns = found.columns
   start = columns[..mistake.start].find_last_where(column => column.played is not none) else 0
   is_leap = mistake.kind.cause == :hearing and mistake.kind != :wrong_entry
@@ -58,11 +74,13 @@ pub fn contrast(key: Key, tempo: Tempo, found: Diagnosis, mistake: Mistake) -> L
 }
 
 fn excerpt(key: Key, tempo: Tempo, voice: Voice, row: [Note?], start: Int, end: Int) -> List<Beat> {
+  require 0 <= start <= end <= row.size
+
   skipped = row[..start].count(note => note is not none)
   phrase(key, tempo, voice, row[..end].filter_map(note => note))[skipped..]
 }
 
-pub fn frequency(pitch: Int) -> F64 { 440.0 * (2.0).pow(F64(pitch - 69) / 12.0) }
+pub fn frequency(pitch: Pitch) -> F64 { 440.0 * (2.0).pow(F64(pitch - 69) / 12.0) }
 
 // How long it is until the last beat begins.
 pub fn time_of_last(beats: [Beat]) -> Duration {

@@ -1,6 +1,6 @@
 // The figures that the progress screen shows.
 import ./diagnosis { Kind }
-import ./ear { Ear }
+import ./ear { Ear, Written }
 import ./progress { Entry }
 import ./scale { Leap }
 
@@ -13,17 +13,22 @@ pub fn longest_held(history: [Entry]) -> Int? {
   history.filter(entry => not has_slipped(entry)).map(entry => Int(entry.attempt.melody.size)).max()
 }
 
-pub data KindCount { key kind: Kind, count: Int }
+type Count = Size where it > 0
+pub data KindCount { key kind: Kind, count: Count }
 
 // The kinds of mistake that have been made, commonest first.
 pub fn kind_counts(history: [Entry]) -> List<KindCount> {
   mistakes = history.flat_map(entry => entry.mistakes)
-  counts = Kind.all.map(kind => KindCount { kind, count: mistakes.count(other => other == kind) })
-  counts.filter(row => row.count > 0).sorted_by(row => -row.count)
+  counts = Kind.all.filter_map(kind => some(KindCount {
+    kind,
+    count: try Count.of(mistakes.count(other => other == kind)),
+  }))
+
+  counts.sorted_by(row => -row.count)
 }
 
 // How many times, lately, one leap was written as another or as itself.
-pub data Confusion { played: Leap, written: Int, count: Int }
+pub data Confusion { played: Leap, written: Written, count: Int }
 
 pub fn confusions(ear: Ear) -> List<Confusion> {
   var found = List<Confusion>()

@@ -1,7 +1,7 @@
 // The drawings on the progress screen.
-import ../rules/ear { Ear }
+import ../rules/ear { Ear, Written }
 import ../rules/progress { Entry }
-import ../rules/scale { longest_melody, top_note }
+import ../rules/scale { Leap, longest_melody, top_note }
 import ../rules/summary { Confusion, KindCount }
 import ../rules/wording
 import ./ladder { percent }
@@ -54,12 +54,12 @@ view Dot(dot: Confusion) {
 fn leap_height(size: Int) -> F64 { 50.0 - 6.6 * F64(size) }
 
 // The fourteen leaps are spread evenly, with no room left for a leap of 0.
-fn leap_middle(leap: Int) -> F64 {
+fn leap_middle(leap: Leap) -> F64 {
   column = if leap < 0 { leap + top_note } else { leap + top_note - 1 }
   ladder.across(F64(column) + 0.5, scale.leaps.size)
 }
 
-fn short_name(size: Int) -> Text {
+fn short_name(size: Written) -> Text {
   if size == 0 {
     "same"
   } else {

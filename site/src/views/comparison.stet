@@ -19,6 +19,12 @@ fn spots(columns: [Column], voice: Voice) -> List<Spot> {
   found
 }
 
+fn neighbors(voice: [Spot]) -> List<(Spot, Spot)> {
+  var pairs = List<(Spot, Spot)>()
+  for i in 1..voice.size { pairs.push((voice[i - 1], voice[i])) }
+  pairs
+}
+
 fn spell(voice: [Spot], names: Names) -> Text {
   if voice.is_empty() { "nothing" } else { voice.map(spot => names.of(spot.note)).join(" ") }
 }
@@ -35,16 +41,11 @@ pub view Comparison(found: Diagnosis, names: Names) {
       for i, mistake in found.mistakes key i {
         <Band mistake={mistake} number={i + 1} count={found.columns.size}/>
       }
-      for i in 1..@tune.size {
-        <Link class="tune-link" from={@tune[i - 1].at} to={@tune[i].at}/>
+      for i, (from, to) in neighbors(@tune) key i {
+        <Link class="tune-link" from={from.at} to={to.at}/>
       }
-      for i in 1..@answer.size {
-        <Link
-          class="answer-link"
-          data-mark={link_mark(@answer[i].column)}
-          from={@answer[i - 1].at}
-          to={@answer[i].at}
-        />
+      for i, (from, to) in neighbors(@answer) key i {
+        <Link class="answer-link" data-mark={link_mark(to.column)} from={from.at} to={to.at}/>
       }
       for i, spot in @tune key i {
         <Ring spot={spot} names={names} is_lit={player.played == i}/>

@@ -71,11 +71,7 @@ view Review(entry: Entry, on.close) {
     <div class="stack">
       <h2>"Tune {entry.number}: {wording.verdict(@found)}"</h2>
       <div class="backdrop dark"><Comparison found={@found} names={@names}/></div>
-      <Findings
-        found={@found}
-        names={@names}
-        on.compare={player.play(score.contrast(@key, @tempo, @found, value))}
-      />
+      <Findings found={@found} names={@names} tempo={@tempo}/>
     </div>
     <footer>
       <button on.click={hear(:played)}><Icon name={icons.volume_2}/>"Hear the tune"</button>

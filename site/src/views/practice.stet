@@ -20,7 +20,7 @@ pub view Practice() {
           <h2>
             if session.current is none { "In this example" } else { "What happened" }
           </h2>
-          <Findings found={found} names={session.names} on.compare={session.compare(value)}/>
+          <Findings found={found} names={session.names} tempo={saved.settings.tempo}/>
         </section>
       }
       <MemoryPanel memory={saved.progress.memory}/>
