@@ -85,6 +85,13 @@ test "a past tune opens with its own marking" {
   expect not tab.is_visible(role(:dialog)) and last_sound() == []
 }
 
+test "the longest tune reopens with the longest answer" {
+  tab = open_after([("135864213531", "13586421353188")])
+  tab.click("Tune 1")
+  expect tab.is_visible("Tune 1: 2 memory slips") and tab.count(css("dialog .bead")) == 14
+  expect tab.texts(css("dialog .findings p")) == List.filled(2, "You added do′ after note 12.")
+}
+
 test "a past tune is played in the key that it was heard in" {
   tab = open_tab("/")
   tune = start_where(tab, _ => last_sound()[4] != [60])

@@ -84,3 +84,24 @@ test "no way of pairing the notes needs fewer slips" (melody: Phrase, answer: Ph
   expect columns.filter_map(column => column.played) == melody
   expect columns.filter_map(column => column.written) == answer
 }
+
+test "each column's place, gap and leap are those of the notes around it" (
+  melody: Phrase,
+  answer: Phrase,
+) {
+  columns = align(melody, answer)
+  for at, column in columns {
+    earlier = columns[..at].filter(other => other.played is not none)
+    expect column.position == earlier.size
+    expect column.follows_gap == (earlier.last()?.mark == :dropped)
+    expect column.leap == leap_between(earlier.last(), column)
+  }
+}
+
+fn leap_between(before: Column?, column: Column) -> Hearing? {
+  from = try before
+  Hearing {
+    played: (try column.played) - (try from.played),
+    written: (try column.written) - (try from.written),
+  }
+}

@@ -37,6 +37,13 @@ pub fn Progress.record(edit self, attempt: Attempt) {
     @memory.length == (if is_earned { min(length + 1, longest_melody) } else { length })
   }
 
+  // Nor does her ear have any part in which tunes count toward the next growth.
+  claim @memory.has_held_one
+    == (not has_slipped and (old @memory.has_held_one) != (attempt.listens <= memory.fair_listens))
+
+  // The tune is counted once, and is the newest in the history.
+  claim @tunes_done() == (old @tunes_done()) + 1 and @history.last()?.attempt == attempt
+
   // A leap that the marking names as misheard is left tricky, and no other gets any trickier.
   claim every leap: Leap {
     if attempt.diagnose().names_as_misheard(leap) {
@@ -61,7 +68,7 @@ pub fn Progress.next_tune(self, chosen: Leap?, edit rng: random.Rng) -> Tune {
   claim result.notes.size == @memory.length
   claim if chosen is some(leap) { result.leap == leap }
   claim every leap: Leap {
-    is_due = chosen is none and @ear.trouble(leap) > 0 and not ear.is_scouting(@tunes_done())
+    is_due = chosen is none and @ear.trouble(leap) > 0 and @tunes_done() % 4 != 3
     if is_due { @ear.trouble(result.leap) > 0 }
   }
 
