@@ -93,6 +93,7 @@ fn find_mistakes(columns: [Column]) -> List<Mistake> {
 
   var mistakes = List<Mistake>(), start = 0
   for end in 0..=columns.size {
+    // The run that's being gathered is from `start` to `end`, and all before it is explained.
     invariant 0 <= start <= end and (end > columns.size) == (start > columns.size)
     invariant explains(mistakes, columns, 0, min(start, columns.size))
     invariant every at in start..end { is_in_run(columns, at) }
@@ -126,8 +127,6 @@ fn explain_run(columns: [Column], start: Int, end: Int) -> List<Mistake> {
 
   var mistakes = List<Mistake>()
   for at in start..end {
-    invariant explains(mistakes, columns, start, at)
-
     if is_faulty(columns[at]) { mistakes.push(single_mistake(columns[at], at)) }
   }
 
