@@ -10,7 +10,7 @@ memory. **Progress** charts both, reopens any past tune, and downloads your hist
 leaves the browser.
 
     stet run --watch    # serves it at http://127.0.0.1:8080
-    stet test
+    stet test           # add --scripts to check the real speaker's sound too
     stet prove
     stet release        # writes the site to site/dist
 
@@ -36,7 +36,8 @@ The brief leaves the rest open, so these are decisions.
   stretch is forgotten if two notes in a row are missing, or if three or more close together are missed
   and its rises and falls are lost too. A wrong note that touches such a stretch is part of it.
 - **Tricky leaps.** Shrinking a leap adds 3 points of trouble, up to 9, and another miss adds 2. A
-  right hearing takes one off. Leaps are drawn in proportion to their trouble, except that every
+  right hearing takes one off. An answer's right hearings are counted before its misses, so a missed
+  leap is always left tricky. Leaps are drawn in proportion to their trouble, except that every
   fourth tune may try any leap. You can also choose a leap yourself, until the page is reloaded.
 - **Length** starts at 4 notes, and stays from 3 to 12. A memory slip takes one off, and two tunes
   without one add one. A tune that took more than two listens doesn't count toward those two.
@@ -45,38 +46,65 @@ The brief leaves the rest open, so these are decisions.
 
 ## What's proved
 
-The claims are in site/src/rules/, and those about marking are gathered in promises.stet.
+The claims are in site/src/rules/, and those about marking are gathered in promises.stet. They cover
+every tune and answer that the page can have, and any earlier progress.
 
-- In a melody of up to 12 notes, if the first note is right and just one leap is wrong, there's exactly
-  one mistake. It's a hearing mistake, in that place, and is rightly called a wrong direction, too small
-  or too big.
+**Marking**
+
+- If the first note is right and just one leap is wrong, there's exactly one mistake. It's a hearing
+  mistake, in that place, and is rightly called a wrong direction, too small or too big.
 - If one note is left out of a right answer, that's the only mistake, and every other note is marked
-  right. Whatever else is wrong with an answer to a melody of up to 12 notes, leaving out one more note
-  adds at most one slip.
-- An answer has no mistakes exactly when it's the melody.
+  right. Whatever else is wrong with an answer, leaving out one more note adds at most one slip.
+- If one stretch is left out of a right answer, every other note is marked right, and nothing is put
+  down to hearing. That it's named as a single forgotten stretch is only tested.
+- An answer has no mistakes exactly when it's the melody. Mistakes are listed in order, and each wrong,
+  dropped or extra note is in just one of them.
 - The alignment has every note of both, in order, and no other costs less.
-- A composed tune is on the row, has the length that was asked for, and contains its leap. Composing
-  never panics.
-- An answer with a memory slip shortens the tunes by one, down to 3. Without one they never get
-  shorter, and hearing mistakes make no difference to when they grow. Which mistakes count as memory
-  slips, beyond the cases above, is only tested.
-- A miss that's counted against a leap makes it tricky, and leaves the other leaps alone. While any leap
-  is tricky, the next tune is composed around a tricky one, unless it's a fourth tune or you've chosen a
-  leap. Picking out which of an answer's leaps to count is only tested.
-- Handing in a round a second time gives nothing to record, and **Start over** erases your progress only
-  after you confirm.
 
-The claims about marking cover calls that return. That marking never panics is only tested.
+**Hearing and memory**
+
+- After any answer, each leap that's named as a wrong direction, too small or too big is tricky, and no
+  other leap is trickier than it was.
+- One wrong leap, as above, is held against that leap and no other, and doesn't shorten the tunes. One
+  dropped note or one left-out stretch shortens them, down to 3, and is held against no leap.
+- The hearings that are counted change each leap's trouble by just the points given above. Picking out
+  an answer's right hearings is only tested.
+- An answer with a memory slip shortens the tunes by one, down to 3. Without one they never get
+  shorter, and hearing mistakes make no difference to when they grow.
+- Beyond the cases above, which mistakes are put down to hearing and which to memory is only tested, and
+  so is reading a leap's two sizes off the notes.
+
+**Tunes and rounds**
+
+- A composed tune is on the row, has the length that was asked for, and contains its leap.
+- While any leap is tricky, the next tune is composed around a tricky one, unless it's a fourth tune or
+  you've chosen a leap.
+- A round hands in its own tune and the notes that were written, and gives nothing to record a second
+  time. **Start over** erases your progress only after you confirm.
+
+**Panics**
+
+- Aligning an answer always ends. Composing, marking, putting the marking into words, and working out
+  what to sound never panic, even by running out of stack. That goes for a reopened tune too.
+- In the rest of the page's own code, no index, sum or division can fail, except that a count of tunes
+  or of listens is checked at run time to fit in 64 bits.
+- None of this covers running out of memory, the browser, or Stet's parts such as the dialog and the
+  table. The claims about views and handlers rest on Stet's experimental model of a page.
 
 ## What's only tested
 
 - Telling a forgotten stretch from misheard leaps. It's a judgment: with four wild guesses in the middle
   of eight notes, at least 85% of answers in the test get a memory slip, and the rest are blamed on hearing.
-- That tunes are varied, and mostly start and end on a note of the key's chord.
+- That tunes are varied, and mostly start and end on a note of the key's chord, and that tricky leaps
+  are drawn in proportion to their trouble.
 - That training settles where it should, for one made-up listener who shrinks leaps and one who forgets.
 - All that the page says, draws, plays and saves. The page tests listen through a fake speaker and
-  answer what they heard. The real speaker is only checked to run in Chromium without an error, and
-  nobody has yet judged its sound by ear.
+  answer what they heard.
+- The real speaker. site/test/speaker.mjs has Chromium render the built page's sound into a buffer, and
+  finds the notes in it. It checks their pitch, tuning, order and timing, that they're audible and don't
+  clip, that a new sound cuts off the last, and that suspended sound is resumed. It also takes down a new
+  tune from the sound alone, which has to be marked right. Playing in real time is only checked to run
+  without an error, and nobody has yet judged the sound by ear.
 
 ## The code
 
