@@ -1,4 +1,5 @@
 // The stage, where a tune is heard and written down.
+import browser
 import ../player
 import ../rules/round { Round }
 import ../rules/wording
@@ -35,13 +36,13 @@ pub view Practice() {
 
 view Stage() {
   // A click leaves the focus on the stage and not on a button, so that Enter still checks the
-  // answer.
+  // answer. Scrolling to the stage would pull the button from under the press.
   <section
     id="stage"
     class="stage dark"
     aria-label="Stage"
     tabindex="-1"
-    on.mousedown.prevent={Window.focus("stage")}
+    on.mousedown.prevent={document.get_element_by_id("stage")?.focus(prevent_scroll: true)}
   >
     <header>
       // This element stays for the whole visit, so that a screen reader announces each change.
