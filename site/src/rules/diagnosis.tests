@@ -82,6 +82,13 @@ test "a misheard leap and a dropped note in one answer are told apart" {
   expect found("2687535", "257424") == "shrunk 1..2, dropped_note 3..4"
 }
 
+test "a wrong leap that's carried on is a hearing mistake, however near a forgotten stretch" {
+  expect found("568467543", "8578654") == "lost_opening 0..2, shrunk 3..4"
+  expect heard("568467543", "8578654").first() == (-4, -3)
+  expect found("834653125", "8454236") == "shrunk 1..2, lost_middle 3..5"
+  expect found("15468", "143") == "shrunk 1..2, lost_ending 3..5"
+}
+
 test "carried leaps count as heard, and a recovery doesn't count at all" {
   expect heard("26543", "25432") == [(4, 3), (-1, -1), (-1, -1), (-1, -1)]
   expect heard("13531", "13631") == [(2, 2), (2, 3), (-2, -2)]
