@@ -155,6 +155,27 @@ pub proof fn one_wrong_leap_blames_only_that_leap(before: Progress, attempt: Att
   one_wrong_leap_is_one_mistake(attempt.melody, attempt.answer, at)
 }
 
+// Whatever else is wrong with an answer, a wrong leap is a hearing mistake by itself and is left
+// tricky, if it starts from a note that's in order and the next leap is right. One right leap may
+// be luck, so the note after that mustn't be wrong.
+pub proof fn a_leap_that_is_carried_on_is_one_mistake(before: Progress, attempt: Attempt, at: Int) {
+  spec found = attempt.diagnose()
+  spec columns = found.columns
+
+  require can_count_another(before) and 1 <= at < columns.size - 1
+  require columns[at - 1].mark is :right | :carried
+  require columns[at].mark == :wrong and columns[at + 1].mark == :carried
+  require at + 2 == columns.size or columns[at + 2].mark != :wrong
+
+  claim any it in found.mistakes {
+    it.start == at and it.end == at + 1 and it.kind.cause == :hearing
+  }
+
+  claim every leap: Leap {
+    if columns[at].leap?.played == leap { after(before, attempt).ear.trouble(leap) > 0 }
+  }
+}
+
 // Whatever she did before, one dropped note or one left-out stretch is held against her memory, and
 // not against any leap.
 pub proof fn one_gap_blames_no_leap(before: Progress, attempt: Attempt, from: Int, to: Int) {
