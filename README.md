@@ -34,7 +34,9 @@ The brief leaves the rest open, so these are decisions.
   the start or just after a gap. That last kind isn't held against any leap.
 - **Memory slips** are a dropped note, an extra note, and a forgotten opening, middle or ending. A
   stretch is forgotten if two notes in a row are missing, or if three or more close together are missed
-  and its rises and falls are lost too. A wrong note that touches such a stretch is part of it.
+  and its rises and falls are lost too. A wrong note that touches such a stretch, or is one note from
+  it, is part of it. But a wrong leap that's *carried on* never is. That's one which starts from a note
+  in order, and is followed by a right leap and then by anything but another wrong note.
 - **Tricky leaps.** Shrinking a leap adds 3 points of trouble, up to 9, and another miss adds 2. A
   right hearing takes one off. An answer's right hearings are counted before its misses, so a missed
   leap is always left tricky. Leaps are drawn in proportion to their trouble, except that every
@@ -53,6 +55,8 @@ every tune and answer that the page can have, and any earlier progress.
 
 - If the first note is right and just one leap is wrong, there's exactly one mistake. It's a hearing
   mistake, in that place, and is rightly called a wrong direction, too small or too big.
+- Whatever else is wrong with an answer, a leap that's lined up as wrong and carried on is a hearing
+  mistake by itself, and is left tricky.
 - If one note is left out of a right answer, that's the only mistake, and every other note is marked
   right. Whatever else is wrong with an answer, leaving out one more note adds at most one slip.
 - If one stretch is left out of a right answer, every other note is marked right, and nothing is put

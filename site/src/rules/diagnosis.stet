@@ -41,18 +41,22 @@ pub spec fn explains(mistakes: [Mistake], columns: [Column], start: Int, end: In
     })
 }
 
-// Anything but a lost stretch is one faulty column, and is named for what's wrong with it.
+// A lost stretch hides no leap that was carried on. Anything else is one faulty column, and is
+// named for what's wrong with it.
 spec fn fits(mistake: Mistake, columns: [Column]) -> Bool {
   require 0 <= mistake.start < mistake.end <= columns.size
 
+  if mistake.kind.is_lost_stretch() {
+    return every at in mistake.start..mistake.end { not is_carried_on(columns, at) }
+  }
+
   column = columns[mistake.start]
-  mistake.kind.is_lost_stretch()
-    or (mistake.end == mistake.start + 1 and match mistake.kind {
-      :dropped_note => column.mark == :dropped
-      :extra_note => column.mark == :extra
-      :wrong_entry => column.mark == :wrong and column.leap is none
-      else => column.mark == :wrong and column.leap is some(leap) and kind_of(leap) == mistake.kind
-    })
+  mistake.end == mistake.start + 1 and match mistake.kind {
+    :dropped_note => column.mark == :dropped
+    :extra_note => column.mark == :extra
+    :wrong_entry => column.mark == :wrong and column.leap is none
+    else => column.mark == :wrong and column.leap is some(leap) and kind_of(leap) == mistake.kind
+  }
 }
 
 pub fn diagnose(melody: [Note], answer: [Note]) -> Diagnosis {
@@ -75,12 +79,30 @@ pub fn kind_of(leap: Hearing) -> Kind? {
 
 fn is_faulty(column: Column) -> Bool { column.mark is :wrong | :dropped | :extra }
 
-// One sound note between two faults is likely to be luck, so it doesn't end their run.
+// A wrong note that she came to from a sound one, and went on from by the right leap, was misheard
+// and not guessed. One right leap may be luck, though, if the note after it is wrong again.
+fn is_carried_on(columns: [Column], at: Int) -> Bool {
+  0 < at < columns.size - 1
+    and not is_faulty(columns[at - 1])
+    and columns[at].mark == :wrong
+    and columns[at + 1].mark == :carried
+    and columns.get(at + 2)?.mark != :wrong
+}
+
+fn may_be_lapse(columns: [Column], at: Int) -> Bool {
+  require 0 <= at < columns.size
+
+  is_faulty(columns[at]) and not is_carried_on(columns, at)
+}
+
+// One sound note between two possible lapses is likely to be luck, so it doesn't end their run.
 fn is_in_run(columns: [Column], at: Int) -> Bool {
   require 0 <= at < columns.size
 
   is_faulty(columns[at])
-    or (0 < at < columns.size - 1 and is_faulty(columns[at - 1]) and is_faulty(columns[at + 1]))
+    or (0 < at < columns.size - 1
+      and may_be_lapse(columns, at - 1)
+      and may_be_lapse(columns, at + 1))
 }
 
 // Each run of faulty columns is explained as a whole.
@@ -119,6 +141,7 @@ pub spec fn is_only_fault(columns: [Column], at: Int) -> Bool {
 
 fn explain_run(columns: [Column], start: Int, end: Int) -> List<Mistake> {
   require 0 <= start <= end <= columns.size
+  proved require every at in start..end { is_in_run(columns, at) }
   claim explains(result, columns, start, end)
 
   if is_forgotten(columns[start..end]) {

@@ -74,6 +74,16 @@ pub proof fn one_dropped_note_is_one_mistake(melody: [Note], at: Int) {
 
   least_cost.cost_in_parallel(melody, melody, 0, false)
   least_cost.cost_of_one_drop(melody, melody, at, 0, false)
+
+  // One slip pays for the dropped note, and leaves none for anything else.
+  spec columns = found.columns
+  prove count(columns, :dropped) == 1
+    and count(columns, :wrong) == 0
+    and count(columns, :extra) == 0
+  prove any i in 0..columns.size { columns[i].mark == :dropped and not columns[i].follows_gap }
+  prove any i in 0..columns.size {
+    columns[i].mark == :dropped and diagnosis.is_only_fault(columns, i)
+  }
 }
 
 // If one stretch of any length is left out and the rest are written, the rest are right, and all
