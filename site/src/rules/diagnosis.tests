@@ -82,6 +82,13 @@ test "a misheard leap and a dropped note in one answer are told apart" {
   expect found("2687535", "257424") == "shrunk 1..2, dropped_note 3..4"
 }
 
+test "a dropped or extra note doesn't turn shrunk leaps beside it into guessing" {
+  expect found("147865", "135643") == "shrunk 1..2, shrunk 2..3"
+  expect found("147865", "13543") == "shrunk 1..2, shrunk 2..3, dropped_note 3..4"
+  expect heard("147865", "13543") == [(3, 2), (3, 2), (-1, -1)]
+  expect found("1583", "13425") == "shrunk 1..2, shrunk 2..3, shrunk 3..4, extra_note 4..5"
+}
+
 test "a wrong leap that's carried on is a hearing mistake, however near a forgotten stretch" {
   expect found("568467543", "8578654") == "lost_opening 0..2, shrunk 3..4"
   expect heard("568467543", "8578654").first() == (-4, -3)
