@@ -111,6 +111,24 @@ pub proof fn a_dropped_note_adds_at_most_one_slip(melody: [Note], answer: [Note]
   least_cost.cost_of_one_drop(melody, answer, at, 0, false)
 }
 
+// Nothing is called forgotten unless two notes in a row are missing from it, or one of its leaps
+// doesn't go the way that the tune did.
+pub proof fn a_forgotten_stretch_has_lost_its_shape(melody: [Note], answer: [Note]) {
+  require melody.size <= most_notes and answer.size <= most_notes
+
+  spec found = diagnose(melody, answer)
+  claim every it in found.mistakes {
+    if it.kind.is_lost_stretch() {
+      any at in it.start..it.end { loses_shape(found.columns[at]) }
+    }
+  }
+}
+
+spec fn loses_shape(column: Column) -> Bool {
+  (column.mark == :dropped and column.follows_gap)
+    or (column.leap is some(leap) and leap.played * leap.written <= 0)
+}
+
 // A right answer is never faulted, and a wrong one is never passed.
 pub proof fn only_the_melody_has_no_mistakes(melody: [Note], answer: [Note]) {
   require melody.size <= most_notes and answer.size <= most_notes
