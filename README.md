@@ -34,9 +34,10 @@ The brief leaves the rest open, so these are decisions.
   the start or just after a gap. That last kind isn't held against any leap.
 - **Memory slips** are a dropped note, an extra note, and a forgotten opening, middle or ending. A
   stretch is forgotten if two notes in a row are missing, or if three or more close together are missed
-  and its rises and falls are lost too. A wrong note that touches such a stretch, or is one note from
-  it, is part of it. But a wrong leap that's *carried on* never is. That's one which starts from a note
-  in order, and is followed by a right leap and then by anything but another wrong note.
+  and one of the leaps written there doesn't go the way that the tune did. A wrong note that touches
+  such a stretch, or is one note from it, is part of it. But a wrong leap that's *carried on* never is.
+  That's one which starts from a note in order, and is followed by a right leap and then by anything
+  but another wrong note.
 - **Tricky leaps.** Shrinking a leap adds 3 points of trouble, up to 9, and another miss adds 2. A
   right hearing takes one off. An answer's right hearings are counted before its misses, so a missed
   leap is always left tricky. Leaps are drawn in proportion to their trouble, except that every
@@ -61,6 +62,8 @@ every tune and answer that the page can have, and any earlier progress.
   right. Whatever else is wrong with an answer, leaving out one more note adds at most one slip.
 - If one stretch is left out of a right answer, every other note is marked right, and nothing is put
   down to hearing. That it's named as a single forgotten stretch is only tested.
+- A stretch is called forgotten only if two notes in a row are missing from it, or one of its leaps
+  doesn't go the way that the tune did.
 - An answer has no mistakes exactly when it's the melody. Mistakes are listed in order, and each wrong,
   dropped or extra note is in just one of them.
 - The alignment has every note of both, in order, and no other costs less.

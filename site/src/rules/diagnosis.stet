@@ -47,7 +47,8 @@ spec fn fits(mistake: Mistake, columns: [Column]) -> Bool {
   require 0 <= mistake.start < mistake.end <= columns.size
 
   if mistake.kind.is_lost_stretch() {
-    return every at in mistake.start..mistake.end { not is_carried_on(columns, at) }
+    return is_forgotten(columns[mistake.start..mistake.end])
+      and every at in mistake.start..mistake.end { not is_carried_on(columns, at) }
   }
 
   column = columns[mistake.start]
@@ -165,8 +166,8 @@ fn is_forgotten(run: [Column]) -> Bool {
 }
 
 fn keeps_direction(column: Column) -> Bool {
-  // The melody's first note has no direction to get wrong.
-  leap = column.leap else return column.mark == :wrong and column.position == 0
+  // Only a leap that was both played and written has a direction to get wrong.
+  leap = column.leap else return true
   (leap.played > 0 and leap.written > 0) or (leap.played < 0 and leap.written < 0)
 }
 
