@@ -1,4 +1,4 @@
-import test_tabs { css, open_tab, role, wait }
+import test_tabs { BrowserTab, css, open_tab, role, wait }
 import ./listener { FakeSpeaker, check, last_sound, open_after, start_where, write }
 import ./speaker { Speaker }
 
@@ -49,6 +49,24 @@ test "a shrunk leap's dot is in the column of what was played, level with what w
   expect tab.attribute(shrunk, "cy") == tab.attribute(css(".axis", text: "4th ↑"), "y")
   expect tab.attribute(right, "cy") == tab.attribute(css(".axis", text: "5th ↑"), "y")
   expect tab.attribute(right, "cy") == tab.attribute(css(".true-size[x='72.60%']"), "y")
+}
+
+// The tooltips that someone sees by pressing Tab all the way through the screen.
+fn tips_by_keyboard(tab: BrowserTab) -> List<Text> {
+  var tips = List<Text>()
+  tab.focus("Progress")
+  for _ in 0..100 {
+    tab.press("tab")
+    if tab.is_focused("Tune 1") { return tips }
+    wait(1s)
+    tips += tab.texts(role(:tooltip))
+  }
+
+  panic("Tab never reached the last row")
+}
+
+test "how often a leap was shrunk can be found out without a mouse" {
+  expect tips_by_keyboard(open_after(answers)).has("5th up, written as a 4th up 2 times")
 }
 
 test "a half-written answer waits while the other screen is open" {
