@@ -69,6 +69,11 @@ test "how often a leap was shrunk can be found out without a mouse" {
   expect tips_by_keyboard(open_after(answers)).has("5th up, written as a 4th up 2 times")
 }
 
+test "every tooltip can be reached by Tab, unless the table says the same" {
+  tab = open_after(answers + [each(("1876", "1765"), ("8123", "8876"), ("3524", "3333"))])
+  expect tips_by_keyboard(tab).size == tab.count(css("[data-tip]:not(.length-chart li)"))
+}
+
 test "a half-written answer waits while the other screen is open" {
   tab = open_tab("/")
   _ = start_where(tab, _ => true)
