@@ -43,6 +43,7 @@ view Dot(dot: Confusion) {
     class="dot"
     class.right={@is_right}
     role="img"
+    tabindex="0"
     aria-label={@label}
     data-tip={@label}
     cx={percent(leap_middle(dot.played))}
