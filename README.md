@@ -14,9 +14,29 @@ leaves the browser.
     stet prove
     stet release        # writes the site to site/dist
 
+## Questions for the owner
+
+The brief doesn't settle these. Tunes are written as the digits on the bars, and the rates are from
+simulated listeners.
+
+1. **Should a note that only fills out the length count for less?** If she drops a note and adds one at
+   the end, the notes between can all be marked wrong: 56723 answered 56233 is two wrong directions. A
+   quarter to a half of such answers are blamed on hearing alone. Counting that last note as one slip
+   cuts this to under a tenth, but someone who shrinks every leap then gets a false memory slip in up to
+   10% of tunes, where it's now up to 2%.
+2. **Should tunes leave room to carry on from a shrunk leap?** In a fifth to a quarter of long tunes,
+   doing so runs off the row. If she presses the end bar and goes on, she's often given a second mistake.
+   The row could have a bar more at each end, or tunes could keep off its ends after their leap.
+3. **Is a wrong leap that lands on the right pitch a mistake?** It's taken as finding her place again, so
+   1545123 answered 1434123 is one shrunk 5th, and not two. That leaves a fifth to a third of a steady
+   shrinker's leaps unnamed. Counting it would make a single wrong note two mistakes.
+4. **Does the lab need every tune?** Past 200, the oldest go from the table, the CSV and "Longest held".
+5. **Should a half-written answer outlast a reload?** It's dropped without a warning or a record.
+6. **Should "Longest held" count a tune that took many listens?** It does, though length doesn't.
+
 ## The rules that it keeps
 
-The first three are the brief's.
+The first three are the brief's, within the limits of questions 1 to 3.
 
 - One wrong leap followed by correct leaps is one hearing mistake.
 - A dropped note never makes all the later notes wrong.
@@ -29,7 +49,8 @@ The brief leaves the rest open, so these are decisions.
   same leap. Up and down are different leaps.
 - **Aligning.** A note is in order if it has the right pitch, or is the right leap from the one before.
   The page takes the reading with the fewest slips, and then the fewest notes off pitch. A wrong note is
-  one slip, a gap of any length is one, and an extra note is two.
+  one slip, a gap of any length is one, and an extra note is two. An answer with two or more mistakes may
+  have several readings, and the page's isn't always what happened.
 - **Hearing mistakes** are a wrong direction, a leap that's too small or too big, and a wrong note at
   the start or just after a gap. That last kind isn't held against any leap.
 - **Memory slips** are a dropped note, an extra note, and a forgotten opening, middle or ending. A
@@ -45,7 +66,8 @@ The brief leaves the rest open, so these are decisions.
 - **Length** starts at 4 notes, and stays from 3 to 12. A memory slip takes one off, and two tunes
   without one add one. A tune that took more than two listens doesn't count toward those two.
 - The bars are locked while the tune sounds. The latest 200 tunes are kept, and a tune that's half
-  written at a reload is dropped.
+  written at a reload is dropped. The table, the charts and the CSV keep the marking that a tune got at
+  the time, while a reopened tune is marked by today's rules.
 
 ## What's proved
 
@@ -59,7 +81,8 @@ every tune and answer that the page can have, and any earlier progress.
 - Whatever else is wrong with an answer, a leap that's lined up as wrong and carried on is a hearing
   mistake by itself, and is left tricky.
 - If one note is left out of a right answer, that's the only mistake, and every other note is marked
-  right. Whatever else is wrong with an answer, leaving out one more note adds at most one slip.
+  right. Whatever else is wrong with an answer, leaving out one more note adds at most one slip. That
+  limits the number of slips, and not which notes they fall on (question 1).
 - If one stretch is left out of a right answer, every other note is marked right, and nothing is put
   down to hearing. That it's named as a single forgotten stretch is only tested.
 - A stretch is called forgotten only if two notes in a row are missing from it, or one of its leaps
@@ -100,13 +123,15 @@ every tune and answer that the page can have, and any earlier progress.
 
 ## What's only tested
 
-- Telling a forgotten stretch from misheard leaps. It's a judgment: with four wild guesses in the middle
-  of eight notes, at least 85% of answers in the test get a memory slip, and the rest are blamed on hearing.
+- Telling a forgotten stretch from misheard leaps, beyond the limits above. It's a judgment: with four
+  wild guesses in the middle of eight notes, at least 85% of answers in the test get a memory slip. About
+  a fifth are held against some leap, instead or as well. Two guesses alone are put down to hearing.
 - That tunes are varied, and mostly start and end on a note of the key's chord, and that tricky leaps
   are drawn in proportion to their trouble.
 - That training settles where it should, for one made-up listener who shrinks leaps and one who forgets.
 - All that the page says, draws, plays and saves. The page tests listen through a fake speaker and
-  answer what they heard.
+  answer what they heard. They also check that no press scrolls the stage, and that Tab reaches the leap
+  chart's tooltips.
 - The real speaker. site/test/speaker.mjs has Chromium render the built page's sound into a buffer, and
   finds the notes in it. It checks their pitch, tuning, order and timing, that they're audible and don't
   clip, that a new sound cuts off the last, and that suspended sound is resumed. It also takes down a new

@@ -99,7 +99,8 @@ pub proof fn one_gap_is_only_a_memory_slip(melody: [Note], answer: [Note], from:
 }
 
 // Whatever else is wrong with an answer, leaving out one more note adds at most one slip. Each note
-// that's marked wrong is a slip, so a dropped note can't spoil the ones after it.
+// that's marked wrong is a slip, so that limits how many a dropped note can spoil. It doesn't say
+// which slips they are, and an extra note's two may come back as two wrong notes.
 pub proof fn a_dropped_note_adds_at_most_one_slip(melody: [Note], answer: [Note], at: Int) {
   require melody.size <= longest_melody and 0 <= at < answer.size <= most_notes
 
