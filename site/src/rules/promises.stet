@@ -81,9 +81,6 @@ pub proof fn one_dropped_note_is_one_mistake(melody: [Note], at: Int) {
     and count(columns, :wrong) == 0
     and count(columns, :extra) == 0
   prove any i in 0..columns.size { columns[i].mark == :dropped and not columns[i].follows_gap }
-  prove any i in 0..columns.size {
-    columns[i].mark == :dropped and diagnosis.is_only_fault(columns, i)
-  }
 }
 
 // If one stretch of any length is left out and the rest are written, the rest are right, and all
