@@ -28,7 +28,7 @@ simulated listeners.
    doing so runs off the row. If she presses the end bar and goes on, she's often given a second mistake.
    The row could have a bar more at each end, or tunes could keep off its ends after their leap.
 3. **Is a wrong leap that lands on the right pitch a mistake?** It's taken as finding her place again, so
-   1545123 answered 1434123 is one shrunk 5th, and not two. That leaves a fifth to a third of a steady
+   1545123 answered 1434123 is one shrunk 5th, and not two. That leaves a sixth to a third of a steady
    shrinker's leaps unnamed. Counting it would make a single wrong note two mistakes.
 4. **Does the lab need every tune?** Past 200, the oldest go from the table, the CSV and "Longest held".
 5. **Should a half-written answer outlast a reload?** It's dropped without a warning or a record.
