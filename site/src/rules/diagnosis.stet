@@ -41,8 +41,8 @@ pub spec fn explains(mistakes: [Mistake], columns: [Column], start: Int, end: In
     })
 }
 
-// A lost stretch hides no leap that was carried on. Anything else is one faulty column, and is
-// named for what's wrong with it.
+// A lost stretch was forgotten, and hides no leap that was carried on. Anything else is one faulty
+// column, and is named for what's wrong with it.
 spec fn fits(mistake: Mistake, columns: [Column]) -> Bool {
   require 0 <= mistake.start < mistake.end <= columns.size
 
