@@ -108,6 +108,19 @@ test "a past tune opens with its own marking" {
   expect not tab.is_visible(role(:dialog)) and last_sound() == []
 }
 
+test "a dropped note and one that fills out the length are held against memory, and no leap" {
+  tab = open_after([("56723", "56233")])
+  tab.click("Tune 1")
+  expect tab.texts(css("dialog .findings p")) == [
+    "You left out note 3, ti. That doesn't count against the others.",
+    "You added mi after note 5.",
+  ]
+  expect tab.texts(css("dialog .bead[data-mark=right]")) == ["sol", "la", "re", "mi"]
+  tab.click("Done")
+  tab.click("Practice")
+  expect tab.count(css(".ear li")) == 0 and tab.texts(css(".memory strong")) == ["3 notes"]
+}
+
 test "the longest tune reopens with the longest answer" {
   tab = open_after([("135864213531", "13586421353188")])
   tab.click("Tune 1")

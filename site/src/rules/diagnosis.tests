@@ -32,6 +32,19 @@ test "a dropped note or an extra one is a mistake by itself" {
   expect found("135", "135888") == "extra_note 3..4, extra_note 4..5, extra_note 5..6"
 }
 
+test "a dropped note spoils no others when the answer is filled out to the right length" {
+  expect found("56723", "56233") == "dropped_note 2..3, extra_note 5..6"
+  expect found("35876", "38765") == "dropped_note 1..2, extra_note 5..6"
+  expect found("8345", "3455") == "dropped_note 0..1, extra_note 4..5"
+  expect found("5723", "5732") == "dropped_note 2..3, extra_note 4..5"
+}
+
+test "one hearing mistake stays so, though it could be a dropped note and one to fill out" {
+  expect found("83456", "84567") == "shrunk 1..2" and heard("83456", "84567")[0] == (-5, -4)
+  expect found("5723", "5733") == "shrunk 2..3" and heard("5723", "5733")[1] == (-5, -4)
+  expect found("2345", "3456") == "wrong_entry 0..1"
+}
+
 test "a stretch that's left out is named by where it was" {
   expect found("1356421", "13421") == "lost_middle 2..4"
   expect found("1356421", "6421") == "lost_opening 0..3"
