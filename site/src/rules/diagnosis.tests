@@ -126,6 +126,32 @@ test "any stretch that's left out is one mistake of memory" (melody: Melody) {
   }
 }
 
+// One mistake of hearing puts a run of notes off pitch, all by the same amount, and no others.
+fn is_off_in_one_run(melody: [Note], answer: [Note]) -> Bool {
+  offsets = List.filled_by(melody.size, i => answer[i] - melody[i])
+  first = offsets.find_where(offset => offset != 0) else return false
+  last = offsets.find_last_where(offset => offset != 0) else return false
+  offsets[first..last + 1].all(offset => offset == offsets[first])
+}
+
+test "any note that's dropped and made up for at the end is just those two slips" (
+  melody: Melody,
+  padding: Note,
+) {
+  for at in 0..melody.size {
+    answer = melody[..at] + melody[at + 1..] + [padding]
+    if answer == melody { continue }
+    Diagnosis { columns, mistakes } = diagnose(melody, answer)
+    if is_off_in_one_run(melody, answer) {
+      expect mistakes is [only] and only.kind.cause == :hearing
+    } else {
+      expect mistakes.map(mistake => mistake.kind) == [:dropped_note, :extra_note]
+      expect columns[mistakes[0].start].played == melody[at] and mistakes[1].start == melody.size
+      expect columns.count(column => column.mark == :right) == melody.size - 1
+    }
+  }
+}
+
 type Answer = List<Note> where it.size <= 15
 
 test "mistakes are in order, and each fault is in just one" (melody: Melody, answer: Answer) {

@@ -1,6 +1,6 @@
 // What the page promises about its marking, proved for every melody and every answer.
 import ./alignment { Column, count, most_notes }
-import ./diagnosis { diagnose }
+import ./diagnosis { Diagnosis, diagnose }
 import ./least_cost
 import ./progress { Attempt, Progress }
 import ./scale { Leap, Note, longest_melody, shortest_melody }
@@ -81,6 +81,31 @@ pub proof fn one_dropped_note_is_one_mistake(melody: [Note], at: Int) {
     and count(columns, :wrong) == 0
     and count(columns, :extra) == 0
   prove any i in 0..columns.size { columns[i].mark == :dropped and not columns[i].follows_gap }
+}
+
+// The note at `at` is left out, and any note is then added at the end.
+spec fn is_padded(melody: [Note], answer: [Note], at: Int) -> Bool {
+  0 <= at < melody.size
+    and answer.size == melody.size
+    and answer[..melody.size - 1] == melody.without(at)
+}
+
+spec fn is_one_hearing_mistake(found: Diagnosis) -> Bool {
+  found.mistakes.size == 1 and found.mistakes[0].kind.cause == :hearing
+}
+
+// If a note is dropped and one is added at the end, just those two are marked and the rest are
+// right, unless the answer is the melody after all, or is one hearing mistake.
+pub proof fn padding_spoils_no_other_note(melody: [Note], answer: [Note], at: Int) {
+  spec found = diagnose(melody, answer)
+
+  require melody.size <= longest_melody and is_padded(melody, answer, at)
+  require answer != melody and not is_one_hearing_mistake(found)
+
+  claim found.mistakes.size == 2
+  claim found.mistakes[0].kind == :dropped_note and found.mistakes[1].kind == :extra_note
+  claim found.mistakes[1].start == melody.size
+  claim found.columns.count(column => column.mark == :right) == melody.size - 1
 }
 
 // If one stretch of any length is left out and the rest are written, the rest are right, and all
@@ -213,4 +238,16 @@ pub proof fn one_gap_blames_no_leap(before: Progress, attempt: Attempt, from: In
   claim later.memory.length == max(before.memory.length - 1, shortest_melody)
 
   one_gap_is_only_a_memory_slip(attempt.melody, attempt.answer, from, to)
+}
+
+// Nor does adding a note at the end, to make up the length, shift the blame to a leap.
+pub proof fn padding_blames_no_leap(before: Progress, attempt: Attempt, at: Int) {
+  require can_count_another(before) and is_padded(attempt.melody, attempt.answer, at)
+  require attempt.answer != attempt.melody and not is_one_hearing_mistake(attempt.diagnose())
+
+  spec later = after(before, attempt)
+  claim every leap: Leap { later.ear.trouble(leap) <= before.ear.trouble(leap) }
+  claim later.memory.length == max(before.memory.length - 1, shortest_melody)
+
+  padding_spoils_no_other_note(attempt.melody, attempt.answer, at)
 }
