@@ -19,11 +19,6 @@ leaves the browser.
 The brief doesn't settle these. Tunes are written as the digits on the bars, and the rates are from
 simulated listeners.
 
-1. **Should a note that only fills out the length count for less?** If she drops a note and adds one at
-   the end, the notes between can all be marked wrong: 56723 answered 56233 is two wrong directions. A
-   quarter to a half of such answers are blamed on hearing alone. Counting that last note as one slip
-   cuts this to under a tenth, but someone who shrinks every leap then gets a false memory slip in up to
-   10% of tunes, where it's now up to 2%.
 2. **Should tunes leave room to carry on from a shrunk leap?** In a fifth to a quarter of long tunes,
    doing so runs off the row. If she presses the end bar and goes on, she's often given a second mistake.
    The row could have a bar more at each end, or tunes could keep off its ends after their leap.
@@ -36,7 +31,7 @@ simulated listeners.
 
 ## The rules that it keeps
 
-The first three are the brief's, within the limits of questions 1 to 3.
+The first three are the brief's, within the limits of questions 2 and 3, and of padding, below.
 
 - One wrong leap followed by correct leaps is one hearing mistake.
 - A dropped note never makes all the later notes wrong.
@@ -51,6 +46,11 @@ The brief leaves the rest open, so these are decisions.
   The page takes the reading with the fewest slips, and then the fewest notes off pitch. A wrong note is
   one slip, a gap of any length is one, and an extra note is two. An answer with two or more mistakes may
   have several readings, and the page's isn't always what happened.
+- **Padding.** If an answer is the tune with one note left out and then one added at the end, just those
+  two are marked, whatever else would cost less. So 56723 answered 56233 is a dropped note and an extra
+  one, and no leap is blamed. But an answer that reads as a single hearing mistake stays so, as when 5723
+  is answered 5733. The rule goes no further. If the note is added anywhere else, or anything else is
+  wrong too, the gap may still be put down to hearing: 567234 answered 562334 is two wrong directions.
 - **Hearing mistakes** are a wrong direction, a leap that's too small or too big, and a wrong note at
   the start or just after a gap. That last kind isn't held against any leap.
 - **Memory slips** are a dropped note, an extra note, and a forgotten opening, middle or ending. A
@@ -82,21 +82,25 @@ every tune and answer that the page can have, and any earlier progress.
   mistake by itself, and is left tricky.
 - If one note is left out of a right answer, that's the only mistake, and every other note is marked
   right. Whatever else is wrong with an answer, leaving out one more note adds at most one slip. That
-  limits the number of slips, and not which notes they fall on (question 1).
+  limits the number of slips, and not which notes they fall on.
+- If one note is left out and one is added at the end, those are the only two mistakes and every other
+  note is marked right, unless the answer is the tune after all or is one hearing mistake.
 - If one stretch is left out of a right answer, every other note is marked right, and nothing is put
   down to hearing. That it's named as a single forgotten stretch is only tested.
 - A stretch is called forgotten only if two notes in a row are missing from it, or one of its leaps
   doesn't go the way that the tune did.
 - An answer has no mistakes exactly when it's the melody. Mistakes are listed in order, and each wrong,
   dropped or extra note is in just one of them.
-- The alignment has every note of both, in order, and no other costs less.
+- The alignment has every note of both, in order. No other costs less, unless the answer is padded like
+  that and every reading of it has two slips or more.
 
 **Hearing and memory**
 
 - After any answer, each leap that's named as a wrong direction, too small or too big is tricky, and no
   other leap is trickier than it was.
 - One wrong leap, as above, is held against that leap and no other, and doesn't shorten the tunes. One
-  dropped note or one left-out stretch shortens them, down to 3, and is held against no leap.
+  dropped note or one left-out stretch shortens them, down to 3, and is held against no leap. So does a
+  padded answer, as above.
 - The hearings that are counted change each leap's trouble by just the points given above. Picking out
   an answer's right hearings is only tested.
 - An answer with a memory slip shortens the tunes by one, down to 3. Without one they never get

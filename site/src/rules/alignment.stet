@@ -2,7 +2,8 @@
 //
 // A written note is in order if it has the right pitch, or if it's the right leap from the note
 // before it. Of all the ways to line the two up, this finds one that needs the fewest slips, and
-// among those, one with the fewest notes off pitch.
+// among those, one with the fewest notes off pitch. The one exception is an answer that drops a
+// note and then fills out the length.
 import ./least_cost { least_cost }
 import ./scale { Note, top_note }
 
@@ -79,6 +80,94 @@ pub fn align(melody: [Note], answer: [Note]) -> List<Column> {
   // Every note that was played or written is in a column, in its order.
   claim result.filter_map(column => column.played) == melody
   claim result.filter_map(column => column.written) == answer
+  claim adds_up(result, melody.size, answer.size)
+
+  // Only a padded answer is lined up in any way but the cheapest, and only if that has two slips
+  // or more.
+  spec cheapest = align_cheaply(melody, answer)
+  claim if slips(cheapest) > 1 and any at in 0..melody.size { is_padded(melody, answer, at) } {
+    is_marked_as_padded(result, melody.size)
+  } else {
+    result == cheapest
+  }
+
+  columns = align_cheaply(melody, answer)
+
+  // In an answer of the right length, a lone slip can only be one mistake of hearing.
+  if slips(columns) > 1 and find_padded_gap(melody, answer) is some(gap) {
+    return align_around(melody, answer, gap)
+  }
+
+  columns
+}
+
+pub fn slips(columns: [Column]) -> Int { columns.sum(column => column.slips()) }
+
+// The note at `gap` is left out, and any note is then added at the end.
+pub spec fn is_padded(melody: [Note], answer: [Note], gap: Int) -> Bool {
+  0 <= gap < melody.size
+    and answer.size == melody.size
+    and answer[..melody.size - 1] == melody.without(gap)
+}
+
+// One note is dropped, one is extra at the end, and the rest are right.
+pub spec fn is_marked_as_padded(columns: [Column], size: Int) -> Bool {
+  columns.size == size + 1
+    and count(columns, :right) == size - 1
+    and columns[size].mark == :extra
+    and any gap in 0..size {
+      not columns[gap].follows_gap and every at in 0..size {
+        columns[at].mark == (if at == gap { :dropped } else { :right })
+      }
+    }
+}
+
+// Says which note was left out, if the answer has all the others and then one more.
+fn find_padded_gap(melody: [Note], answer: [Note]) -> Int? {
+  if answer.size != melody.size { return none }
+  for gap in 0..melody.size {
+    if answer[..gap] == melody[..gap] and answer[gap..answer.size - 1] == melody[gap + 1..] {
+      return gap
+    }
+  }
+
+  none
+}
+
+fn align_around(melody: [Note], answer: [Note], gap: Int) -> List<Column> {
+  proved require melody.size <= most_notes and is_padded(melody, answer, gap)
+  claim result.filter_map(column => column.played) == melody
+  claim result.filter_map(column => column.written) == answer
+  claim adds_up(result, melody.size, answer.size) and is_marked_as_padded(result, melody.size)
+
+  var cursor = Cursor {}, columns = List<Column>()
+  for at in 0..melody.size {
+    invariant columns.size == at and cursor.played == at and cursor.shift == 0
+    invariant cursor.written == (if at > gap { at - 1 } else { at })
+    invariant cursor.follows_gap == (at == gap + 1)
+    invariant columns.filter_map(column => column.played) == melody[..at]
+    invariant columns.filter_map(column => column.written) == answer[..cursor.written]
+    invariant every i in 0..at {
+      columns[i].mark == (if i == gap { :dropped } else { :right })
+    }
+
+    invariant if at > gap { not columns[gap].follows_gap }
+    invariant adds_up(columns, at, cursor.written) and count(columns, :right) == cursor.written
+
+    column = if at == gap { drop(melody, cursor) } else { pair(melody, answer, cursor) }
+    cursor = cursor.after(column)
+    columns.push(column)
+  }
+
+  columns.push(add(answer, cursor))
+  columns
+}
+
+pub fn align_cheaply(melody: [Note], answer: [Note]) -> List<Column> {
+  proved require melody.size <= most_notes and answer.size <= most_notes
+  claim terminates
+  claim result.filter_map(column => column.played) == melody
+  claim result.filter_map(column => column.written) == answer
 
   // No other alignment costs less.
   claim result.sum(column => column.cost()) == least_cost(melody, answer, 0, false)
@@ -121,12 +210,11 @@ spec fn adds_up(columns: [Column], played: Int, written: Int) -> Bool {
     (count(columns, :wrong), count(columns, :dropped), count(columns, :extra))
   off_pitch = count(columns, :carried) + wrong
   paired = count(columns, :right) + off_pitch
-  slips = columns.sum(column => column.slips())
   played == paired + dropped
     and written == paired + extra
     and columns.size == played + extra
-    and wrong + min(dropped, 1) + 2 * extra <= slips <= wrong + dropped + 2 * extra
-    and columns.sum(column => column.cost()) == slip_cost * slips + off_pitch
+    and wrong + min(dropped, 1) + 2 * extra <= slips(columns) <= wrong + dropped + 2 * extra
+    and columns.sum(column => column.cost()) == slip_cost * slips(columns) + off_pitch
 }
 
 // With nothing dropped or extra, each written note is simply under the played one in its place.

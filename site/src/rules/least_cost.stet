@@ -67,6 +67,22 @@ pub proof fn cost_of_one_gap(melody: [Note], answer: [Note], from: Int, to: Int,
   }
 }
 
+// Adding a note to the end of any answer costs at most two slips more.
+pub proof fn cost_of_padding(melody: [Note], answer: [Note], shift: Int, gap: Bool) {
+  require answer.size > 0
+  claim least_cost(melody, answer, shift, gap)
+    <= least_cost(melody, answer[..answer.size - 1], shift, gap) + 2 * slip_cost
+  decreases melody.size + answer.size
+
+  if melody.size > 0 { cost_of_padding(melody[1..], answer, shift, true) }
+  if answer.size > 1 {
+    cost_of_padding(melody, answer[1..], shift, gap)
+    if melody.size > 0 {
+      cost_of_padding(melody[1..], answer[1..], answer[0] - melody[0], false)
+    }
+  }
+}
+
 // Starting from another shift costs at most one slip more, and starting in a gap never costs more.
 proof fn cost_from_elsewhere(melody: [Note], answer: [Note], shift: Int, other: Int, gap: Bool) {
   claim least_cost(melody, answer, shift, true)

@@ -1,5 +1,5 @@
 // What the page promises about its marking, proved for every melody and every answer.
-import ./alignment { Column, count, most_notes }
+import ./alignment { Column, Mark, count, is_padded, most_notes, slips }
 import ./diagnosis { Diagnosis, diagnose }
 import ./least_cost
 import ./progress { Attempt, Progress }
@@ -10,8 +10,6 @@ spec fn leap_into(notes: [Note], at: Int) -> Int {
 
   notes[at] - notes[at - 1]
 }
-
-spec fn slips(columns: [Column]) -> Int { columns.sum(column => column.slips()) }
 
 // The first note is right, and so is every leap but the one into `at`.
 spec fn has_one_wrong_leap(melody: [Note], answer: [Note], at: Int) -> Bool {
@@ -81,13 +79,8 @@ pub proof fn one_dropped_note_is_one_mistake(melody: [Note], at: Int) {
     and count(columns, :wrong) == 0
     and count(columns, :extra) == 0
   prove any i in 0..columns.size { columns[i].mark == :dropped and not columns[i].follows_gap }
-}
-
-// The note at `at` is left out, and any note is then added at the end.
-spec fn is_padded(melody: [Note], answer: [Note], at: Int) -> Bool {
-  0 <= at < melody.size
-    and answer.size == melody.size
-    and answer[..melody.size - 1] == melody.without(at)
+  lone_mark_has_one_place(columns, :dropped)
+  prove any i in 0..columns.size { diagnosis.is_only_fault(columns, i) }
 }
 
 spec fn is_one_hearing_mistake(found: Diagnosis) -> Bool {
@@ -106,6 +99,41 @@ pub proof fn padding_spoils_no_other_note(melody: [Note], answer: [Note], at: In
   claim found.mistakes[0].kind == :dropped_note and found.mistakes[1].kind == :extra_note
   claim found.mistakes[1].start == melody.size
   claim found.columns.count(column => column.mark == :right) == melody.size - 1
+
+  // With no slip it would be the melody, and with one it would be one hearing mistake.
+  only_the_melody_has_no_mistakes(melody, answer)
+  one_slip_in_step_is_misheard(melody, answer)
+  padded_marks_are_two_mistakes(found, melody.size)
+}
+
+proof fn one_slip_in_step_is_misheard(melody: [Note], answer: [Note]) {
+  require melody.size <= most_notes and answer.size == melody.size
+
+  spec columns = alignment.align_cheaply(melody, answer)
+  claim if slips(columns) == 1 { is_one_hearing_mistake(diagnose(melody, answer)) }
+
+  if slips(columns) == 1 {
+    prove count(columns, :dropped) == 0 and count(columns, :extra) == 0
+    prove count(columns, :wrong) == 1
+    lone_mark_has_one_place(columns, :wrong)
+    prove every column in columns { not column.follows_gap }
+    prove any at in 0..columns.size { diagnosis.is_only_fault(columns, at) }
+  }
+}
+
+proof fn lone_mark_has_one_place(columns: [Column], mark: Mark) {
+  require count(columns, mark) == 1
+  claim any at in 0..columns.size {
+    every i in 0..columns.size { (columns[i].mark == mark) == (i == at) }
+  }
+}
+
+proof fn padded_marks_are_two_mistakes(found: Diagnosis, size: Int) {
+  require alignment.is_marked_as_padded(found.columns, size)
+  claim found.mistakes.size == 2 and found.mistakes[1].start == size
+  claim found.mistakes[0].kind == :dropped_note and found.mistakes[1].kind == :extra_note
+
+  prove every it in found.mistakes { not it.kind.is_lost_stretch() }
 }
 
 // If one stretch of any length is left out and the rest are written, the rest are right, and all
@@ -132,6 +160,29 @@ pub proof fn a_dropped_note_adds_at_most_one_slip(melody: [Note], answer: [Note]
   claim shortened.count(column => column.mark == :wrong) <= slips(whole) + 1
 
   least_cost.cost_of_one_drop(melody, answer, at, 0, false)
+  spec cheapest = alignment.align_cheaply(melody, answer)
+  prove slips(alignment.align_cheaply(melody, answer.without(at))) <= slips(cheapest) + 1
+
+  padding_saves_no_slips(melody, answer)
+
+  // If leaving the note out makes it a padded answer, with three slips, it had an extra note's two.
+  prove if answer.size > melody.size { slips(whole) >= 2 }
+}
+
+proof fn padding_saves_no_slips(melody: [Note], answer: [Note]) {
+  require melody.size <= longest_melody and answer.size <= most_notes
+  claim slips(alignment.align_cheaply(melody, answer)) <= slips(alignment.align(melody, answer))
+
+  prove every gap in 0..melody.size {
+    if is_padded(melody, answer, gap) {
+      least_cost.least_cost(melody, answer, 0, false) <= 3 * alignment.slip_cost
+    }
+  } by {
+    if is_padded(melody, answer, gap) {
+      least_cost.cost_of_one_gap(melody, answer[..answer.size - 1], gap, gap + 1, false)
+      least_cost.cost_of_padding(melody, answer, 0, false)
+    }
+  }
 }
 
 // Nothing is called forgotten unless two notes in a row are missing from it, or one of its leaps
