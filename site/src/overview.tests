@@ -51,6 +51,18 @@ test "a shrunk leap's dot is in the column of what was played, level with what w
   expect tab.attribute(right, "cy") == tab.attribute(css(".true-size[x='72.60%']"), "y")
 }
 
+test "a leap with an extra note inside it clears no trouble, and gets no dot or right line" {
+  tab = open_after([("1543", "1432"), ("1543", "14543")])
+  expect tab.count(css(".dot[aria-label^='5th up']")) == 1
+  expect tab.count(css(".dot[aria-label='5th up, written as a 4th up 1 time']")) == 1
+  tab.click("Tune 2")
+  expect tab.texts(css("dialog .findings h3")) == ["Extra note"]
+  expect tab.count(css("dialog .answer-link[data-mark=right]")) == 2
+  tab.click("Done")
+  tab.click("Practice")
+  expect tab.texts(css(".ear li strong")) == ["5th up"] and tab.count(css(".ear .filled")) == 3
+}
+
 // The tooltips that someone sees by pressing Tab all the way through the screen.
 fn tips_by_keyboard(tab: BrowserTab) -> List<Text> {
   var tips = List<Text>()

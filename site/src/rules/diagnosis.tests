@@ -114,6 +114,15 @@ test "carried leaps count as heard, and a recovery doesn't count at all" {
   expect heard("13531", "13631") == [(2, 2), (2, 3), (-2, -2)]
 }
 
+test "a leap with an extra note inside it isn't heard right, but may be misheard" {
+  expect found("1543", "14543") == "extra_note 1..2"
+  expect heard("1543", "14543") == [(-1, -1), (-1, -1)]
+  expect found("2643", "25832") == "shrunk 1..2, extra_note 2..3"
+  expect heard("2643", "25832") == [(4, 3), (-1, -1)]
+  expect found("3184", "31673") == "extra_note 2..3, shrunk 3..4"
+  expect heard("3184", "31673") == [(-2, -2), (7, 6), (-4, -4)]
+}
+
 type Melody = List<Note> where 3 <= it.size <= 12
 
 test "any stretch that's left out is one mistake of memory" (melody: Melody) {
