@@ -171,3 +171,20 @@ test "mistakes are in order, and each fault is in just one" (melody: Melody, ans
     expect mistakes.count(mistake => mistake.start <= at < mistake.end) == 1
   }
 }
+
+fn leap_count(notes: [Note], leap: Int) -> Int {
+  List.filled_by(notes.size - 1, i => notes[i + 1] - notes[i]).count(other => other == leap)
+}
+
+test "no leap is heard right more often than she wrote it, wherever a note is added" (
+  melody: Melody,
+  added: Note,
+) {
+  for at in 0..=melody.size {
+    answer = melody[..at] + [added] + melody[at..]
+    rights = diagnose(melody, answer).hearings().filter(leap => leap.written == leap.played)
+    for leap in rights {
+      expect rights.count(other => other == leap) <= leap_count(answer, leap.written)
+    }
+  }
+}

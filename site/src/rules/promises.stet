@@ -11,6 +11,10 @@ spec fn leap_into(notes: [Note], at: Int) -> Int {
   notes[at] - notes[at - 1]
 }
 
+spec fn has_leap(notes: [Note], leap: Int) -> Bool {
+  any at in 1..notes.size { leap_into(notes, at) == leap }
+}
+
 // The first note is right, and so is every leap but the one into `at`.
 spec fn has_one_wrong_leap(melody: [Note], answer: [Note], at: Int) -> Bool {
   answer.size == melody.size
@@ -301,4 +305,14 @@ pub proof fn padding_blames_no_leap(before: Progress, attempt: Attempt, at: Int)
   claim later.memory.length == max(before.memory.length - 1, shortest_melody)
 
   padding_spoils_no_other_note(attempt.melody, attempt.answer, at)
+}
+
+// Trouble comes off a leap only if the tune has that leap, and she wrote it from one note to the
+// very next.
+pub proof fn only_a_leap_that_she_wrote_is_eased(before: Progress, attempt: Attempt, leap: Leap) {
+  require can_count_another(before)
+
+  claim if after(before, attempt).ear.trouble(leap) < before.ear.trouble(leap) {
+    has_leap(attempt.melody, leap) and has_leap(attempt.answer, leap)
+  }
 }
