@@ -60,7 +60,8 @@ The brief leaves the rest open, so these are decisions.
   That's one which starts from a note in order, and is followed by a right leap and then by anything
   but another wrong note.
 - **Tricky leaps.** Shrinking a leap adds 3 points of trouble, up to 9, and another miss adds 2. A
-  right hearing takes one off. An answer's right hearings are counted before its misses, so a missed
+  right hearing takes one off. A leap with an extra note inside it is never a right hearing, though it
+  may be a miss. An answer's right hearings are counted before its misses, so a missed
   leap is always left tricky. Leaps are drawn in proportion to their trouble, except that every
   fourth tune may try any leap. You can also choose a leap yourself, until the page is reloaded.
 - **Length** starts at 4 notes, and stays from 3 to 12. A memory slip takes one off, and two tunes
@@ -101,8 +102,9 @@ every tune and answer that the page can have, and any earlier progress.
 - One wrong leap, as above, is held against that leap and no other, and doesn't shorten the tunes. One
   dropped note or one left-out stretch shortens them, down to 3, and is held against no leap. So does a
   padded answer, as above.
-- The hearings that are counted change each leap's trouble by just the points given above. Picking out
-  an answer's right hearings is only tested.
+- The hearings that are counted change each leap's trouble by just the points given above. A leap loses
+  trouble only if the tune has it, and she wrote it somewhere from one note to the very next. Beyond
+  that, picking out an answer's right hearings is only tested.
 - An answer with a memory slip shortens the tunes by one, down to 3. Without one they never get
   shorter, and hearing mistakes make no difference to when they grow.
 - Beyond the cases above, which mistakes are put down to hearing and which to memory is only tested, and

@@ -80,7 +80,7 @@ pub fn align(melody: [Note], answer: [Note]) -> List<Column> {
   // Every note that was played or written is in a column, in its order.
   claim result.filter_map(column => column.played) == melody
   claim result.filter_map(column => column.written) == answer
-  claim adds_up(result, melody.size, answer.size)
+  claim adds_up(result, melody.size, answer.size) and has_real_leaps(melody, answer, result)
 
   // Only a padded answer is lined up in any way but the cheapest, and only if that has two slips
   // or more.
@@ -99,6 +99,27 @@ pub fn align(melody: [Note], answer: [Note]) -> List<Column> {
   }
 
   columns
+}
+
+// Whether the leap into this column, if it has one, has an extra note inside it.
+pub fn follows_extra(columns: [Column], at: Int) -> Bool {
+  require 0 <= at < columns.size
+
+  at > 0 and columns[at - 1].mark == :extra
+}
+
+pub spec fn has_leap(notes: [Note], leap: Int) -> Bool {
+  any at in 1..notes.size { notes[at] - notes[at - 1] == leap }
+}
+
+// Each leap was played, and was written from one note to the next unless an extra one is inside it.
+spec fn has_real_leaps(melody: [Note], answer: [Note], columns: [Column]) -> Bool {
+  every at in 0..columns.size {
+    if columns[at].leap is some(leap) {
+      has_leap(melody, leap.played)
+        and (follows_extra(columns, at) or has_leap(answer, leap.written))
+    }
+  }
 }
 
 pub fn slips(columns: [Column]) -> Int { columns.sum(column => column.slips()) }
@@ -139,6 +160,7 @@ fn align_around(melody: [Note], answer: [Note], gap: Int) -> List<Column> {
   claim result.filter_map(column => column.played) == melody
   claim result.filter_map(column => column.written) == answer
   claim adds_up(result, melody.size, answer.size) and is_marked_as_padded(result, melody.size)
+  claim has_real_leaps(melody, answer, result)
 
   var cursor = Cursor {}, columns = List<Column>()
   for at in 0..melody.size {
@@ -153,6 +175,7 @@ fn align_around(melody: [Note], answer: [Note], gap: Int) -> List<Column> {
 
     invariant if at > gap { not columns[gap].follows_gap }
     invariant adds_up(columns, at, cursor.written) and count(columns, :right) == cursor.written
+    invariant has_real_leaps(melody, answer, columns)
 
     column = if at == gap { drop(melody, cursor) } else { pair(melody, answer, cursor) }
     cursor = cursor.after(column)
@@ -171,7 +194,7 @@ pub fn align_cheaply(melody: [Note], answer: [Note]) -> List<Column> {
 
   // No other alignment costs less.
   claim result.sum(column => column.cost()) == least_cost(melody, answer, 0, false)
-  claim adds_up(result, melody.size, answer.size)
+  claim adds_up(result, melody.size, answer.size) and has_real_leaps(melody, answer, result)
   claim if count(result, :dropped) + count(result, :extra) == 0 {
     is_in_step(melody, answer, result)
   }
@@ -187,6 +210,11 @@ pub fn align_cheaply(melody: [Note], answer: [Note]) -> List<Column> {
     invariant columns.sum(column => column.cost()) + cost_from(melody, answer, cursor)
       == least_cost(melody, answer, 0, false)
     invariant adds_up(columns, cursor.played, cursor.written)
+    invariant has_real_leaps(melody, answer, columns)
+    invariant if cursor.played > 0 and not cursor.follows_gap and columns.last()?.mark != :extra {
+      cursor.written > 0 and cursor.shift == answer[cursor.written - 1] - melody[cursor.played - 1]
+    }
+
     invariant if cursor.follows_gap { count(columns, :dropped) > 0 }
     invariant if count(columns, :dropped) + count(columns, :extra) == 0 {
       is_in_step(melody, answer, columns) and cursor == in_step(melody, answer, columns.size)

@@ -214,11 +214,22 @@ pub spec fn is_miss_of(hearing: Hearing, leap: Leap) -> Bool {
   hearing.played == leap and hearing.written != leap
 }
 
+spec fn has_direct_leap(columns: [Column], hearing: Hearing) -> Bool {
+  any at in 0..columns.size {
+    columns[at].leap == hearing and not alignment.follows_extra(columns, at)
+  }
+}
+
 // The leaps that tell us something about the listener's ear. A guess in a forgotten stretch
-// doesn't, and nor does the leap by which she gets back to the right pitch after a wrong note.
+// doesn't, and nor does the leap by which she gets back to the right pitch after a wrong note, or a
+// right one that she only made by way of an extra note.
 pub fn Diagnosis.hearings(self) -> List<Hearing> {
   claim every leap: Leap {
     result.any(hearing => is_miss_of(hearing, leap)) == @names_as_misheard(leap)
+  }
+
+  claim every hearing in result {
+    if hearing.written == hearing.played { has_direct_leap(@columns, hearing) }
   }
 
   var hearings = List<Hearing>()
@@ -231,7 +242,8 @@ pub fn Diagnosis.hearings(self) -> List<Hearing> {
     leap = column.leap else continue
     is_guess = @mistakes.any(it => it.kind.is_lost_stretch() and it.start <= at < it.end)
     is_recovery = column.mark == :right and leap.written != leap.played
-    if not is_guess and not is_recovery { hearings.push(leap) }
+    is_detour = leap.written == leap.played and alignment.follows_extra(@columns, at)
+    if not is_guess and not is_recovery and not is_detour { hearings.push(leap) }
   }
 
   hearings

@@ -53,6 +53,15 @@ pub fn Progress.record(edit self, attempt: Attempt) {
     }
   }
 
+  // Only a right hearing of a leap makes it any less tricky.
+  claim every leap: Leap {
+    if @ear.trouble(leap) < old @ear.trouble(leap) {
+      attempt.diagnose()
+        .hearings()
+        .any(hearing => hearing.played == leap and hearing.written == leap)
+    }
+  }
+
   found = attempt.diagnose()
   @ear.learn_from(found.hearings())
   @memory = @memory.after(memory.recall_of(found.count(:memory), attempt.listens))

@@ -1,5 +1,5 @@
 // What the page promises about its marking, proved for every melody and every answer.
-import ./alignment { Column, Mark, count, is_padded, most_notes, slips }
+import ./alignment { Column, Mark, count, has_leap, is_padded, most_notes, slips }
 import ./diagnosis { Diagnosis, diagnose }
 import ./least_cost
 import ./progress { Attempt, Progress }
@@ -9,10 +9,6 @@ spec fn leap_into(notes: [Note], at: Int) -> Int {
   require 1 <= at < notes.size
 
   notes[at] - notes[at - 1]
-}
-
-spec fn has_leap(notes: [Note], leap: Int) -> Bool {
-  any at in 1..notes.size { leap_into(notes, at) == leap }
 }
 
 // The first note is right, and so is every leap but the one into `at`.

@@ -45,7 +45,12 @@ pub view Comparison(found: Diagnosis, names: Names) {
         <Link class="tune-link" from={from.at} to={to.at}/>
       }
       for i, (from, to) in neighbors(@answer) key i {
-        <Link class="answer-link" data-mark={link_mark(to.column)} from={from.at} to={to.at}/>
+        <Link
+          class="answer-link"
+          data-mark={link_mark(from.column, to.column)}
+          from={from.at}
+          to={to.at}
+        />
       }
       for i, spot in @tune key i {
         <Ring spot={spot} names={names} is_lit={player.played == i}/>
@@ -64,10 +69,14 @@ pub view Comparison(found: Diagnosis, names: Names) {
   </div>
 }
 
-// The line into a note is colored by its leap, so a carried note has a right line.
-fn link_mark(column: Column) -> Text {
-  if column.leap is some(leap) and leap.written == leap.played { return "right" }
-  if column.mark == :wrong { "wrong" } else { "unjudged" }
+// The line into a note is colored by its leap, so a carried note has a right line. One that comes
+// from an extra note is never right, as it's only part of the leap.
+fn link_mark(from: Column, to: Column) -> Text {
+  if from.mark != :extra and to.leap is some(leap) and leap.written == leap.played {
+    return "right"
+  }
+
+  if to.mark == :wrong { "wrong" } else { "unjudged" }
 }
 
 view Band(mistake: Mistake, number: Int, count: Int) {
