@@ -1,4 +1,5 @@
-import test_tabs { BrowserTab, css, open_tab, role }
+import json
+import test_tabs { BrowserTab, open_tab, role }
 import ./listener { FakeSpeaker, check, start_where }
 import ./speaker { Speaker }
 
@@ -48,4 +49,40 @@ test "starting over erases the progress that couldn't be read, and keeps the set
   expect not tab.is_visible(notice)
   tab.click("Settings")
   expect tab.value("Tempo") == "slow"
+}
+
+// Ways in which a disk, a hand or another version of the page might leave the saved text.
+type Damage = cut_short(u8) | length(i16) | unknown_field | other(Text)
+
+fn damaged(damage: Damage) -> Text {
+  sound = json.encode(Saved {})
+  match damage {
+    :cut_short(size) => sound.first_bytes(size)
+    :length(length) => sound.replace(`"length":4`, "\"length\":{length}")
+    :unknown_field => sound.replace(`"length":4`, `"length":4,"volunteer":"Ann"`)
+    :other(text) => text
+  }
+}
+
+test "there's a notice just when the saved text can't be read" (damage: Damage) {
+  text = damaged(damage)
+  expect open_with(text).is_visible(notice) == (json.try_decode<Saved>(text) is none)
+}
+
+fn all_kept(tab: BrowserTab) -> List<(Text, Text?)> {
+  test_tabs.TabStorageArea.all.flat_map(
+    area => tab.stored_keys(area).map(key => (key, tab.stored(area, key)))
+  )
+}
+
+test "whatever was saved, starting over leaves just what it leaves in a new browser" (
+  damage: Damage,
+) {
+  (used, fresh) = (open_with(damaged(damage)), open_tab("/", browser: "new"))
+  for tab in [used, fresh] {
+    check(tab, start_where(tab, _ => true))
+    start_over(tab)
+  }
+
+  expect all_kept(used) == all_kept(fresh)
 }
