@@ -38,6 +38,8 @@ h2 { font-family: var(--font-heading) }
 
 .masthead [role="tablist"] { margin: 0 }
 
+main > .alert { margin-block: 0 1rem }
+
 [role="tabpanel"] { margin: 0; padding: 0 }
 
 @media (max-width: 40rem) {

@@ -58,6 +58,11 @@ view Page() {
       </button>
     </header>
     <main>
+      if saved.is_progress_unreadable {
+        <p class="alert warning" role="alert">
+          "Your saved progress couldn't be read, so you're starting afresh."
+        </p>
+      }
       <tabs.Panel id="screens">
         match @screen {
           :practice => <Practice/>

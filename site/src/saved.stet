@@ -16,11 +16,16 @@ pub data Settings {
 
 Settings is Json
 
+const progress_key = "play-back-the-tune.progress"
+
 live settings_slot = storage.slot("play-back-the-tune.settings", Settings {})
-live progress_slot = storage.slot("play-back-the-tune.progress", Saved {})
+live progress_slot = storage.slot(progress_key, Saved {})
 
 pub live settings = @settings_slot.value
 pub live progress = @progress_slot.value.progress
+
+// This lasts until the next tune is recorded, which replaces what couldn't be read.
+pub live is_progress_unreadable = @progress_slot.is_unreadable
 
 pub fn choose(settings: Settings) { @settings_slot.set(settings) }
 
@@ -29,4 +34,11 @@ pub fn record(attempt: Attempt) {
   @progress_slot.change(saved => saved.progress.record(attempt))
 }
 
-pub fn erase_progress() { @progress_slot.set(Saved {}) }
+pub fn erase_progress() {
+  @progress_slot.set(Saved {})
+
+  // When a slot saves over text that it couldn't read in full, it keeps a copy under a longer key.
+  for key in Storage.keys(:local) {
+    if key.starts_with("{progress_key}.") { _ = Storage.set(:local, key, none) }
+  }
+}

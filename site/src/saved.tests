@@ -51,21 +51,20 @@ test "starting over erases the progress that couldn't be read, and keeps the set
   expect tab.value("Tempo") == "slow"
 }
 
-// Ways in which a disk, a hand or another version of the page might leave the saved text.
-type Damage = cut_short(u8) | length(i16) | unknown_field | other(Text)
-
-fn damaged(damage: Damage) -> Text {
+// Each way in which a disk, a hand or another version of the page might leave the saved text.
+fn any_saved_text() -> Text {
   sound = json.encode(Saved {})
-  match damage {
-    :cut_short(size) => sound.first_bytes(size)
-    :length(length) => sound.replace(`"length":4`, "\"length\":{length}")
-    :unknown_field => sound.replace(`"length":4`, `"length":4,"volunteer":"Ann"`)
-    :other(text) => text
-  }
+  each(
+    Text(sound.first_bytes(each(0, 1, sound.size / 2, sound.size - 1, sound.size))),
+    sound.replace(`"length":4`, "\"length\":{each("2", "3", "12", "13", "4.5", "null")}"),
+    sound.replace(`"length":4`, `"length":4,"volunteer":"Ann"`),
+    sound.replace(`"history":[]`, `"history":[{"number":1}]`),
+    Text(each("null", "[]", "\{\}", "♪")),
+  )
 }
 
-test "there's a notice just when the saved text can't be read" (damage: Damage) {
-  text = damaged(damage)
+test "there's a notice just when the saved text can't be read" {
+  text = any_saved_text()
   expect open_with(text).is_visible(notice) == (json.try_decode<Saved>(text) is none)
 }
 
@@ -75,10 +74,8 @@ fn all_kept(tab: BrowserTab) -> List<(Text, Text?)> {
   )
 }
 
-test "whatever was saved, starting over leaves just what it leaves in a new browser" (
-  damage: Damage,
-) {
-  (used, fresh) = (open_with(damaged(damage)), open_tab("/", browser: "new"))
+test "whatever was saved, starting over leaves just what it leaves in a new browser" {
+  (used, fresh) = (open_with(any_saved_text()), open_tab("/", browser: "new"))
   for tab in [used, fresh] {
     check(tab, start_where(tab, _ => true))
     start_over(tab)
