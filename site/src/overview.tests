@@ -140,6 +140,19 @@ test "the longest tune reopens with the longest answer" {
   expect tab.texts(css("dialog .findings p")) == List.filled(2, "You added do′ after note 12.")
 }
 
+test "a past tune doesn't light up to the sound of a new one" {
+  tab = open_after(answers)
+  tab.click("Practice")
+  tab.click("Start")
+  wait(4200ms)
+  expect tab.count(css(".pulse.lit")) == 1
+  tab.click("Progress")
+  tab.click("Tune 1")
+  expect tab.count(css("dialog .lit")) == 0
+  tab.click("Hear the tune")
+  expect tab.count(css("dialog .ring.lit")) == 1
+}
+
 test "a past tune is played in the key that it was heard in" {
   tab = open_tab("/")
   tune = start_where(tab, _ => last_sound()[4] != [60])
