@@ -69,6 +69,7 @@ The brief leaves the rest open, so these are decisions.
 - The bars are locked while the tune sounds. The latest 200 tunes are kept, and a tune that's half
   written at a reload is dropped. The table, the charts and the CSV keep the marking that a tune got at
   the time, while a reopened tune is marked by today's rules.
+- A tune's notes light up only to its own sound, whether it's on the stage or reopened.
 - **Saved progress that can't be read** is set aside, and the page says so until the next tune is checked.
   **Start over** erases that copy along with the rest of your progress, and keeps your settings.
 

@@ -2,16 +2,29 @@
 import ./rules/score { Beat, Cue }
 import ./speaker { Speaker }
 
+// Whose notes a sound has: the stage's, or those of the past tune with this number.
+pub type Source = stage | past(Int)
+
+var sounding = Source.stage
 var cue: Cue? = none
 pub var is_silent = false
 
-pub live played = if @cue is some(:played(position)) { some(position) } else { none }
-pub live written = if @cue is some(:written(position)) { some(position) } else { none }
 pub live pressed = if @cue is some(:pressed(note)) { some(note) } else { none }
 
-pub action play(take beats: List<Beat>) {
+pub fn played(source: Source) -> Int? {
+  if @sounding == source and @cue is some(:played(position)) { position } else { none }
+}
+
+pub fn written(source: Source) -> Int? {
+  if @sounding == source and @cue is some(:written(position)) { position } else { none }
+}
+
+pub fn stop() { play(@sounding, []) }
+
+pub action play(source: Source, take beats: List<Beat>) {
   restart if running
 
+  @sounding = source
   Speaker.hush()
   @is_silent = not Speaker.play(beats)
 

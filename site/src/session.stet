@@ -36,7 +36,7 @@ pub fn show_example(example: Example) {
   @example = example
   tune = score.phrase(@key, @tempo, :played, examples.tune)
   answer = score.phrase(@key, @tempo, :written, example.answer())
-  player.play(tune + [score.rest(700ms)] + answer)
+  player.play(:stage, tune + [score.rest(700ms)] + answer)
 }
 
 pub fn choose_leap(leap: Leap?) { @chosen_leap = leap }
@@ -61,7 +61,7 @@ action present(take lead_in: List<score.Beat>) {
 
   round = @current else return
   beats = lead_in + score.phrase(round.key, @tempo, :played, round.tune.notes)
-  player.play(beats)
+  player.play(:stage, beats)
 
   if round.is_handed_in { return }
 
@@ -72,13 +72,13 @@ action present(take lead_in: List<score.Beat>) {
 }
 
 pub fn hear_key() {
-  if not @is_listening { player.play(score.cadence(@key)) }
+  if not @is_listening { player.play(:stage, score.cadence(@key)) }
 }
 
 pub fn hear_answer() {
   round = @current else return
   if @can_hear_answer {
-    player.play(score.phrase(round.key, @tempo, :written, round.answer))
+    player.play(:stage, score.phrase(round.key, @tempo, :written, round.answer))
   }
 }
 
@@ -86,7 +86,7 @@ pub fn press(note: Note) {
   if @is_listening { return }
   if edit @current is some(round) { round.write(note) }
   beat = score.single(@key, note)
-  player.play([if @is_muted { score.Beat { ..beat, pitches: [] } } else { beat }])
+  player.play(:stage, [if @is_muted { score.Beat { ..beat, pitches: [] } } else { beat }])
 }
 
 pub fn erase_last() {
@@ -125,6 +125,6 @@ pub action start_over() {
 
   saved.erase_progress()
   present.stop()
-  player.play([])
+  player.stop()
   (@current, @chosen_leap, @is_listening) = (none, none, false)
 }

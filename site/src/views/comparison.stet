@@ -29,7 +29,7 @@ fn spell(voice: [Spot], names: Names) -> Text {
   if voice.is_empty() { "nothing" } else { voice.map(spot => names.of(spot.note)).join(" ") }
 }
 
-pub view Comparison(found: Diagnosis, names: Names) {
+pub view Comparison(source: player.Source, found: Diagnosis, names: Names) {
   live tune = spots(found.columns, :played)
   live answer = spots(found.columns, :written)
 
@@ -53,7 +53,7 @@ pub view Comparison(found: Diagnosis, names: Names) {
         />
       }
       for i, spot in @tune key i {
-        <Ring spot={spot} names={names} is_lit={player.played == i}/>
+        <Ring spot={spot} names={names} is_lit={player.played(source) == i}/>
       }
       for i, spot in @answer key i {
         <Bead
@@ -61,7 +61,7 @@ pub view Comparison(found: Diagnosis, names: Names) {
           data-mark={spot.column.mark.name}
           at={spot.at}
           name={names.of(spot.note)}
-          is_lit={player.written == i}
+          is_lit={player.written(source) == i}
         />
       }
     </Ladder>

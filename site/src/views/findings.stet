@@ -6,7 +6,7 @@ import ../rules/scale { Names }
 import ../rules/score { Tempo }
 import ../rules/wording
 
-pub view Findings(found: Diagnosis, names: Names, tempo: Tempo) {
+pub view Findings(source: player.Source, found: Diagnosis, names: Names, tempo: Tempo) {
   if found.mistakes.is_empty() {
     <p class="all-right">
       <Icon name={icons.circle_check}/>"You heard every leap and kept every note."
@@ -20,7 +20,7 @@ pub view Findings(found: Diagnosis, names: Names, tempo: Tempo) {
           <button
             class="small"
             aria-label="Compare mistake {i + 1}"
-            on.click={player.play(score.contrast(names.key, tempo, found, mistake))}
+            on.click={player.play(source, score.contrast(names.key, tempo, found, mistake))}
           >
             <Icon name={icons.volume_2}/>"Compare"
           </button>

@@ -40,7 +40,7 @@ pub view History(history: List<Entry>) {
 
   fn close() {
     @opened = none
-    player.play([])
+    player.stop()
   }
 
   <data_table.Table table={@table} label="Your tunes">
@@ -58,20 +58,21 @@ pub view History(history: List<Entry>) {
 
 view Review(entry: Entry, on.close) {
   live found = entry.attempt.diagnose()
+  live source = player.Source.past(entry.number)
   live key = entry.attempt.key
   live tempo = saved.settings.tempo
   live names = Names { naming: saved.settings.naming, key: @key }
 
   fn hear(voice: Voice) {
     notes = if voice == :played { entry.attempt.melody[..] } else { entry.attempt.answer[..] }
-    player.play(score.phrase(@key, @tempo, voice, notes))
+    player.play(@source, score.phrase(@key, @tempo, voice, notes))
   }
 
   <dialog.Dialog class="review" aria-label="Tune {entry.number}" on.close={on.close()}>
     <div class="stack">
       <h2>"Tune {entry.number}: {wording.verdict(@found)}"</h2>
-      <div class="backdrop dark"><Comparison found={@found} names={@names}/></div>
-      <Findings found={@found} names={@names} tempo={@tempo}/>
+      <div class="backdrop dark"><Comparison source={@source} found={@found} names={@names}/></div>
+      <Findings source={@source} found={@found} names={@names} tempo={@tempo}/>
     </div>
     <footer>
       <button on.click={hear(:played)}><Icon name={icons.volume_2}/>"Hear the tune"</button>

@@ -21,7 +21,12 @@ pub view Practice() {
           <h2>
             if session.current is none { "In this example" } else { "What happened" }
           </h2>
-          <Findings found={found} names={session.names} tempo={saved.settings.tempo}/>
+          <Findings
+            source={:stage}
+            found={found}
+            names={session.names}
+            tempo={saved.settings.tempo}
+          />
         </section>
       }
       <MemoryPanel memory={saved.progress.memory}/>
@@ -67,14 +72,14 @@ view Stage() {
 
 view Board() {
   if session.marking is some(found) {
-    <Comparison found={found} names={session.names}/>
+    <Comparison source={:stage} found={found} names={session.names}/>
   } else if session.current is some(round) {
     <Draft
       answer={round.answer}
       length={round.tune.notes.size}
       names={session.names}
-      played={player.played}
-      written={player.written}
+      played={player.played(:stage)}
+      written={player.written(:stage)}
     />
   }
 }
@@ -103,7 +108,7 @@ view Prompt(round: Round) {
   if not session.is_listening {
     <h2>"Your turn"</h2>
     <p>{advice(round)}</p>
-  } else if player.played is none {
+  } else if player.played(:stage) is none {
     <h2>"Here's the key"</h2>
     <p>"It ends on {session.names.of(0)}, the lowest bar."</p>
   } else {
