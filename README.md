@@ -14,31 +14,20 @@ leaves the browser.
     stet prove
     stet release        # writes the site to site/dist
 
-## Questions for the owner
-
-The brief doesn't settle these. Tunes are written as the digits on the bars, and the rates are from
-simulated listeners.
-
-2. **Should tunes leave room to carry on from a shrunk leap?** In a fifth to a quarter of long tunes,
-   doing so runs off the row. If she presses the end bar and goes on, she's often given a second mistake.
-   The row could have a bar more at each end, or tunes could keep off its ends after their leap.
-3. **Is a wrong leap that lands on the right pitch a mistake?** It's taken as finding her place again, so
-   1545123 answered 1434123 is one shrunk 5th, and not two. That leaves a sixth to a third of a steady
-   shrinker's leaps unnamed. Counting it would make a single wrong note two mistakes.
-4. **Does the lab need every tune?** Past 200, the oldest go from the table, the CSV and "Longest held".
-5. **Should a half-written answer outlast a reload?** It's dropped without a warning or a record.
-6. **Should "Longest held" count a tune that took many listens?** It does, though length doesn't.
-
 ## The rules that it keeps
 
-The first three are the brief's, within the limits of questions 2 and 3, and of padding, below.
+The first three are the brief's, within the limits that are given below.
 
 - One wrong leap followed by correct leaps is one hearing mistake.
 - A dropped note never makes all the later notes wrong.
 - Every tune stays on the row of notes, and contains the leap that it was composed to practice.
+- Dropping one note and adding one at the end makes no other note wrong, unless the answer is one
+  hearing mistake.
+- If you write the practiced 3rd or wider one note too small, you can carry on to the end without leaving
+  the row.
 - Hearing chooses the next tune's leap, and memory its length. Neither is blamed for the other.
 
-The brief leaves the rest open, so these are decisions.
+The brief leaves the rest open, so these are decisions. Tunes are written as the digits on the bars.
 
 - **Leaps** are counted in notes of one octave of a major scale, so a major and a minor 3rd are the
   same leap. Up and down are different leaps.
@@ -52,7 +41,9 @@ The brief leaves the rest open, so these are decisions.
   is answered 5733. The rule goes no further. If the note is added anywhere else, or anything else is
   wrong too, the gap may still be put down to hearing: 567234 answered 562334 is two wrong directions.
 - **Hearing mistakes** are a wrong direction, a leap that's too small or too big, and a wrong note at
-  the start or just after a gap. That last kind isn't held against any leap.
+  the start or just after a gap. That last kind isn't held against any leap. A wrong leap that lands on
+  the right pitch is finding your place again, and no mistake. So 1545123 answered 1434123 is one shrunk
+  5th and not two, and up to a third of a steady shrinker's leaps go unnamed.
 - **Memory slips** are a dropped note, an extra note, and a forgotten opening, middle or ending. A
   stretch is forgotten if two notes in a row are missing, or if three or more close together are missed
   and one of the leaps written there doesn't go the way that the tune did. A wrong note that touches
@@ -64,14 +55,22 @@ The brief leaves the rest open, so these are decisions.
   may be a miss. An answer's right hearings are counted before its misses, so a missed
   leap is always left tricky. Leaps are drawn in proportion to their trouble, except that every
   fourth tune may try any leap. You can also choose a leap yourself, until the page is reloaded.
+- **Room to carry on.** The row has eight bars. A tune that's composed around a 3rd or wider keeps off the
+  bottom bar from the first time that its leap lands, or off the top bar if the leap is down. That's room
+  for one shrink, by one note. Shrinking the leap by more, shrinking it again when it comes back, or
+  mishearing another leap can still run off the row. Older tunes without this room still open.
 - **Length** starts at 4 notes, and stays from 3 to 12. A memory slip takes one off, and two tunes
   without one add one. A tune that took more than two listens doesn't count toward those two.
-- The bars are locked while the tune sounds. The latest 200 tunes are kept, and a tune that's half
-  written at a reload is dropped. The table, the charts and the CSV keep the marking that a tune got at
+- The bars are locked while the tune sounds. A tune that's half written at a reload is dropped, without a
+  warning or a record.
+- **The history** keeps the latest 2,000 tunes. Older ones leave the table, the CSV and the figures, but
+  for the count of tunes written. The table, the charts and the CSV keep the marking that a tune got at
   the time, while a reopened tune is marked by today's rules.
+- **Longest held** counts only a tune with no memory slip that took two listens at most.
 - A tune's notes light up only to its own sound, whether it's on the stage or reopened.
 - **Saved progress that can't be read** is set aside, and the page says so until the next tune is checked.
-  **Start over** erases that copy along with the rest of your progress, and keeps your settings.
+  **Start over** erases that copy along with the rest of your progress, and keeps your settings. A tune
+  that's checked in another tab after that is still recorded, as the first of the new history.
 
 ## What's proved
 

@@ -1,6 +1,6 @@
 import json
-import test_tabs { BrowserTab, open_tab, role }
-import ./listener { FakeSpeaker, check, start_where }
+import test_tabs { BrowserTab, css, open_tab, role }
+import ./listener { FakeSpeaker, check, start_where, write }
 import ./speaker { Speaker }
 
 with test_tabs, Speaker = FakeSpeaker {}
@@ -49,6 +49,26 @@ test "starting over erases the progress that couldn't be read, and keeps the set
   expect not tab.is_visible(notice)
   tab.click("Settings")
   expect tab.value("Tempo") == "slow"
+}
+
+test "a tune that's checked in another tab after starting over is the first of the new history" {
+  tab = open_with(too_long)
+  check(tab, start_where(tab, _ => true))
+  other = open_tab("/")
+  tune = start_where(other, _ => true)
+  start_over(tab)
+  check(other, tune)
+  expect tab.texts(css("tbody button")) == ["Tune 1"]
+  for key in tab.stored_keys(:local) { expect tab.stored(:local, key) != too_long }
+}
+
+test "a half-written answer is dropped at a reload" {
+  tab = open_tab("/")
+  write(tab, start_where(tab, _ => true)[..2])
+  tab.reload()
+  expect tab.is_enabled("Start")
+  tab.click("Progress")
+  expect tab.is_visible("Nothing to show yet")
 }
 
 // Each way in which a disk, a hand or another version of the page might leave the saved text.

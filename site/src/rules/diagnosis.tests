@@ -114,6 +114,10 @@ test "carried leaps count as heard, and a recovery doesn't count at all" {
   expect heard("13531", "13631") == [(2, 2), (2, 3), (-2, -2)]
 }
 
+test "a wrong leap that lands on the right pitch is finding her place again" {
+  expect found("1545123", "1434123") == "shrunk 1..2"
+}
+
 test "a leap with an extra note inside it isn't heard right, but may be misheard" {
   expect found("1543", "14543") == "extra_note 1..2"
   expect heard("1543", "14543") == [(-1, -1), (-1, -1)]
