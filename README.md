@@ -115,6 +115,8 @@ every tune and answer that the page can have, and any earlier progress.
 **Tunes and rounds**
 
 - A composed tune is on the row, has the length that was asked for, and contains its leap.
+- From the first time that its 3rd or wider lands, a tune keeps off the bottom bar, or the top one if the
+  leap is down. So whichever one time you write that leap a note too small, the rest fits on the row.
 - While any leap is tricky, the next tune is composed around a tricky one, unless it's a fourth tune or
   you've chosen a leap.
 - A round hands in its own tune and the notes that were written, and gives nothing to record a second

@@ -133,6 +133,12 @@ test "a dropped note and one that fills out the length are held against memory, 
   expect tab.count(css(".ear li")) == 0 and tab.texts(css(".memory strong")) == ["3 notes"]
 }
 
+test "a saved tune with no room to carry on from its leap still opens" {
+  tab = open_after([("15413", "15413")])
+  tab.click("Tune 1")
+  expect tab.texts(css("dialog .bead")) == ["do", "sol", "fa", "do", "mi"]
+}
+
 test "the longest tune reopens with the longest answer" {
   tab = open_after([("135864213531", "13586421353188")])
   tab.click("Tune 1")

@@ -15,6 +15,15 @@ pub type Tune {
   claim shortest_melody <= @notes.size <= longest_melody
   // The tune contains the leap that it was composed to practice.
   claim 1 <= @landing < @notes.size and @notes[@landing] - @notes[@landing - 1] == @leap
+  // From the first time that a 3rd or wider comes, the tune keeps off the bar at the end of the row
+  // that it leaps away from.
+  claim every at in 1..@notes.size {
+    if @leap.abs() >= 2 and @notes[at] - @notes[at - 1] == @leap {
+      every later in at..@notes.size {
+        @notes[later] != (if @leap > 0 { 0 } else { top_note })
+      }
+    }
+  }
 
 pub fn compose(leap: Leap, length: Length, edit rng: random.Rng) -> Tune {
   claim result.leap == leap and result.notes.size == length
@@ -37,10 +46,27 @@ fn sketch(leap: Leap, length: Length, landing: Int, edit rng: random.Rng) -> Tun
 
   takeoff = rng.between(max(0, -leap), min(top_note, top_note - leap))
   var notes: List<Note> = [Note(takeoff), Note(takeoff + leap)]
-  for _ in 1..landing { notes.insert(0, neighbor(notes[0], edit rng)) }
-  while notes.size < length { notes.push(neighbor(notes[notes.size - 1], edit rng)) }
+
+  // Someone who shrinks a 3rd or wider carries on a note nearer to one end of the row. So that leap
+  // comes no earlier than `landing`, and after it that end is kept spare.
+  needs_room = leap.abs() >= 2
+  for _ in 1..landing {
+    early_takeoff = if needs_room { Note.of(notes[0] - leap) } else { none }
+    notes.insert(0, neighbor_except(early_takeoff, notes[0], edit rng))
+  }
+
+  spare: Note? = if not needs_room { none } else if leap > 0 { 0 } else { top_note }
+  while notes.size < length {
+    notes.push(neighbor_except(spare, notes[notes.size - 1], edit rng))
+  }
 
   Tune { notes, leap, landing }
+}
+
+// In place of the note that's barred, this takes a step toward the middle of the row.
+fn neighbor_except(barred: Note?, note: Note, edit rng: random.Rng) -> Note {
+  next = neighbor(note, edit rng)
+  if next != barred { next } else if note <= top_note / 2 { note + 1 } else { note - 1 }
 }
 
 // Mostly steps and thirds, so that the leap to practice stands out.

@@ -1,9 +1,10 @@
-// What the page promises about its marking, proved for every melody and every answer.
+// What the page promises about its marking and its tunes, proved for every melody and every answer.
 import ./alignment { Column, Mark, count, has_leap, is_padded, most_notes, slips }
+import ./composer { Tune }
 import ./diagnosis { Diagnosis, diagnose }
 import ./least_cost
 import ./progress { Attempt, Progress }
-import ./scale { Leap, Note, longest_melody, shortest_melody }
+import ./scale { Leap, Note, longest_melody, shortest_melody, top_note }
 
 spec fn leap_into(notes: [Note], at: Int) -> Int {
   require 1 <= at < notes.size
@@ -223,6 +224,19 @@ proof fn no_fault_keeps_pitch(melody: [Note], answer: [Note], columns: [Column],
   claim answer[at] == melody[at]
 
   if at > 0 { no_fault_keeps_pitch(melody, answer, columns, at - 1) }
+}
+
+// If she writes the practiced 3rd or wider one note too small, at any place where it comes, there's
+// a bar for every note that she carries on to.
+pub proof fn a_shrunk_leap_has_room_to_carry_on(tune: Tune, at: Int) {
+  require tune.leap.abs() >= 2
+    and 1 <= at < tune.notes.size
+    and leap_into(tune.notes, at) == tune.leap
+
+  spec written = if tune.leap > 0 { tune.leap - 1 } else { tune.leap + 1 }
+  claim every later in at..tune.notes.size {
+    0 <= tune.notes[at - 1] + written + (tune.notes[later] - tune.notes[at]) <= top_note
+  }
 }
 
 spec fn can_count_another(progress: Progress) -> Bool { progress.tunes_done() < Int.max_value() }
