@@ -70,19 +70,21 @@ pub fn start_with_a_fifth(tab: BrowserTab) -> List<Int> {
 
 pub fn shrunk(tune: [Int]) -> List<Int> { [tune[0], tune[1] - 1, tune[2] - 1, tune[3] - 1] }
 
-// Opens the page for someone who has given these answers. Each is a tune and an answer, in digits.
+// A tune and an answer, in digits.
+pub fn attempt(melody: Str, answer: Str, listens: Int = 1) -> Attempt {
+  tune = notation.notes(melody)
+  leap = scale.Leap(tune[1] - tune[0])
+  Attempt { melody: Melody(tune), leap, answer: Answer(notation.notes(answer)), listens }
+}
+
+// Opens the page for someone who has given these answers, each after one listen.
 pub fn open_after(answers: [(Str, Str)]) -> BrowserTab {
+  open_after_attempts(answers.map(((melody, answer)) => attempt(melody, answer)))
+}
+
+pub fn open_after_attempts(attempts: [Attempt]) -> BrowserTab {
   var progress = Progress {}
-  for (melody, answer) in answers {
-    tune = notation.notes(melody)
-    leap = scale.Leap(tune[1] - tune[0])
-    progress.record(Attempt {
-      melody: Melody(tune),
-      leap,
-      answer: Answer(notation.notes(answer)),
-      listens: 1,
-    })
-  }
+  for next in attempts { progress.record(next) }
 
   tab = open_tab("/")
   tab.store(:local, "play-back-the-tune.progress", json.encode(saved.Saved { progress }))

@@ -1,5 +1,7 @@
 import test_tabs { BrowserTab, css, open_tab, role, wait }
-import ./listener { FakeSpeaker, check, last_sound, open_after, start_where, write }
+import ./listener {
+  FakeSpeaker, attempt, check, last_sound, open_after, open_after_attempts, start_where, write,
+}
 import ./speaker { Speaker }
 
 with test_tabs, Speaker = FakeSpeaker {}
@@ -24,6 +26,16 @@ test "the figures add up, and a tune that slipped isn't the longest held" {
 
 test "someone who has held nothing has no longest tune" {
   expect open_after([("154", "")]).texts(css(".figures dd")) == ["1", "0 of 1", "None yet", "0"]
+}
+
+test "a tune that took three listens isn't the longest held, and the screen says why" {
+  (twice, thrice) = (attempt("2654", "2654", listens: 2), attempt("26543", "26543", listens: 3))
+  tab = open_after_attempts([twice, thrice])
+  expect tab.texts(css(".figures dd")) == ["2", "2 of 2", "4 notes", "0"]
+  expect tab.is_visible(
+    "“Longest held” counts only a tune with no memory slip that took two listens at most."
+  )
+  expect open_after_attempts([thrice]).texts(css(".figures dd")) == ["1", "1 of 1", "None yet", "0"]
 }
 
 test "the length chart has a bar for each tune, and marks the slip" {

@@ -1,6 +1,7 @@
 // The figures that the progress screen shows.
 import ./diagnosis { Kind }
 import ./ear { Ear, Written }
+import ./memory { fair_listens }
 import ./progress { Entry }
 import ./scale { Leap }
 
@@ -8,9 +9,10 @@ pub fn has_slipped(entry: Entry) -> Bool { entry.mistakes.any(kind => kind.cause
 
 pub fn perfect_count(history: [Entry]) -> Int { history.count(entry => entry.mistakes.is_empty()) }
 
-// The longest tune that was written without a slip of memory.
+// The longest tune that was written without a slip of memory, and without too many listens.
 pub fn longest_held(history: [Entry]) -> Int? {
-  history.filter(entry => not has_slipped(entry)).map(entry => Int(entry.attempt.melody.size)).max()
+  held = history.filter(entry => not has_slipped(entry) and entry.attempt.listens <= fair_listens)
+  held.map(entry => Int(entry.attempt.melody.size)).max()
 }
 
 type Count = Size where it > 0

@@ -8,7 +8,9 @@ header { display: flex; flex-wrap: wrap; align-items: center; gap: 0.5rem }
 
 header h2 { flex: 1; white-space: nowrap }
 
-dl.figures { grid-column: 1 / -1; grid-template-columns: repeat(4, 1fr); margin: 0 }
+.totals { grid-column: 1 / -1 }
+
+dl.figures { display: grid; gap: 0.7rem; grid-template-columns: repeat(4, 1fr); margin: 0 }
 
 dt { font-size: 0.85rem; font-weight: 400; color: var(--muted-foreground) }
 

@@ -53,14 +53,17 @@ view Figures(progress: Progress) {
   live history = progress.history
   live longest = summary.longest_held(@history).map(size => "{size} notes") else "None yet"
 
-  <dl class="panel figures">
-    <div><dt>"Tunes written"</dt><dd>"{progress.tunes_done()}"</dd></div>
-    <div>
-      <dt>"Every note right"</dt><dd>"{summary.perfect_count(@history)} of {@history.size}"</dd>
-    </div>
-    <div><dt>"Longest held"</dt><dd>{@longest}</dd></div>
-    <div><dt>"Tricky leaps"</dt><dd>"{progress.ear.troubles().size}"</dd></div>
-  </dl>
+  <section class="panel totals">
+    <dl class="figures">
+      <div><dt>"Tunes written"</dt><dd>"{progress.tunes_done()}"</dd></div>
+      <div>
+        <dt>"Every note right"</dt><dd>"{summary.perfect_count(@history)} of {@history.size}"</dd>
+      </div>
+      <div><dt>"Longest held"</dt><dd>{@longest}</dd></div>
+      <div><dt>"Tricky leaps"</dt><dd>"{progress.ear.troubles().size}"</dd></div>
+    </dl>
+    <p class="muted">"“Longest held” counts only a tune with no memory slip that took two listens at most."</p>
+  </section>
 }
 
 view Mistakes(progress: Progress) {
