@@ -10,7 +10,7 @@ memory. **Progress** charts both, reopens any past tune, and downloads your hist
 leaves the browser.
 
     stet run --watch    # serves it at http://127.0.0.1:8080
-    stet test           # add --scripts to check the real speaker's sound too
+    stet test           # add --scripts for the real speaker's sound, and the speed with a full history
     stet prove
     stet release        # writes the site to site/dist
 
@@ -119,6 +119,7 @@ every tune and answer that the page can have, and any earlier progress.
   leap is down. So whichever one time you write that leap a note too small, the rest fits on the row.
 - While any leap is tricky, the next tune is composed around a tricky one, unless it's a fourth tune or
   you've chosen a leap.
+- Recording a tune keeps every earlier one as it was, but for the oldest once there are 2,000.
 - A round hands in its own tune and the notes that were written, and gives nothing to record a second
   time. **Start over** erases your progress only after you confirm.
 
@@ -142,6 +143,8 @@ every tune and answer that the page can have, and any earlier progress.
 - All that the page says, draws, plays and saves. The page tests listen through a fake speaker and
   answer what they heard. They also check that no press scrolls the stage, and that Tab reaches the leap
   chart's tooltips.
+- Speed. site/test/full_history.mjs times Check and Progress in Chromium with 2,000 of the longest tunes,
+  and allows 200 ms. Each took under 50 ms when it was written. It hasn't been timed on a phone.
 - The real speaker. site/test/speaker.mjs has Chromium render the built page's sound into a buffer, and
   finds the notes in it. It checks their pitch, tuning, order and timing, that they're audible and don't
   clip, that a new sound cuts off the last, and that suspended sound is resumed. It also takes down a new

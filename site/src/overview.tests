@@ -193,6 +193,39 @@ test "the download has a row for each tune" {
   ]
 }
 
+// The numbers of the tunes in the CSV.
+fn downloaded(tab: BrowserTab) -> List<Int?> {
+  tab.click("Download CSV")
+  tab.downloads()[0].text().lines()[1..].map(row => row.cut(',').0.to_int())
+}
+
+// Sorting by number puts the oldest tune first.
+fn oldest_in_table(tab: BrowserTab) -> Text {
+  tab.click("Tune")
+  tab.texts(css("tbody button"))[0]
+}
+
+test "after 2,001 tunes, the table, the figures and the download have all but the first" {
+  tab = open_after([("15432", "15432")] + List.filled(2000, ("154", "154")))
+  expect tab.is_visible("Only the latest 2,000 are kept.")
+  expect tab.texts(css(".figures dd")) == ["2001", "2000 of 2000", "3 notes", "0"]
+  expect oldest_in_table(tab) == "Tune 2"
+  expect downloaded(tab) == List.filled_by(2000, i => some(i + 2))
+}
+
+test "a history of 200, saved when that was the most, opens whole and goes on growing" {
+  rest =
+    `"attempt":{"melody":[0,4,3],"leap":4,"answer":[0,4,3],"listens":1,"key":"c"},"mistakes":[]`
+  entries = List.filled_by(200, i => "\{\"number\":{i + 1},{rest}\}").join(",")
+  tab = open_tab("/")
+  tab.store(:local, "play-back-the-tune.progress", `{"progress":{"history":[` + entries + "]\}\}")
+  check(tab, start_where(tab, _ => true))
+  tab.click("Progress")
+  expect not tab.has_text(css(".tunes"), "Only the latest")
+  expect oldest_in_table(tab) == "Tune 1"
+  expect downloaded(tab) == List.filled_by(201, i => some(i + 1))
+}
+
 test "starting over asks first, and then erases the progress and the tune in hand" {
   tab = open_after(answers)
   tab.click("Start over")

@@ -4,6 +4,7 @@ import assert from "node:assert/strict"
 import { readFile } from "node:fs/promises"
 import { after, test } from "node:test"
 import { launch } from "./helpers/chromium.mjs"
+import { controls } from "./helpers/controls.mjs"
 import { centsOff, glimpse, nameOf, pitchesAt } from "./helpers/hearing.mjs"
 
 const recorderScript = await readFile(new URL("helpers/recorder.js", import.meta.url), "utf8")
@@ -16,21 +17,7 @@ const majorScale = [0, 2, 4, 5, 7, 9, 11, 12]
 // The closures that are passed to `inPage` run in Chromium.
 async function openPage() {
   const inPage = await browser.open(recorderScript)
-
-  async function waitFor(text) {
-    const deadline = Date.now() + 60_000
-    while (!(await inPage(text => document.body?.innerText.includes(text), text))) {
-      assert.ok(Date.now() < deadline, `the page never showed "${text}"`)
-      await new Promise(resolve => setTimeout(resolve, 50))
-    }
-  }
-
-  const click = label =>
-    inPage(label => {
-      const labelOf = button => button.ariaLabel ?? button.textContent
-      const buttons = [...document.querySelectorAll("button")]
-      buttons.find(button => labelOf(button) === label).click()
-    }, label)
+  const { waitFor, click } = controls(inPage)
 
   async function record() {
     const recording = await inPage(() => recorder.finish())

@@ -7,7 +7,7 @@ import ./ear { Ear }
 import ./memory { Memory }
 import ./scale { Key, Leap, Note, longest_melody, shortest_melody }
 
-pub const attempts_kept = 200
+pub const attempts_kept = 2000
 
 // An answer may run a little longer than its tune.
 pub const spare_notes = 2
@@ -43,6 +43,9 @@ pub fn Progress.record(edit self, attempt: Attempt) {
 
   // The tune is counted once, and is the newest in the history.
   claim @tunes_done() == (old @tunes_done()) + 1 and @history.last()?.attempt == attempt
+
+  // Every earlier tune is kept as it was, but for the oldest once there are 2,000.
+  claim @history[..@history.size - 1] == (old @history)[Int(old @history.size >= 2000)..]
 
   // A leap that the marking names as misheard is left tricky, and no other gets any trickier.
   claim every leap: Leap {

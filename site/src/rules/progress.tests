@@ -60,11 +60,11 @@ test "right hearings beside a miss still clear the trouble from earlier tunes" {
   expect progress.ear.trouble(-1) == 3 - 2 + 2
 }
 
-test "the history keeps the latest 200 tunes, and goes on counting" {
+test "the history keeps the latest 2,000 tunes, and goes on counting" {
   var progress = Progress {}
-  for _ in 0..205 { progress.record(attempt("2654", "2543")) }
-  expect progress.history.size == 200 and progress.history[0].number == 6
-  expect progress.tunes_done() == 205 and progress.history[199].mistakes == [:shrunk]
+  for _ in 0..2005 { progress.record(attempt("2654", "2543")) }
+  expect progress.history.size == 2000 and progress.history[0].number == 6
+  expect progress.tunes_done() == 2005 and progress.history[1999].mistakes == [:shrunk]
 }
 
 // Plays sixty tunes to a made-up listener, and returns the last forty with where she ended up.

@@ -41,7 +41,7 @@ pub view Overview(progress: Progress) {
           <button class="ghost" on.click={session.start_over()}>"Start over"</button>
         </header>
         if progress.tunes_done() > progress.history.size {
-          <p class="muted">"Only the latest {progress.history.size} are kept."</p>
+          <p class="muted">"Only the latest {progress.history.size.with_commas()} are kept."</p>
         }
         <History history={progress.history}/>
       </section>
@@ -62,7 +62,9 @@ view Figures(progress: Progress) {
       <div><dt>"Longest held"</dt><dd>{@longest}</dd></div>
       <div><dt>"Tricky leaps"</dt><dd>"{progress.ear.troubles().size}"</dd></div>
     </dl>
-    <p class="muted">"“Longest held” counts only a tune with no memory slip that took two listens at most."</p>
+    <p class="muted">
+      "“Longest held” counts only a tune with no memory slip that took two listens at most."
+    </p>
   </section>
 }
 
