@@ -38,8 +38,6 @@ pub proof fn one_wrong_leap_is_one_mistake(melody: [Note], answer: [Note], at: I
   // Every note from the wrong leap on is off by the same amount.
   prove every i in 0..melody.size {
     answer[i] - melody[i] == (if i < at { 0 } else { written - played })
-  } by {
-    wrong_leap_shifts_the_rest(melody, answer, at, i)
   }
 
   least_cost.cost_of_one_shift(melody, answer, at, written - played)
@@ -50,17 +48,6 @@ pub proof fn one_wrong_leap_is_one_mistake(melody: [Note], answer: [Note], at: I
     and columns.size == melody.size
   prove columns[at].leap is some(leap) and leap.played == played and leap.written == written
   prove diagnosis.is_only_fault(columns, at)
-}
-
-proof fn wrong_leap_shifts_the_rest(melody: [Note], answer: [Note], at: Int, later: Int) {
-  require answer.size == melody.size and 1 <= at < melody.size and 0 <= later < melody.size
-  require answer[0] == melody[0]
-  require every i in 1..melody.size { i == at or leap_into(answer, i) == leap_into(melody, i) }
-
-  spec error = leap_into(answer, at) - leap_into(melody, at)
-  claim answer[later] - melody[later] == (if later < at { 0 } else { error })
-
-  if later > 0 { wrong_leap_shifts_the_rest(melody, answer, at, later - 1) }
 }
 
 // If a note is dropped and the rest are written, that's the only mistake, and the rest are right.
@@ -147,6 +134,10 @@ pub proof fn one_gap_is_only_a_memory_slip(melody: [Note], answer: [Note], from:
   claim found.columns.count(column => column.mark == :right) == answer.size
 
   least_cost.cost_of_one_gap(melody, answer, from, to, false)
+
+  // The gap takes the one slip, so no note is wrong.
+  prove count(found.columns, :wrong) == 0
+  prove every column in found.columns { column.mark != :wrong }
 }
 
 // Whatever else is wrong with an answer, leaving out one more note adds at most one slip. Each note
