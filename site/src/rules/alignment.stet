@@ -94,7 +94,7 @@ pub fn align(melody: [Note], answer: [Note]) -> List<Column> {
   columns = align_cheaply(melody, answer)
 
   // In an answer of the right length, a lone slip can only be one mistake of hearing.
-  if slips(columns) > 1 and find_padded_gap(melody, answer) is some(gap) {
+  if columns.sum(column => column.slips()) > 1 and find_padded_gap(melody, answer) is some(gap) {
     return align_around(melody, answer, gap)
   }
 
@@ -122,7 +122,7 @@ spec fn has_real_leaps(melody: [Note], answer: [Note], columns: [Column]) -> Boo
   }
 }
 
-pub fn slips(columns: [Column]) -> Int { columns.sum(column => column.slips()) }
+pub spec fn slips(columns: [Column]) -> Int { columns.sum(column => column.slips()) }
 
 // The note at `gap` is left out, and any note is then added at the end.
 pub spec fn is_padded(melody: [Note], answer: [Note], gap: Int) -> Bool {
