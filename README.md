@@ -65,7 +65,8 @@ The brief leaves the rest open, so these are decisions. Tunes are written as the
   warning or a record.
 - **The history** keeps the latest 2,000 tunes. Older ones leave the table, the CSV and the figures, but
   for the count of tunes written. The table, the charts and the CSV keep the marking that a tune got at
-  the time, while a reopened tune is marked by today's rules.
+  the time, while a reopened tune is marked by today's rules. A history that had already lost tunes to
+  the old limit of 200 says where it starts.
 - **Longest held** counts only a tune with no memory slip that took two listens at most.
 - A tune's notes light up only to its own sound, whether it's on the stage or reopened.
 - **Saved progress that can't be read** is set aside, and the page says so until the next tune is checked.

@@ -213,17 +213,29 @@ test "after 2,001 tunes, the table, the figures and the download have all but th
   expect downloaded(tab) == List.filled_by(2000, i => some(i + 2))
 }
 
-test "a history of 200, saved when that was the most, opens whole and goes on growing" {
+// Opens a history of 200 tunes, as it was saved when that was the most, and writes one more.
+fn go_on_from_200(first: Int) -> BrowserTab {
   rest =
     `"attempt":{"melody":[0,4,3],"leap":4,"answer":[0,4,3],"listens":1,"key":"c"},"mistakes":[]`
-  entries = List.filled_by(200, i => "\{\"number\":{i + 1},{rest}\}").join(",")
+  entries = List.filled_by(200, i => "\{\"number\":{first + i},{rest}\}").join(",")
   tab = open_tab("/")
   tab.store(:local, "play-back-the-tune.progress", `{"progress":{"history":[` + entries + "]\}\}")
   check(tab, start_where(tab, _ => true))
   tab.click("Progress")
-  expect not tab.has_text(css(".tunes"), "Only the latest")
+  tab
+}
+
+test "an older history of 200 opens whole and goes on growing" {
+  tab = go_on_from_200(1)
+  expect not tab.has_text(css(".tunes"), "kept")
   expect oldest_in_table(tab) == "Tune 1"
   expect downloaded(tab) == List.filled_by(201, i => some(i + 1))
+}
+
+test "an older history that had already lost tunes says where it starts" {
+  tab = go_on_from_200(51)
+  expect tab.is_visible("Nothing before Tune 51 was kept. From now on, the latest 2,000 are.")
+  expect downloaded(tab) == List.filled_by(201, i => some(i + 51))
 }
 
 test "starting over asks first, and then erases the progress and the tune in hand" {

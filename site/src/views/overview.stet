@@ -1,7 +1,7 @@
 // The progress screen.
 import browser
 import icons { Icon }
-import ../rules/progress { Progress }
+import ../rules/progress { Progress, attempts_kept }
 import ../rules/spreadsheet
 import ../rules/summary
 import ../session
@@ -41,12 +41,20 @@ pub view Overview(progress: Progress) {
           <button class="ghost" on.click={session.start_over()}>"Start over"</button>
         </header>
         if progress.tunes_done() > progress.history.size {
-          <p class="muted">"Only the latest {progress.history.size.with_commas()} are kept."</p>
+          <p class="muted">{what_is_kept(progress)}</p>
         }
         <History history={progress.history}/>
       </section>
     </div>
   }
+}
+
+// A history may have lost its oldest tunes and still have room, if it's from when fewer were kept.
+fn what_is_kept(progress: Progress) -> Text {
+  limit = attempts_kept.with_commas()
+  if progress.history.size >= attempts_kept { return "Only the latest {limit} are kept." }
+  oldest = progress.history.first() else panic("an empty history has lost no tunes")
+  "Nothing before Tune {oldest.number} was kept. From now on, the latest {limit} are."
 }
 
 view Figures(progress: Progress) {
