@@ -43,7 +43,7 @@ The brief leaves the rest open, so these are decisions. Tunes are written as the
 - **Hearing mistakes** are a wrong direction, a leap that's too small or too big, and a wrong note at
   the start or just after a gap. That last kind isn't held against any leap. A wrong leap that lands on
   the right pitch is finding your place again, and no mistake. So 1545123 answered 1434123 is one shrunk
-  5th and not two, and up to a third of a steady shrinker's leaps go unnamed.
+  5th and not two, and some of a steady shrinker's leaps go unnamed.
 - **Memory slips** are a dropped note, an extra note, and a forgotten opening, middle or ending. A
   stretch is forgotten if two notes in a row are missing, or if three or more close together are missed
   and one of the leaps written there doesn't go the way that the tune did. A wrong note that touches
@@ -52,13 +52,14 @@ The brief leaves the rest open, so these are decisions. Tunes are written as the
   but another wrong note.
 - **Tricky leaps.** Shrinking a leap adds 3 points of trouble, up to 9, and another miss adds 2. A
   right hearing takes one off. A leap with an extra note inside it is never a right hearing, though it
-  may be a miss. An answer's right hearings are counted before its misses, so a missed
-  leap is always left tricky. Leaps are drawn in proportion to their trouble, except that every
-  fourth tune may try any leap. You can also choose a leap yourself, until the page is reloaded.
+  may be a miss. An answer's right hearings are counted before its misses, so a missed leap is always
+  left tricky. Leaps are drawn in proportion to their trouble, except that every fourth tune may try any
+  leap. You can also choose a leap yourself, until the page is reloaded.
 - **Room to carry on.** The row has eight bars. A tune that's composed around a 3rd or wider keeps off the
   bottom bar from the first time that its leap lands, or off the top bar if the leap is down. That's room
-  for one shrink, by one note. Shrinking the leap by more, shrinking it again when it comes back, or
-  mishearing another leap can still run off the row. Older tunes without this room still open.
+  for one shrink, by one note. Shrinking the leap by more, or mishearing another, can still run off the
+  row. So can shrinking it every time that it comes, in about a tenth of 12-note tunes around a 3rd, and
+  about one in a hundred around a 4th. Older tunes without this room still open.
 - **Length** starts at 4 notes, and stays from 3 to 12. A memory slip takes one off, and two tunes
   without one add one. A tune that took more than two listens doesn't count toward those two.
 - The bars are locked while the tune sounds. A tune that's half written at a reload is dropped, without a
@@ -142,8 +143,9 @@ every tune and answer that the page can have, and any earlier progress.
   are drawn in proportion to their trouble.
 - That training settles where it should, for one made-up listener who shrinks leaps and one who forgets.
 - All that the page says, draws, plays and saves. The page tests listen through a fake speaker and
-  answer what they heard. They also check that no press scrolls the stage, and that Tab reaches the leap
-  chart's tooltips.
+  answer what they heard. They also check that no press scrolls the stage, that Tab reaches the leap
+  chart's tooltips, that each sound lights up only its own tune, and that Start over leaves no copy of
+  damaged progress.
 - Speed. site/test/full_history.mjs times Check and Progress in Chromium with 2,000 of the longest tunes,
   and allows 200 ms. Each took under 50 ms when it was written. It hasn't been timed on a phone.
 - The real speaker. site/test/speaker.mjs has Chromium render the built page's sound into a buffer, and
