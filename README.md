@@ -4,9 +4,10 @@ A melody ear trainer that tells one misheard leap from a string of wrong notes. 
 no server, written in Stet. Stet's pages are experimental, and this one has been tried only in Chromium.
 
 Press **Start** to hear a key and a short tune. Play it back on the eight bars, or with the keys 1 to 8,
-and press **Check**. The page draws your answer over the tune, names each mistake, and lets you hear
-the two side by side. The next tunes feature the leaps that you missed, and their length follows your
-memory. **Progress** charts both, reopens any past tune, and downloads your history as CSV. Nothing
+and press **Check**. For a note that you've lost, press **Blank** or 0, and come back to it by a click on
+the drawing or with Left and Right. The page draws your answer over the tune, names each mistake, and lets
+you hear the two side by side. The next tunes feature the leaps that you missed, and their length follows
+your memory. **Progress** charts both, reopens any past tune, and downloads your history as CSV. Nothing
 leaves the browser.
 
     stet run --watch    # serves it at http://127.0.0.1:8080
@@ -26,11 +27,21 @@ The first three are the brief's, within the limits that are given below.
 - If you write the practiced 3rd or wider one note too small, you can carry on to the end without leaving
   the row.
 - Hearing chooses the next tune's leap, and memory its length. Neither is blamed for the other.
+- A blank never counts for or against a leap.
+- If you blank any notes of a right answer, every note that you wrote is marked right.
+- One wrong leap followed by correct leaps is still one hearing mistake, whichever notes outside it you
+  blank.
 
-The brief leaves the rest open, so these are decisions. Tunes are written as the digits on the bars.
+The brief leaves the rest open, so these are decisions. Tunes are written as the digits on the bars, and
+? is a blank.
 
 - **Leaps** are counted in notes of one octave of a major scale, so a major and a minor 3rd are the
   same leap. Up and down are different leaps.
+- **Writing.** One place is selected. It can be any place of the tune or the answer, or the one just after
+  the answer if there's room. A bar or Blank replaces what's there and selects the next place, and empty
+  places before it become blanks. Undo takes back the last write, whole, and selects that place again.
+  An answer may have two places more than its tune, blanks included. A write in the very last of them
+  leaves the selection past the end, where a bar changes nothing until you select a place again.
 - **Aligning.** A note is in order if it has the right pitch, or is the right leap from the one before.
   The page takes the reading with the fewest slips, and then the fewest notes off pitch. A wrong note is
   one slip, a gap of any length is one, and an extra note is two. An answer with two or more mistakes may
@@ -40,6 +51,17 @@ The brief leaves the rest open, so these are decisions. Tunes are written as the
   one, and no leap is blamed. But an answer that reads as a single hearing mistake stays so, as when 5723
   is answered 5733. The rule goes no further. If the note is added anywhere else, or anything else is
   wrong too, the gap may still be put down to hearing: 567234 answered 562334 is two wrong directions.
+  Nor does it apply to an answer with a blank.
+- **Aligning blanks.** A blank stands for one note of the tune, and costs no slip. A spare one, which stands
+  for no note, costs one. If readings of an answer with a blank tie, the page takes the one that leaves
+  the most notes and blanks in the places that you chose. A misplaced blank can still read as one hearing
+  mistake: if you lose the 5 of 15432 and answer 1432?, that's a shrunk 5th, and note 5 dropped.
+- **Marking blanks.** A stretch of missing notes that has a blank in it is one memory slip: a dropped note
+  if it's one note long, and otherwise a forgotten stretch. A spare blank is an extra note. Neither takes
+  in a note that you wrote, or helps to make the notes near it count as forgotten. A leap into, out of or
+  across a blank is neither a miss nor a right hearing, so a wrong note just after one is "Came in on the
+  wrong note". Guesses beside a blank are still a forgotten stretch if they'd be one by themselves. A
+  blank is a silent beat when it's played back, and "?" in the CSV.
 - **Hearing mistakes** are a wrong direction, a leap that's too small or too big, and a wrong note at
   the start or just after a gap. That last kind isn't held against any leap. A wrong leap that lands on
   the right pitch is finding your place again, and no mistake. So 1545123 answered 1434123 is one shrunk
@@ -62,8 +84,8 @@ The brief leaves the rest open, so these are decisions. Tunes are written as the
   about one in a hundred around a 4th. Older tunes without this room still open.
 - **Length** starts at 4 notes, and stays from 3 to 12. A memory slip takes one off, and two tunes
   without one add one. A tune that took more than two listens doesn't count toward those two.
-- The bars are locked while the tune sounds. A tune that's half written at a reload is dropped, without a
-  warning or a record.
+- The bars and Blank are locked while the tune sounds, though selecting and Undo aren't. A tune that's half
+  written at a reload is dropped, without a warning or a record.
 - **The history** keeps the latest 2,000 tunes. Older ones leave the table, the CSV and the figures, but
   for the count of tunes written. The table, the charts and the CSV keep the marking that a tune got at
   the time, while a reopened tune is marked by today's rules. A history that had already lost tunes to
