@@ -4,6 +4,8 @@
 // before it. Of all the ways to line the two up, this finds one that needs the fewest slips, and
 // among those, one with the fewest notes off pitch. The one exception is an answer that drops a
 // note and then fills out the length.
+//
+// In an answer, none is a blank, which she left for a note that she'd lost.
 import ./least_cost { least_cost }
 import ./scale { Note, top_note }
 
@@ -22,6 +24,8 @@ pub type Mark =
   | wrong    // Neither its pitch nor its leap is right.
   | dropped  // It was played and not written.
   | extra    // It was written and not played.
+  | blank    // It was played, and she left a blank for it.
+  | spare    // It's a blank that stands for no note.
 
 // How many notes of the melody, or of the answer, come before some point.
 pub type Position = Int where 0 <= it <= most_notes
@@ -39,26 +43,27 @@ pub data Column {
   played: Note?,
   written: Note?,
   mark: Mark,
-  // This is none unless both ends of the leap into this note were written.
+  // This is none unless both ends of the leap into this note were written, with no blank between.
   leap: Hearing?,
+  // Whether the melody's last note was dropped, with no blank for it.
   follows_gap: Bool,
 }
-  where (played is none) == (mark == :extra)
-    and (written is none) == (mark == :dropped)
+  where (played is none) == (mark is :extra | :spare)
+    and (written is none) == (mark is :dropped | :blank | :spare)
     and (leap is none or is_leap_into(played, mark, leap))
 
 // A leap starts on the row, and if it's misheard, its note is either wrong or back on pitch.
 fn is_leap_into(played: Note?, mark: Mark, hearing: Hearing?) -> Bool {
   (some(landing), some(leap)) = (played, hearing) else return false
   0 <= landing - leap.played <= top_note
-    and mark != :dropped
+    and mark is :right | :carried | :wrong
     and (mark == :right or (mark == :wrong) == (leap.written != leap.played))
 }
 
 pub fn Column.slips(self) -> Int {
   match @mark {
-    :right | :carried => 0
-    :wrong => 1
+    :right | :carried | :blank => 0
+    :wrong | :spare => 1
     // Notes that are dropped in a row are one slip, which is charged to the first of them.
     :dropped => if @follows_gap { 0 } else { 1 }
     // People seldom invent a note. If it were as cheap as mishearing one, a few wrong notes would
@@ -67,19 +72,21 @@ pub fn Column.slips(self) -> Int {
   }
 }
 
+pub fn Column.has_blank(self) -> Bool { @mark is :blank | :spare }
+
 pub fn Column.is_off_pitch(self) -> Bool { @mark is :carried | :wrong }
 
 pub fn Column.cost(self) -> Int {
   slip_cost * @slips() + (if @is_off_pitch() { 1 } else { 0 })
 }
 
-pub fn align(melody: [Note], answer: [Note]) -> List<Column> {
+pub fn align(melody: [Note], answer: [Note?]) -> List<Column> {
   proved require melody.size <= most_notes and answer.size <= most_notes
   claim terminates
 
-  // Every note that was played or written is in a column, in its order.
+  // Every note that was played or written is in a column, in its order, and so is every blank.
   claim result.filter_map(column => column.played) == melody
-  claim result.filter_map(column => column.written) == answer
+  claim answer_in(result) == answer
   claim adds_up(result, melody.size, answer.size) and has_real_leaps(melody, answer, result)
 
   // Only a padded answer is lined up in any way but the cheapest, and only if that has two slips
@@ -101,6 +108,12 @@ pub fn align(melody: [Note], answer: [Note]) -> List<Column> {
   columns
 }
 
+pub fn answer_in(columns: [Column]) -> List<Note?> {
+  columns.filter(column => column.mark != :dropped).map(column => column.written)
+}
+
+pub fn without_blanks(notes: [Note]) -> List<Note?> { notes.map(note => some(note)) }
+
 // Whether the leap into this column, if it has one, has an extra note inside it.
 pub fn follows_extra(columns: [Column], at: Int) -> Bool {
   require 0 <= at < columns.size
@@ -112,12 +125,18 @@ pub spec fn has_leap(notes: [Note], leap: Int) -> Bool {
   any at in 1..notes.size { notes[at] - notes[at - 1] == leap }
 }
 
+pub spec fn has_written_leap(answer: [Note?], leap: Int) -> Bool {
+  any at in 1..answer.size {
+    answer[at - 1] is some(from) and answer[at] is some(to) and to - from == leap
+  }
+}
+
 // Each leap was played, and was written from one note to the next unless an extra one is inside it.
-spec fn has_real_leaps(melody: [Note], answer: [Note], columns: [Column]) -> Bool {
+spec fn has_real_leaps(melody: [Note], answer: [Note?], columns: [Column]) -> Bool {
   every at in 0..columns.size {
     if columns[at].leap is some(leap) {
       has_leap(melody, leap.played)
-        and (follows_extra(columns, at) or has_leap(answer, leap.written))
+        and (follows_extra(columns, at) or has_written_leap(answer, leap.written))
     }
   }
 }
@@ -125,10 +144,13 @@ spec fn has_real_leaps(melody: [Note], answer: [Note], columns: [Column]) -> Boo
 pub spec fn slips(columns: [Column]) -> Int { columns.sum(column => column.slips()) }
 
 // The note at `gap` is left out, and any note is then added at the end.
-pub spec fn is_padded(melody: [Note], answer: [Note], gap: Int) -> Bool {
+pub spec fn is_padded(melody: [Note], answer: [Note?], gap: Int) -> Bool {
   0 <= gap < melody.size
     and answer.size == melody.size
-    and answer[..melody.size - 1] == melody.without(gap)
+    and answer[melody.size - 1] is not none
+    and every at in 0..melody.size - 1 {
+      answer[at] == melody[if at < gap { at } else { at + 1 }]
+    }
 }
 
 // One note is dropped, one is extra at the end, and the rest are right.
@@ -144,10 +166,11 @@ pub spec fn is_marked_as_padded(columns: [Column], size: Int) -> Bool {
 }
 
 // Says which note was left out, if the answer has all the others and then one more.
-fn find_padded_gap(melody: [Note], answer: [Note]) -> Int? {
-  if answer.size != melody.size { return none }
+fn find_padded_gap(melody: [Note], answer: [Note?]) -> Int? {
+  if answer.size != melody.size or answer.has(none) { return none }
+  right = without_blanks(melody)
   for gap in 0..melody.size {
-    if answer[..gap] == melody[..gap] and answer[gap..answer.size - 1] == melody[gap + 1..] {
+    if answer[..gap] == right[..gap] and answer[gap..answer.size - 1] == right[gap + 1..] {
       return gap
     }
   }
@@ -155,10 +178,10 @@ fn find_padded_gap(melody: [Note], answer: [Note]) -> Int? {
   none
 }
 
-fn align_around(melody: [Note], answer: [Note], gap: Int) -> List<Column> {
+fn align_around(melody: [Note], answer: [Note?], gap: Int) -> List<Column> {
   proved require melody.size <= most_notes and is_padded(melody, answer, gap)
   claim result.filter_map(column => column.played) == melody
-  claim result.filter_map(column => column.written) == answer
+  claim answer_in(result) == answer
   claim adds_up(result, melody.size, answer.size) and is_marked_as_padded(result, melody.size)
   claim has_real_leaps(melody, answer, result)
 
@@ -166,9 +189,9 @@ fn align_around(melody: [Note], answer: [Note], gap: Int) -> List<Column> {
   for at in 0..melody.size {
     invariant columns.size == at and cursor.played == at and cursor.shift == 0
     invariant cursor.written == (if at > gap { at - 1 } else { at })
-    invariant cursor.follows_gap == (at == gap + 1)
+    invariant cursor.follows_gap == (at == gap + 1) and not cursor.follows_blank
     invariant columns.filter_map(column => column.played) == melody[..at]
-    invariant columns.filter_map(column => column.written) == answer[..cursor.written]
+    invariant answer_in(columns) == answer[..cursor.written]
     invariant every i in 0..at {
       columns[i].mark == (if i == gap { :dropped } else { :right })
     }
@@ -186,18 +209,16 @@ fn align_around(melody: [Note], answer: [Note], gap: Int) -> List<Column> {
   columns
 }
 
-pub fn align_cheaply(melody: [Note], answer: [Note]) -> List<Column> {
+pub fn align_cheaply(melody: [Note], answer: [Note?]) -> List<Column> {
   proved require melody.size <= most_notes and answer.size <= most_notes
   claim terminates
   claim result.filter_map(column => column.played) == melody
-  claim result.filter_map(column => column.written) == answer
+  claim answer_in(result) == answer
 
   // No other alignment costs less.
   claim result.sum(column => column.cost()) == least_cost(melody, answer, 0, false)
   claim adds_up(result, melody.size, answer.size) and has_real_leaps(melody, answer, result)
-  claim if count(result, :dropped) + count(result, :extra) == 0 {
-    is_in_step(melody, answer, result)
-  }
+  claim if unpaired(result) == 0 { is_in_step(melody, answer, result) }
 
   var search = Search { melody, answer }, cursor = Cursor {}, columns = List<Column>()
   while not search.is_finished(cursor) {
@@ -206,17 +227,19 @@ pub fn align_cheaply(melody: [Note], answer: [Note]) -> List<Column> {
       and cursor.is_within(melody, answer)
     decreases cursor.room_left()
     invariant columns.filter_map(column => column.played) == melody[..cursor.played]
-    invariant columns.filter_map(column => column.written) == answer[..cursor.written]
+    invariant answer_in(columns) == answer[..cursor.written]
     invariant columns.sum(column => column.cost()) + cost_from(melody, answer, cursor)
       == least_cost(melody, answer, 0, false)
     invariant adds_up(columns, cursor.played, cursor.written)
     invariant has_real_leaps(melody, answer, columns)
-    invariant if cursor.played > 0 and not cursor.follows_gap and columns.last()?.mark != :extra {
-      cursor.written > 0 and cursor.shift == answer[cursor.written - 1] - melody[cursor.played - 1]
+    invariant if cursor.follows_note() and columns.last()?.mark != :extra {
+      cursor.written > 0
+        and answer[cursor.written - 1] is some(note)
+        and cursor.shift == note - melody[cursor.played - 1]
     }
 
     invariant if cursor.follows_gap { count(columns, :dropped) > 0 }
-    invariant if count(columns, :dropped) + count(columns, :extra) == 0 {
+    invariant if unpaired(columns) == 0 {
       is_in_step(melody, answer, columns) and cursor == in_step(melody, answer, columns.size)
     }
 
@@ -232,34 +255,49 @@ pub spec fn count(columns: [Column], mark: Mark) -> Int {
   columns.count(column => column.mark == mark)
 }
 
+pub spec fn unpaired(columns: [Column]) -> Int {
+  count(columns, :dropped) + count(columns, :extra) + count(columns, :spare)
+}
+
 // Ties the marks to the number of notes, to the slips and to the cost.
 spec fn adds_up(columns: [Column], played: Int, written: Int) -> Bool {
-  (wrong, dropped, extra) =
-    (count(columns, :wrong), count(columns, :dropped), count(columns, :extra))
+  (wrong, dropped) = (count(columns, :wrong), count(columns, :dropped))
+  (extra, spare) = (count(columns, :extra), count(columns, :spare))
   off_pitch = count(columns, :carried) + wrong
-  paired = count(columns, :right) + off_pitch
+  paired = count(columns, :right) + off_pitch + count(columns, :blank)
   played == paired + dropped
-    and written == paired + extra
-    and columns.size == played + extra
-    and wrong + min(dropped, 1) + 2 * extra <= slips(columns) <= wrong + dropped + 2 * extra
+    and written == paired + extra + spare
+    and columns.size == played + extra + spare
+    and min(dropped, 1) <= slips(columns) - wrong - 2 * extra - spare <= dropped
     and columns.sum(column => column.cost()) == slip_cost * slips(columns) + off_pitch
 }
 
 // With nothing dropped or extra, each written note is simply under the played one in its place.
-pub spec fn is_in_step(melody: [Note], answer: [Note], columns: [Column]) -> Bool {
+pub spec fn is_in_step(melody: [Note], answer: [Note?], columns: [Column]) -> Bool {
   columns.size <= min(min(melody.size, answer.size), most_notes) and every i in 0..columns.size {
     columns[i] == pair(melody, answer, in_step(melody, answer, i))
   }
 }
 
-spec fn in_step(melody: [Note], answer: [Note], at: Int) -> Cursor {
+spec fn in_step(melody: [Note], answer: [Note?], at: Int) -> Cursor {
   require 0 <= at <= min(melody.size, answer.size) and at <= most_notes
 
   Cursor {
     played: at,
     written: at,
-    shift: if at == 0 { 0 } else { answer[at - 1] - melody[at - 1] },
+    shift: shift_before(melody, answer, at),
+    follows_blank: at > 0 and answer[at - 1] is none,
   }
+}
+
+// How far above the melody the last note before `at` was written, if each is in its own place.
+pub spec fn shift_before(melody: [Note], answer: [Note?], at: Int) -> Distance {
+  require 0 <= at <= min(melody.size, answer.size)
+  decreases at
+
+  if at == 0 { return 0 }
+  if answer[at - 1] is some(note) { return note - melody[at - 1] }
+  shift_before(melody, answer, at - 1)
 }
 
 // How much of the melody and the answer has been lined up, and all that matters about how.
@@ -269,19 +307,25 @@ data Cursor {
   // How far above the melody the answer was, at the last note that's in both.
   shift: Distance = 0,
   follows_gap: Bool = false,
+  // Whether there's been a blank since that note.
+  follows_blank: Bool = false,
 }
 
-fn Cursor.is_within(self, melody: [Note], answer: [Note]) -> Bool {
-  // Outside a gap, the shift leads from the last played note to a note that was written for it.
+// Whether the melody's last note was written, with no blank since, so that a leap can start there.
+fn Cursor.follows_note(self) -> Bool { @played > 0 and not @follows_gap and not @follows_blank }
+
+fn Cursor.is_within(self, melody: [Note], answer: [Note?]) -> Bool {
+  // Where a leap can start, the shift leads from the last played note to a note that was written
+  // for it.
   @played <= melody.size
     and @written <= answer.size
-    and (@played == 0 or @follows_gap or 0 <= melody[@played - 1] + @shift <= top_note)
+    and (not @follows_note() or 0 <= melody[@played - 1] + @shift <= top_note)
 }
 
 // Each column uses up some of this, which is why the search ends.
 fn Cursor.room_left(self) -> Int { 2 * most_notes - @played - @written }
 
-spec fn cost_from(melody: [Note], answer: [Note], cursor: Cursor) -> Int {
+spec fn cost_from(melody: [Note], answer: [Note?], cursor: Cursor) -> Int {
   require cursor.is_within(melody, answer)
 
   least_cost(melody[cursor.played..], answer[cursor.written..], cursor.shift, cursor.follows_gap)
@@ -289,7 +333,7 @@ spec fn cost_from(melody: [Note], answer: [Note], cursor: Cursor) -> Int {
 
 fn Cursor.after(self, column: Column) -> Cursor {
   require column.played is none or @played < most_notes
-  require column.written is none or @written < most_notes
+  require column.mark == :dropped or @written < most_notes
 
   match (column.played, column.written) {
     (some(played), some(written)) => Cursor {
@@ -297,22 +341,31 @@ fn Cursor.after(self, column: Column) -> Cursor {
       written: @written + 1,
       shift: written - played,
     }
+    (some(_), none) if column.mark == :blank => Cursor {
+      played: @played + 1,
+      written: @written + 1,
+      shift: @shift,
+      follows_blank: true,
+    }
     (some(_), none) => Cursor { ..self, played: @played + 1, follows_gap: true }
-    (none, _) => Cursor { ..self, written: @written + 1 }
+    (none, some(_)) => Cursor { ..self, written: @written + 1 }
+    (none, none) => Cursor { ..self, written: @written + 1, follows_blank: true }
   }
 }
 
-fn pair(melody: [Note], answer: [Note], cursor: Cursor) -> Column {
+fn pair(melody: [Note], answer: [Note?], cursor: Cursor) -> Column {
   require cursor.is_within(melody, answer)
   require cursor.played < melody.size and cursor.written < answer.size
 
   Cursor { played: position, follows_gap, .. } = cursor
-  (played, written) = (melody[position], answer[cursor.written])
+  played = melody[position]
+  written = answer[cursor.written]
+    else return Column { position, played, written: none, mark: :blank, leap: none, follows_gap }
   shift = written - played
   mark: Mark = if shift == 0 { :right } else if shift == cursor.shift { :carried } else { :wrong }
 
   var leap: Hearing? = none
-  if position > 0 and not follows_gap {
+  if cursor.follows_note() {
     size = played - melody[position - 1]
     leap = Hearing { played: size, written: size + shift - cursor.shift }
   }
@@ -328,15 +381,16 @@ fn drop(melody: [Note], cursor: Cursor) -> Column {
   Column { position, played, written: none, mark: :dropped, leap: none, follows_gap }
 }
 
-fn add(answer: [Note], cursor: Cursor) -> Column {
+fn add(answer: [Note?], cursor: Cursor) -> Column {
   require cursor.written < answer.size
 
   Cursor { played: position, follows_gap, .. } = cursor
   written = answer[cursor.written]
-  Column { position, played: none, written, mark: :extra, leap: none, follows_gap }
+  mark: Mark = if written is none { :spare } else { :extra }
+  Column { position, played: none, written, mark, leap: none, follows_gap }
 }
 
-spec fn can_come_next(melody: [Note], answer: [Note], cursor: Cursor, column: Column) -> Bool {
+spec fn can_come_next(melody: [Note], answer: [Note?], cursor: Cursor, column: Column) -> Bool {
   require cursor.is_within(melody, answer)
 
   (has_played, has_written) = (cursor.played < melody.size, cursor.written < answer.size)
@@ -346,7 +400,7 @@ spec fn can_come_next(melody: [Note], answer: [Note], cursor: Cursor, column: Co
 }
 
 // Remembers the cost of finishing from each cursor, so that none is worked out twice.
-type Search { melody: [Note], answer: [Note], known: Map<Cursor, Int> = Map() }
+type Search { melody: [Note], answer: [Note?], known: Map<Cursor, Int> = Map() }
   where melody.size <= most_notes and answer.size <= most_notes
   claim every cursor, cost in @known {
     cursor.is_within(@melody, @answer) and cost == cost_from(@melody, @answer, cursor)

@@ -1,8 +1,9 @@
-import ./notation { notes }
+import random
+import ./notation { answer_of, notes }
 import ./scale { Note }
 
 fn marks(melody: Str, answer: Str) -> Text {
-  align(notes(melody), notes(answer)).map(column => column.mark.name).join(" ")
+  align(notes(melody), answer_of(answer)).map(column => column.mark.name).join(" ")
 }
 
 expect marks("15432", "15432") == "right right right right right"
@@ -36,7 +37,7 @@ test "a dropped note is still found when the answer is padded to the right lengt
 }
 
 test "a leap is measured only where both of its ends were written" {
-  leaps = align(notes("263758"), notes("25247")).map(column => column.leap)
+  leaps = align(notes("263758"), answer_of("25247")).map(column => column.leap)
   expect leaps == [
     none,
     Hearing { played: 4, written: 3 },
@@ -82,7 +83,7 @@ test "no way of pairing the notes needs fewer slips, unless the answer is padded
   melody: Phrase,
   answer: Phrase,
 ) {
-  columns = align(melody, answer)
+  columns = align(melody, without_blanks(answer))
   fewest = fewest_slips(melody, answer)
   has_padding = answer.size == melody.size
     and any at in 0..melody.size { answer[..answer.size - 1] == melody[..at] + melody[at + 1..] }
@@ -93,16 +94,21 @@ test "no way of pairing the notes needs fewer slips, unless the answer is padded
   expect columns.filter_map(column => column.written) == answer
 }
 
+type Answer = List<Note?> where it.size <= 6
+
 test "each column's place, gap and leap are those of the notes around it" (
   melody: Phrase,
-  answer: Phrase,
+  answer: Answer,
 ) {
   columns = align(melody, answer)
   for at, column in columns {
     earlier = columns[..at].filter(other => other.played is not none)
     expect column.position == earlier.size
     expect column.follows_gap == (earlier.last()?.mark == :dropped)
-    expect column.leap == leap_between(earlier.last(), column)
+
+    // Only an extra note may come between a leap's two ends.
+    before = columns[..at].last_where(other => other.mark != :extra)
+    expect column.leap == leap_between(before, column)
   }
 }
 
@@ -111,5 +117,73 @@ fn leap_between(before: Column?, column: Column) -> Hearing? {
   Hearing {
     played: (try column.played) - (try from.played),
     written: (try column.written) - (try from.written),
+  }
+}
+
+test "a blank stands for one note, and a shift is carried across it" {
+  expect marks("8343", "845?") == "right wrong carried blank"
+  expect marks("15432", "14?21") == "right wrong blank carried carried"
+  expect marks("1543", "1?32") == "right blank wrong carried"
+  expect marks("1356421", "13?21") == "right right blank dropped dropped right right"
+}
+
+test "a spare blank costs one slip, where an extra note costs two" {
+  expect marks("1543", "1?543") == "right spare right right right"
+  expect marks("56723", "5623?") == "right right dropped right right spare"
+}
+
+test "an answer with a blank is never read as padded" {
+  expect marks("15432", "1432?") == "right wrong carried carried blank"
+  expect marks("56723", "5?233") == "right blank wrong wrong right"
+}
+
+// What the ticket on blanks weighs a reading by, in order.
+data Weight { slips: Int = 0, off_pitch: Int = 0 }
+Weight is Ordered
+
+// `places` has the note of the melody that each note or blank of the answer stands for, if any.
+fn weigh(melody: [Note], answer: [Note?], places: [Int?]) -> Weight {
+  var weight = Weight {}, shift = 0, next = 0
+  for i, place in places {
+    at = place else {
+      weight.slips += if answer[i] is none { 1 } else { 2 }
+      continue
+    }
+
+    if at > next { weight.slips += 1 }
+    next = at + 1
+    offset = (answer[i] else continue) - melody[at]
+    if offset != 0 { weight.off_pitch += 1 }
+    if offset != 0 and offset != shift { weight.slips += 1 }
+    shift = offset
+  }
+
+  if next < melody.size { weight.slips += 1 }
+  weight
+}
+
+// Every way to give `count` entries their places in order, from `first` up to `end`.
+fn readings(count: Int, first: Int, end: Int) -> List<List<Int?>> {
+  if count == 0 { return [[]] }
+  var all = readings(count - 1, first, end).map(rest => [none] + rest)
+  for at in first..end {
+    all += readings(count - 1, at + 1, end).map(rest => [some(at)] + rest)
+  }
+
+  all
+}
+
+test "no reading of an answer with a blank is better than the one that's taken" (seed: Int) {
+  var rng = random.new(seed)
+  for _ in 0..10 {
+    // With few notes to choose from, readings often tie.
+    melody = List.filled_by(Size(rng.between(3, 6)), _ => Note(rng.below(3)))
+    var answer = List.filled_by(Size(rng.between(1, 7)), _ => Note.of(rng.between(-1, 3)))
+    answer[rng.below(answer.size)] = none
+
+    entries = align(melody, answer).filter(column => column.mark != :dropped)
+    taken = entries.map(column => column.played.map(_ => Int(column.position)))
+    weights = readings(answer.size, 0, melody.size).map(places => weigh(melody, answer, places))
+    expect weigh(melody, answer, taken) == weights.min()
   }
 }

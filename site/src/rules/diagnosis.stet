@@ -60,7 +60,7 @@ spec fn fits(mistake: Mistake, columns: [Column]) -> Bool {
   }
 }
 
-pub fn diagnose(melody: [Note], answer: [Note]) -> Diagnosis {
+pub fn diagnose(melody: [Note], answer: [Note?]) -> Diagnosis {
   proved require melody.size <= most_notes and answer.size <= most_notes
 
   columns = alignment.align(melody, answer)

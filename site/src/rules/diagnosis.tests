@@ -1,15 +1,16 @@
 import random
+import ./alignment { without_blanks }
 import ./composer
-import ./notation { notes }
+import ./notation { answer_of, notes }
 import ./scale { Note }
 
 fn found(melody: Str, answer: Str) -> Text {
-  mistakes = diagnose(notes(melody), notes(answer)).mistakes
+  mistakes = diagnose(notes(melody), answer_of(answer)).mistakes
   mistakes.map(it => "{it.kind.name} {it.start}..{it.end}").join(", ")
 }
 
 fn heard(melody: Str, answer: Str) -> List<(Int, Int)> {
-  diagnose(notes(melody), notes(answer)).hearings().map(leap => (leap.played, leap.written))
+  diagnose(notes(melody), answer_of(answer)).hearings().map(leap => (leap.played, leap.written))
 }
 
 expect found("15432", "15432") == ""
@@ -67,7 +68,7 @@ test "a middle of four wild guesses is nearly always put down to memory" {
     tune = composer.compose(scale.leaps[rng.below(14)], 8, edit rng).notes
     var answer = copy tune
     for i in 2..6 { answer[i] = Note((tune[i] + rng.between(1, 7)) % 8) }
-    if diagnose(tune, answer).count(:memory) > 0 { caught += 1 }
+    if diagnose(tune, without_blanks(answer)).count(:memory) > 0 { caught += 1 }
   }
 
   expect caught >= 425
@@ -132,7 +133,7 @@ type Melody = List<Note> where 3 <= it.size <= 12
 test "any stretch that's left out is one mistake of memory" (melody: Melody) {
   for from in 0..melody.size - 1 {
     for to in from + 2..=melody.size {
-      found = diagnose(melody, melody[..from] + melody[to..])
+      found = diagnose(melody, without_blanks(melody[..from] + melody[to..]))
       expect found.mistakes is [only] and only.kind.is_lost_stretch()
       expect found.columns.count(column => column.mark == :right) == melody.size - (to - from)
     }
@@ -154,7 +155,7 @@ test "any note that's dropped and made up for at the end is just those two slips
   for at in 0..melody.size {
     answer = melody[..at] + melody[at + 1..] + [padding]
     if answer == melody { continue }
-    Diagnosis { columns, mistakes } = diagnose(melody, answer)
+    Diagnosis { columns, mistakes } = diagnose(melody, without_blanks(answer))
     if is_off_in_one_run(melody, answer) {
       expect mistakes is [only] and only.kind.cause == :hearing
     } else {
@@ -168,7 +169,7 @@ test "any note that's dropped and made up for at the end is just those two slips
 type Answer = List<Note> where it.size <= 15
 
 test "mistakes are in order, and each fault is in just one" (melody: Melody, answer: Answer) {
-  Diagnosis { columns, mistakes } = diagnose(melody, answer)
+  Diagnosis { columns, mistakes } = diagnose(melody, without_blanks(answer))
   expect every i in 1..mistakes.size { mistakes[i - 1].end <= mistakes[i].start }
   for at, column in columns {
     if column.mark is :right | :carried { continue }
@@ -186,7 +187,9 @@ test "no leap is heard right more often than she wrote it, wherever a note is ad
 ) {
   for at in 0..=melody.size {
     answer = melody[..at] + [added] + melody[at..]
-    rights = diagnose(melody, answer).hearings().filter(leap => leap.written == leap.played)
+    rights = diagnose(melody, without_blanks(answer))
+      .hearings()
+      .filter(leap => leap.written == leap.played)
     for leap in rights {
       expect rights.count(other => other == leap) <= leap_count(answer, leap.written)
     }

@@ -1,4 +1,5 @@
 // Four answers to one tune, which show a newcomer how the page marks.
+import ./alignment { without_blanks }
 import ./diagnosis { Diagnosis }
 import ./scale { Note }
 
@@ -20,4 +21,4 @@ pub fn Example.answer(self) -> List<Note> {
   }
 }
 
-pub fn Example.diagnose(self) -> Diagnosis { diagnosis.diagnose(tune, @answer()) }
+pub fn Example.diagnose(self) -> Diagnosis { diagnosis.diagnose(tune, without_blanks(@answer())) }

@@ -1,6 +1,7 @@
 // All that's known about the listener, and how an answer changes it. Her ear chooses the next
 // tune's leap, and her memory its length.
 import random
+import ./alignment { without_blanks }
 import ./composer { Tune }
 import ./diagnosis { Diagnosis, Kind }
 import ./ear { Ear }
@@ -17,7 +18,7 @@ pub type Answer = List<Note> where it.size <= longest_melody + spare_notes
 
 pub data Attempt { melody: Melody, leap: Leap, answer: Answer, listens: Int, key: Key = :c }
 
-pub fn Attempt.diagnose(self) -> Diagnosis { diagnosis.diagnose(@melody, @answer) }
+pub fn Attempt.diagnose(self) -> Diagnosis { diagnosis.diagnose(@melody, without_blanks(@answer)) }
 
 // An attempt in the history. Its mistakes are kept so that a list needn't align every row again.
 pub data Entry { number: Int, attempt: Attempt, mistakes: List<Kind> }

@@ -1,8 +1,8 @@
 // What the page promises about its marking and its tunes, proved for every melody and every answer.
-import ./alignment { Column, Mark, count, has_leap, is_padded, most_notes, slips }
+import ./alignment { Column, Mark, count, has_leap, is_padded, most_notes, slips, without_blanks }
 import ./composer { Tune }
 import ./diagnosis { Diagnosis, diagnose }
-import ./least_cost
+import ./least_cost { is_with_gap }
 import ./progress { Attempt, Progress }
 import ./scale { Leap, Note, longest_melody, shortest_melody, top_note }
 
@@ -24,8 +24,8 @@ spec fn has_one_wrong_leap(melody: [Note], answer: [Note], at: Int) -> Bool {
 pub proof fn one_wrong_leap_is_one_mistake(melody: [Note], answer: [Note], at: Int) {
   require melody.size <= longest_melody and has_one_wrong_leap(melody, answer, at)
 
-  spec columns = alignment.align(melody, answer)
-  spec mistakes = diagnose(melody, answer).mistakes
+  spec columns = alignment.align(melody, without_blanks(answer))
+  spec mistakes = diagnose(melody, without_blanks(answer)).mistakes
   spec played = leap_into(melody, at)
   spec written = leap_into(answer, at)
   claim mistakes.size == 1 and mistakes[0].kind.cause == :hearing
@@ -40,7 +40,7 @@ pub proof fn one_wrong_leap_is_one_mistake(melody: [Note], answer: [Note], at: I
     answer[i] - melody[i] == (if i < at { 0 } else { written - played })
   }
 
-  least_cost.cost_of_one_shift(melody, answer, at, written - played)
+  least_cost.cost_of_one_shift(melody, without_blanks(answer), at, written - played)
 
   // A dropped note would need an extra one to make up the length, which costs too much.
   prove count(columns, :dropped) == 0
@@ -54,12 +54,12 @@ pub proof fn one_wrong_leap_is_one_mistake(melody: [Note], answer: [Note], at: I
 pub proof fn one_dropped_note_is_one_mistake(melody: [Note], at: Int) {
   require 0 <= at < melody.size <= most_notes
 
-  spec found = diagnose(melody, melody.without(at))
+  spec found = diagnose(melody, without_blanks(melody).without(at))
   claim found.mistakes.size == 1 and found.mistakes[0].kind == :dropped_note
   claim found.columns.count(column => column.mark == :right) == melody.size - 1
 
-  least_cost.cost_in_parallel(melody, melody, 0, false)
-  least_cost.cost_of_one_drop(melody, melody, at, 0, false)
+  least_cost.cost_in_parallel(melody, without_blanks(melody), 0, false)
+  least_cost.cost_of_one_drop(melody, without_blanks(melody), at, 0, false)
 
   // One slip pays for the dropped note, and leaves none for anything else.
   spec columns = found.columns
@@ -77,11 +77,11 @@ spec fn is_one_hearing_mistake(found: Diagnosis) -> Bool {
 
 // If a note is dropped and one is added at the end, just those two are marked and the rest are
 // right, unless the answer is the melody after all, or is one hearing mistake.
-pub proof fn padding_spoils_no_other_note(melody: [Note], answer: [Note], at: Int) {
+pub proof fn padding_spoils_no_other_note(melody: [Note], answer: [Note?], at: Int) {
   spec found = diagnose(melody, answer)
 
   require melody.size <= longest_melody and is_padded(melody, answer, at)
-  require answer != melody and not is_one_hearing_mistake(found)
+  require answer != without_blanks(melody) and not is_one_hearing_mistake(found)
 
   claim found.mistakes.size == 2
   claim found.mistakes[0].kind == :dropped_note and found.mistakes[1].kind == :extra_note
@@ -94,7 +94,7 @@ pub proof fn padding_spoils_no_other_note(melody: [Note], answer: [Note], at: In
   padded_marks_are_two_mistakes(found, melody.size)
 }
 
-proof fn one_slip_in_step_is_misheard(melody: [Note], answer: [Note]) {
+proof fn one_slip_in_step_is_misheard(melody: [Note], answer: [Note?]) {
   require melody.size <= most_notes and answer.size == melody.size
 
   spec columns = alignment.align_cheaply(melody, answer)
@@ -126,8 +126,8 @@ proof fn padded_marks_are_two_mistakes(found: Diagnosis, size: Int) {
 
 // If one stretch of any length is left out and the rest are written, the rest are right, and all
 // that's found is put down to memory.
-pub proof fn one_gap_is_only_a_memory_slip(melody: [Note], answer: [Note], from: Int, to: Int) {
-  require 0 <= from < to <= melody.size <= most_notes and answer == melody[..from] + melody[to..]
+pub proof fn one_gap_is_only_a_memory_slip(melody: [Note], answer: [Note?], from: Int, to: Int) {
+  require melody.size <= most_notes and is_with_gap(melody, answer, from, to)
 
   spec found = diagnose(melody, answer)
   claim found.mistakes.size > 0 and every it in found.mistakes { it.kind.cause == :memory }
@@ -143,7 +143,7 @@ pub proof fn one_gap_is_only_a_memory_slip(melody: [Note], answer: [Note], from:
 // Whatever else is wrong with an answer, leaving out one more note adds at most one slip. Each note
 // that's marked wrong is a slip, so that limits how many a dropped note can spoil. It doesn't say
 // which slips they are, and an extra note's two may come back as two wrong notes.
-pub proof fn a_dropped_note_adds_at_most_one_slip(melody: [Note], answer: [Note], at: Int) {
+pub proof fn a_dropped_note_adds_at_most_one_slip(melody: [Note], answer: [Note?], at: Int) {
   require melody.size <= longest_melody and 0 <= at < answer.size <= most_notes
 
   spec whole = diagnose(melody, answer).columns
@@ -161,7 +161,7 @@ pub proof fn a_dropped_note_adds_at_most_one_slip(melody: [Note], answer: [Note]
   prove if answer.size > melody.size { slips(whole) >= 2 }
 }
 
-proof fn padding_saves_no_slips(melody: [Note], answer: [Note]) {
+proof fn padding_saves_no_slips(melody: [Note], answer: [Note?]) {
   require melody.size <= longest_melody and answer.size <= most_notes
   claim slips(alignment.align_cheaply(melody, answer)) <= slips(alignment.align(melody, answer))
 
@@ -179,7 +179,7 @@ proof fn padding_saves_no_slips(melody: [Note], answer: [Note]) {
 
 // Nothing is called forgotten unless two notes in a row are missing from it, or one of its leaps
 // doesn't go the way that the tune did.
-pub proof fn a_forgotten_stretch_has_lost_its_shape(melody: [Note], answer: [Note]) {
+pub proof fn a_forgotten_stretch_has_lost_its_shape(melody: [Note], answer: [Note?]) {
   require melody.size <= most_notes and answer.size <= most_notes
 
   spec found = diagnose(melody, answer)
@@ -196,12 +196,12 @@ spec fn loses_shape(column: Column) -> Bool {
 }
 
 // A right answer is never faulted, and a wrong one is never passed.
-pub proof fn only_the_melody_has_no_mistakes(melody: [Note], answer: [Note]) {
+pub proof fn only_the_melody_has_no_mistakes(melody: [Note], answer: [Note?]) {
   require melody.size <= most_notes and answer.size <= most_notes
-  claim diagnose(melody, answer).mistakes.is_empty() == (answer == melody)
+  claim diagnose(melody, answer).mistakes.is_empty() == (answer == without_blanks(melody))
 
   spec columns = alignment.align(melody, answer)
-  if answer == melody { least_cost.cost_in_parallel(melody, answer, 0, false) }
+  if answer == without_blanks(melody) { least_cost.cost_in_parallel(melody, answer, 0, false) }
   if diagnose(melody, answer).mistakes.is_empty() {
     prove every i in 0..melody.size { answer[i] == melody[i] } by {
       no_fault_keeps_pitch(melody, answer, columns, i)
@@ -209,7 +209,7 @@ pub proof fn only_the_melody_has_no_mistakes(melody: [Note], answer: [Note]) {
   }
 }
 
-proof fn no_fault_keeps_pitch(melody: [Note], answer: [Note], columns: [Column], at: Int) {
+proof fn no_fault_keeps_pitch(melody: [Note], answer: [Note?], columns: [Column], at: Int) {
   require alignment.is_in_step(melody, answer, columns) and 0 <= at < columns.size
   require every column in columns { column.mark != :wrong }
   claim answer[at] == melody[at]
@@ -293,19 +293,20 @@ pub proof fn one_gap_blames_no_leap(before: Progress, attempt: Attempt, from: In
   claim every leap: Leap { later.ear.trouble(leap) <= before.ear.trouble(leap) }
   claim later.memory.length == max(before.memory.length - 1, shortest_melody)
 
-  one_gap_is_only_a_memory_slip(attempt.melody, attempt.answer, from, to)
+  one_gap_is_only_a_memory_slip(attempt.melody, without_blanks(attempt.answer), from, to)
 }
 
 // Nor does adding a note at the end, to make up the length, shift the blame to a leap.
 pub proof fn padding_blames_no_leap(before: Progress, attempt: Attempt, at: Int) {
-  require can_count_another(before) and is_padded(attempt.melody, attempt.answer, at)
+  require can_count_another(before)
+    and is_padded(attempt.melody, without_blanks(attempt.answer), at)
   require attempt.answer != attempt.melody and not is_one_hearing_mistake(attempt.diagnose())
 
   spec later = after(before, attempt)
   claim every leap: Leap { later.ear.trouble(leap) <= before.ear.trouble(leap) }
   claim later.memory.length == max(before.memory.length - 1, shortest_melody)
 
-  padding_spoils_no_other_note(attempt.melody, attempt.answer, at)
+  padding_spoils_no_other_note(attempt.melody, without_blanks(attempt.answer), at)
 }
 
 // Trouble comes off a leap only if the tune has that leap, and she wrote it from one note to the

@@ -1,5 +1,5 @@
 import ./diagnosis { diagnose }
-import ./notation { notes }
+import ./notation { answer_of, notes }
 import ./scale { Key, Names, Note }
 
 expect frequency(69) == 440.0 and frequency(57) == 220.0
@@ -26,7 +26,7 @@ test "each key's letters name the pitches that it sounds" (key: Key, note: Note)
 expect Key.e_flat.title() == "E♭ major"
 
 fn contrasted(melody: Str, answer: Str) -> List<Beat> {
-  found = diagnose(notes(melody), notes(answer))
+  found = diagnose(notes(melody), answer_of(answer))
   contrast(:c, :steady, found, found.mistakes[0])
 }
 

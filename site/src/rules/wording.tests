@@ -1,12 +1,13 @@
+import ./alignment { without_blanks }
 import ./diagnosis { diagnose }
-import ./notation { notes }
+import ./notation { answer_of, notes }
 import ./progress { Answer, Melody }
 import ./scale { Names }
 
 const names = Names { naming: :syllables, key: :c }
 
 fn explained(melody: Str, answer: Str) -> Text {
-  found = diagnose(notes(melody), notes(answer))
+  found = diagnose(notes(melody), answer_of(answer))
   found.mistakes.map(mistake => explain(found, mistake, names)).join(" / ")
 }
 
@@ -14,10 +15,10 @@ expect a_leap(4) == "a 5th up" and a_leap(-7) == "an octave down" and a_leap(-1)
 expect list_kinds([:shrunk, :dropped_note, :shrunk]) == "Leap too small ×2, Dropped note"
 
 test "the verdict counts hearing and memory apart" {
-  expect verdict(diagnose(notes("135"), notes("135"))) == "Every note right"
-  expect verdict(diagnose(notes("1358"), notes("1234"))) == "3 hearing mistakes"
-  expect verdict(diagnose(notes("1358"), notes("18"))) == "1 memory slip"
-  both = diagnose(notes("2687535"), notes("257424"))
+  expect verdict(diagnose(notes("135"), answer_of("135"))) == "Every note right"
+  expect verdict(diagnose(notes("1358"), answer_of("1234"))) == "3 hearing mistakes"
+  expect verdict(diagnose(notes("1358"), answer_of("18"))) == "1 memory slip"
+  both = diagnose(notes("2687535"), answer_of("257424"))
   expect verdict(both) == "1 hearing mistake and 1 memory slip"
   expect tally(both) == "1 of 7 notes on pitch, and 4 more with the right leap."
 }
@@ -44,6 +45,6 @@ test "a memory slip says which notes it was" {
 }
 
 test "every mistake can be explained" (melody: Melody, answer: Answer) {
-  found = diagnose(melody, answer)
+  found = diagnose(melody, without_blanks(answer))
   expect found.mistakes.all(mistake => explain(found, mistake, names).ends_with("."))
 }
