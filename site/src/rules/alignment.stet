@@ -5,7 +5,8 @@
 // among those, one with the fewest notes off pitch. The one exception is an answer that drops a
 // note and then fills out the length.
 //
-// In an answer, none is a blank, which she left for a note that she'd lost.
+// In an answer, none is a blank, which she left for a note that she'd lost. That shows where she
+// meant her notes to go, so such an answer's ties go to the places that she chose.
 import ./least_cost { least_cost }
 import ./scale { Note, top_note }
 
@@ -399,25 +400,33 @@ spec fn can_come_next(melody: [Note], answer: [Note?], cursor: Cursor, column: C
     or (has_written and column == add(answer, cursor))
 }
 
-// Remembers the cost of finishing from each cursor, so that none is worked out twice.
-type Search { melody: [Note], answer: [Note?], known: Map<Cursor, Int> = Map() }
+// What it takes to finish from some cursor. `kept` counts the notes and blanks that stay in the
+// places that she chose, and is always 0 for an answer with no blank.
+data Price { cost: Int = 0, kept: Int = 0 }
+
+spec fn is_price_from(melody: [Note], answer: [Note?], cursor: Cursor, price: Price) -> Bool {
+  cursor.is_within(melody, answer)
+    and price.cost == cost_from(melody, answer, cursor)
+    and price.kept <= cursor.room_left()
+}
+
+// Remembers the price of finishing from each cursor, so that none is worked out twice.
+type Search { melody: [Note], answer: [Note?], known: Map<Cursor, Price> = Map() }
   where melody.size <= most_notes and answer.size <= most_notes
-  claim every cursor, cost in @known {
-    cursor.is_within(@melody, @answer) and cost == cost_from(@melody, @answer, cursor)
-  }
+  claim every cursor, price in @known { is_price_from(@melody, @answer, cursor, price) }
 
 fn Search.is_finished(self, cursor: Cursor) -> Bool {
   cursor.played == @melody.size and cursor.written == @answer.size
 }
 
-// Returns the best column to put next, and the cost of finishing that way. A tie goes to a pair,
+// Returns the best column to put next, and the price of finishing that way. A tie goes to a pair,
 // and then to a dropped note.
-fn Search.best_column(edit self, cursor: Cursor) -> (Column, Int) {
+fn Search.best_column(edit self, cursor: Cursor) -> (Column, Price) {
   proved require cursor.is_within(@melody, @answer) and not @is_finished(cursor)
   claim @melody == old @melody and @answer == old @answer
   claim can_come_next(@melody, @answer, cursor, result.0)
-  claim result.1 == cost_from(@melody, @answer, cursor)
-  claim result.1 == result.0.cost() + cost_from(@melody, @answer, cursor.after(result.0))
+  claim is_price_from(@melody, @answer, cursor, result.1)
+  claim result.1.cost == result.0.cost() + cost_from(@melody, @answer, cursor.after(result.0))
   decreases 3 * cursor.room_left() + 1
 
   if cursor.played == @melody.size { return @priced(cursor, add(@answer, cursor)) }
@@ -426,34 +435,46 @@ fn Search.best_column(edit self, cursor: Cursor) -> (Column, Int) {
 
   pairing = @priced(cursor, pair(@melody, @answer, cursor))
   adding = @priced(cursor, add(@answer, cursor))
+
+  // Just before a blank, an extra note goes first, or it would come between the blank and its gap.
+  if @answer.get(cursor.written + 1) is some(none) {
+    return cheaper(cheaper(pairing, adding), dropping)
+  }
+
   cheaper(cheaper(pairing, dropping), adding)
 }
 
-fn cheaper(first: (Column, Int), second: (Column, Int)) -> (Column, Int) {
-  if second.1 < first.1 { second } else { first }
+fn cheaper(first: (Column, Price), second: (Column, Price)) -> (Column, Price) {
+  (held, rival) = (first.1, second.1)
+  is_better = rival.cost < held.cost or (rival.cost == held.cost and rival.kept > held.kept)
+  if is_better { second } else { first }
 }
 
-fn Search.priced(edit self, cursor: Cursor, column: Column) -> (Column, Int) {
+fn Search.priced(edit self, cursor: Cursor, column: Column) -> (Column, Price) {
   proved require cursor.is_within(@melody, @answer)
     and can_come_next(@melody, @answer, cursor, column)
   claim @melody == old @melody and @answer == old @answer
   claim result.0 == column
-    and result.1 == column.cost() + cost_from(@melody, @answer, cursor.after(column))
+    and result.1.cost == column.cost() + cost_from(@melody, @answer, cursor.after(column))
+    and result.1.kept <= cursor.room_left()
   decreases 3 * cursor.room_left()
 
-  (column, column.cost() + @cost_to_finish(cursor.after(column)))
+  rest = @price_to_finish(cursor.after(column))
+  is_in_place = cursor.played == cursor.written and column.mark is not :dropped | :extra | :spare
+  is_kept = is_in_place and @answer.has(none)
+  (column, Price { cost: column.cost() + rest.cost, kept: Int(is_kept) + rest.kept })
 }
 
-fn Search.cost_to_finish(edit self, cursor: Cursor) -> Int {
+fn Search.price_to_finish(edit self, cursor: Cursor) -> Price {
   proved require cursor.is_within(@melody, @answer)
   claim @melody == old @melody and @answer == old @answer
-  claim result == cost_from(@melody, @answer, cursor)
+  claim is_price_from(@melody, @answer, cursor, result)
   decreases 3 * cursor.room_left() + 2
 
-  if @is_finished(cursor) { return 0 }
-  if @known.get(cursor) is some(cost) { return cost }
+  if @is_finished(cursor) { return Price {} }
+  if @known.get(cursor) is some(price) { return price }
 
-  (_, cost) = @best_column(cursor)
-  @known[cursor] = cost
-  cost
+  (_, price) = @best_column(cursor)
+  @known[cursor] = price
+  price
 }

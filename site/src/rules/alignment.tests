@@ -137,14 +137,29 @@ test "an answer with a blank is never read as padded" {
   expect marks("56723", "5?233") == "right blank wrong wrong right"
 }
 
-// What the ticket on blanks weighs a reading by, in order.
-data Weight { slips: Int = 0, off_pitch: Int = 0 }
+test "a tie goes to the places that she chose, however late in the answer they come" {
+  expect marks("1543", "1??") == "right blank blank dropped"
+  expect marks("1543", "1543??") == "right right right right spare spare"
+
+  // The first blank could stand for the 5, but the second is in that note's own place.
+  expect marks("7865", "86??") == "dropped right right spare blank"
+  expect marks("5846", "?58?") == "spare right right dropped blank"
+}
+
+test "an extra note doesn't come between a blank and the notes that are missing beside it" {
+  expect marks("64564547", "75?77?8")
+    == "wrong carried blank carried extra blank dropped dropped carried"
+}
+
+// What a reading is judged by, in order.
+data Weight { slips: Int = 0, off_pitch: Int = 0, moved: Int = 0 }
 Weight is Ordered
 
 // `places` has the note of the melody that each note or blank of the answer stands for, if any.
 fn weigh(melody: [Note], answer: [Note?], places: [Int?]) -> Weight {
   var weight = Weight {}, shift = 0, next = 0
   for i, place in places {
+    if place != Int(i) { weight.moved += 1 }
     at = place else {
       weight.slips += if answer[i] is none { 1 } else { 2 }
       continue
