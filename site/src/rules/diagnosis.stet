@@ -41,23 +41,44 @@ pub spec fn explains(mistakes: [Mistake], columns: [Column], start: Int, end: In
     })
 }
 
-// A lost stretch was forgotten, and hides no leap that was carried on. Anything else is one faulty
-// column, and is named for what's wrong with it.
+// A stretch that was left blank is one mistake, whole. Any other lost stretch was forgotten, and
+// hides no blank and no leap that was carried on. Anything else is one faulty column, and is named
+// for what's wrong with it.
 spec fn fits(mistake: Mistake, columns: [Column]) -> Bool {
   require 0 <= mistake.start < mistake.end <= columns.size
 
+  if is_left_blank(columns, mistake.start) {
+    return is_whole_gap(columns, mistake.start, mistake.end)
+      and if mistake.end == mistake.start + 1 {
+        mistake.kind == :dropped_note
+      } else {
+        mistake.kind.is_lost_stretch()
+      }
+  }
+
   if mistake.kind.is_lost_stretch() {
     return is_forgotten(columns[mistake.start..mistake.end])
-      and every at in mistake.start..mistake.end { not is_carried_on(columns, at) }
+      and every at in mistake.start..mistake.end {
+        not is_carried_on(columns, at) and not columns[at].has_blank()
+      }
   }
 
   column = columns[mistake.start]
   mistake.end == mistake.start + 1 and match mistake.kind {
     :dropped_note => column.mark == :dropped
-    :extra_note => column.mark == :extra
+    :extra_note => column.mark is :extra | :spare
     :wrong_entry => column.mark == :wrong and column.leap is none
     else => column.mark == :wrong and column.leap is some(leap) and kind_of(leap) == mistake.kind
   }
+}
+
+// Each note from `start` to `end` is missing, and those on either side aren't.
+pub spec fn is_whole_gap(columns: [Column], start: Int, end: Int) -> Bool {
+  require 0 <= start < end <= columns.size
+
+  (every at in start..end { is_missing(columns[at]) })
+    and (start == 0 or not is_missing(columns[start - 1]))
+    and (end == columns.size or not is_missing(columns[end]))
 }
 
 pub fn diagnose(melody: [Note], answer: [Note?]) -> Diagnosis {
@@ -78,13 +99,32 @@ pub fn kind_of(leap: Hearing) -> Kind? {
   if leap.written.abs() < leap.played.abs() { :shrunk } else { :stretched }
 }
 
-fn is_faulty(column: Column) -> Bool { column.mark is :wrong | :dropped | :extra }
+fn is_faulty(column: Column) -> Bool { column.mark is not :right | :carried }
+
+fn is_missing(column: Column) -> Bool { column.mark is :dropped | :blank }
+
+// Whether this column is in a stretch of missing notes that has a blank in it.
+fn is_left_blank(columns: [Column], at: Int) -> Bool {
+  require 0 <= at < columns.size
+
+  any blank in 0..columns.size {
+    columns[blank].mark == :blank
+      and every i in min(at, blank)..=max(at, blank) { is_missing(columns[i]) }
+  }
+}
+
+// A blank says just what she lost, so only the other faults can suggest that she forgot any more.
+fn is_suspect(columns: [Column], at: Int) -> Bool {
+  require 0 <= at < columns.size
+
+  columns[at].mark is :wrong | :dropped | :extra and not is_left_blank(columns, at)
+}
 
 // A wrong note that she came to from a sound one, and went on from by the right leap, was misheard
 // and not guessed. One right leap may be luck, though, if the note after it is wrong again.
 fn is_carried_on(columns: [Column], at: Int) -> Bool {
   0 < at < columns.size - 1
-    and not is_faulty(columns[at - 1])
+    and not is_suspect(columns, at - 1)
     and columns[at].mark == :wrong
     and columns[at + 1].mark == :carried
     and columns.get(at + 2)?.mark != :wrong
@@ -93,20 +133,30 @@ fn is_carried_on(columns: [Column], at: Int) -> Bool {
 fn may_be_lapse(columns: [Column], at: Int) -> Bool {
   require 0 <= at < columns.size
 
-  is_faulty(columns[at]) and not is_carried_on(columns, at)
+  is_suspect(columns, at) and not is_carried_on(columns, at)
 }
 
 // One sound note between two possible lapses is likely to be luck, so it doesn't end their run.
 fn is_in_run(columns: [Column], at: Int) -> Bool {
   require 0 <= at < columns.size
 
-  is_faulty(columns[at])
+  is_suspect(columns, at)
     or (0 < at < columns.size - 1
+      and not is_faulty(columns[at])
       and may_be_lapse(columns, at - 1)
       and may_be_lapse(columns, at + 1))
 }
 
-// Each run of faulty columns is explained as a whole.
+// What a column is explained along with. Sound notes and spare blanks stand alone.
+type Group = blanks | run | alone
+
+fn group_of(columns: [Column], at: Int) -> Group {
+  require 0 <= at < columns.size
+
+  if is_left_blank(columns, at) { :blanks } else if is_in_run(columns, at) { :run } else { :alone }
+}
+
+// Each stretch that was left blank, and each run of other faults, is explained as a whole.
 fn find_mistakes(columns: [Column]) -> List<Mistake> {
   claim explains(result, columns, 0, columns.size)
   claim result.is_empty() == not columns.any(is_faulty)
@@ -115,23 +165,31 @@ fn find_mistakes(columns: [Column]) -> List<Mistake> {
   }
 
   var mistakes = List<Mistake>(), start = 0
-  for end in 0..=columns.size {
-    // The run that's being gathered is from `start` to `end`, and all before it is explained.
-    invariant 0 <= start <= end and (end > columns.size) == (start > columns.size)
-    invariant explains(mistakes, columns, 0, min(start, columns.size))
-    invariant every at in start..end { is_in_run(columns, at) }
-    invariant mistakes.is_empty()
-      == (every at in 0..min(start, columns.size) { not is_faulty(columns[at]) })
-    invariant every at in 0..columns.size {
-      if is_only_fault(columns, at) and at < start { mistakes == [single_mistake(columns[at], at)] }
+  for at in 0..columns.size {
+    // The group that's being gathered is from `start` to `at`, and all before it is explained.
+    invariant 0 <= start <= at and (at == columns.size) == (start == columns.size)
+    invariant explains(mistakes, columns, 0, start)
+    invariant if at < columns.size { begins_group(columns, start, at + 1) }
+    invariant mistakes.is_empty() == (every i in 0..start { not is_faulty(columns[i]) })
+    invariant every i in 0..start {
+      if is_only_fault(columns, i) { mistakes == [single_mistake(columns[i], i)] }
     }
 
-    if end < columns.size and is_in_run(columns, end) { continue }
-    mistakes.append(explain_run(columns, start, end))
-    start = end + 1
+    end = at + 1
+    if end < columns.size and group_of(columns, end) == group_of(columns, start) { continue }
+    mistakes.append(explain_group(columns, start, end))
+    start = end
   }
 
   mistakes
+}
+
+// The columns from `start` to `end` are of one group, and the one before them isn't.
+spec fn begins_group(columns: [Column], start: Int, end: Int) -> Bool {
+  require 0 <= start < end <= columns.size
+
+  (every at in start..end { group_of(columns, at) == group_of(columns, start) })
+    and (start == 0 or group_of(columns, start - 1) != group_of(columns, start))
 }
 
 pub spec fn is_only_fault(columns: [Column], at: Int) -> Bool {
@@ -140,13 +198,21 @@ pub spec fn is_only_fault(columns: [Column], at: Int) -> Bool {
   every i in 0..columns.size { is_faulty(columns[i]) == (i == at) } and not columns[at].follows_gap
 }
 
-fn explain_run(columns: [Column], start: Int, end: Int) -> List<Mistake> {
-  require 0 <= start <= end <= columns.size
-  proved require every at in start..end { is_in_run(columns, at) }
+fn explain_group(columns: [Column], start: Int, end: Int) -> List<Mistake> {
+  require 0 <= start < end <= columns.size
+  proved require begins_group(columns, start, end)
+  proved require end == columns.size or group_of(columns, end) != group_of(columns, start)
   claim explains(result, columns, start, end)
 
-  if is_forgotten(columns[start..end]) {
-    return [Mistake { kind: lost_part(start == 0, end == columns.size), start, end }]
+  is_lost = match group_of(columns, start) {
+    :blanks => end - start > 1
+    :run => is_forgotten(columns[start..end])
+    :alone => false
+  }
+
+  if is_lost {
+    is_at_end = columns[end..].all(column => column.played is none)
+    return [Mistake { kind: lost_part(columns[start].position == 0, is_at_end), start, end }]
   }
 
   var mistakes = List<Mistake>()
@@ -182,8 +248,8 @@ fn single_mistake(column: Column, at: Size) -> Mistake {
   require at < Size.largest()
 
   kind: Kind = match column.mark {
-    :dropped => :dropped_note
-    :extra => :extra_note
+    :dropped | :blank => :dropped_note
+    :extra | :spare => :extra_note
     else => if column.leap is some(leap) { kind_of(leap) else :wrong_entry } else { :wrong_entry }
   }
 

@@ -166,10 +166,10 @@ test "any note that's dropped and made up for at the end is just those two slips
   }
 }
 
-type Answer = List<Note> where it.size <= 15
+type Answer = List<Note?> where it.size <= 15
 
 test "mistakes are in order, and each fault is in just one" (melody: Melody, answer: Answer) {
-  Diagnosis { columns, mistakes } = diagnose(melody, without_blanks(answer))
+  Diagnosis { columns, mistakes } = diagnose(melody, answer)
   expect every i in 1..mistakes.size { mistakes[i - 1].end <= mistakes[i].start }
   for at, column in columns {
     if column.mark is :right | :carried { continue }
@@ -193,5 +193,71 @@ test "no leap is heard right more often than she wrote it, wherever a note is ad
     for leap in rights {
       expect rights.count(other => other == leap) <= leap_count(answer, leap.written)
     }
+  }
+}
+
+test "a blank keeps the blame on the leap that she shrank" {
+  expect found("8343", "845?") == "shrunk 1..2, dropped_note 3..4"
+  expect found("8343", "84??") == "shrunk 1..2, lost_ending 2..4"
+  expect found("15432", "14?21") == "shrunk 1..2, dropped_note 2..3"
+
+  // With no blank, it's the 2nd down that's blamed.
+  expect found("8343", "845") == "dropped_note 1..2, wrong_direction 3..4"
+}
+
+test "a stretch with a blank in it is one slip, and is named by where it was in the tune" {
+  expect found("1356421", each("13???21", "13??21", "13?21")) == "lost_middle 2..5"
+  expect found("1543", "??43") == "lost_opening 0..2"
+  expect found("1543", each("????", "?")) == "lost_tune 0..4"
+  expect found("1543", "?????") == "lost_tune 0..4, extra_note 4..5"
+  expect found("1543", "15???") == "lost_ending 2..4, extra_note 4..5"
+}
+
+test "a spare blank is an extra note" {
+  expect found("56723", "5623?") == "dropped_note 2..3, extra_note 5..6"
+  expect found("1543", "1?543") == "extra_note 1..2"
+}
+
+test "a misplaced blank can read as one hearing mistake" {
+  expect found("15432", "1432?") == "shrunk 1..2, dropped_note 4..5"
+}
+
+test "blanks don't help to make the notes near them count as forgotten" {
+  expect found("13564", "1?5?4") == "dropped_note 1..2, dropped_note 3..4"
+  expect found("1356421", "1328?21") == "wrong_direction 2..3, stretched 3..4, dropped_note 4..5"
+  expect found("1356421", "17?8???")
+    == "stretched 1..2, dropped_note 2..3, wrong_entry 3..4, lost_ending 4..7"
+  expect found("13564275", "18?75") == "stretched 1..2, lost_middle 2..6"
+}
+
+test "guesses beside a blank are forgotten if they would be by themselves, and apart from it" {
+  expect found("1356421", "13287?1") == "lost_middle 2..5, dropped_note 5..6"
+  expect found("1356421", "1?81721") == "dropped_note 1..2, lost_middle 2..5"
+}
+
+test "no leap into, out of or across a blank is heard, rightly or wrongly" {
+  expect heard("13564", "1?5?4") == []
+  expect heard("15432", "14?21") == [(4, 3), (-1, -1)]
+  expect heard("1543", "1?543") == [(-1, -1), (-1, -1)]
+  expect found("1543", "1?32") == "dropped_note 1..2, wrong_entry 2..3"
+  expect found("26353", "2?5242") == "extra_note 1..2, wrong_entry 2..3"
+}
+
+test "a blank is only ever in a slip with the whole of its stretch, and with no written note" (
+  melody: Melody,
+  answer: Answer,
+) {
+  Diagnosis { columns, mistakes } = diagnose(melody, answer)
+  for Mistake { kind, start, end } in mistakes {
+    marks = columns[start..end].map(column => column.mark)
+    if marks.has(:spare) { expect kind == :extra_note and marks.size == 1 }
+    if not marks.has(:blank) { continue }
+    expect marks.all(mark => mark is :blank | :dropped)
+    expect kind.cause == :memory and (kind == :dropped_note) == (marks.size == 1)
+
+    // Not even a spare blank cuts a stretch in two.
+    before = columns[..start].last_where(column => column.mark != :spare)
+    after = columns[end..].first_where(column => column.mark != :spare)
+    expect [before, after].all(column => column?.mark is not some(:blank | :dropped))
   }
 }

@@ -63,13 +63,15 @@ pub fn explain(found: Diagnosis, mistake: Mistake, names: Names) -> Text {
 
   column = found.columns[mistake.start]
   played = column.played.map(note => names.of(note)) else ""
-  written = column.written.map(note => names.of(note)) else ""
+  written = column.written.map(note => names.of(note)) else "a blank"
   number = column.position + 1
 
   match mistake.kind {
     :wrong_direction | :shrunk | :stretched => misheard(column, names) + aftermath(found, mistake)
     :wrong_entry =>
       "Note {number} was {played}, and you wrote {written}." + aftermath(found, mistake)
+    :dropped_note if column.has_blank() =>
+      "You left a blank for note {number}, {played}. That doesn't count against the others."
     :dropped_note => "You left out note {number}, {played}. That doesn't count against the others."
     :extra_note if column.position == 0 => "You added {written} before the tune began."
     :extra_note => "You added {written} after note {column.position}."
@@ -104,7 +106,15 @@ fn forgotten(stretch: [Column], names: Names) -> Text {
   played = stretch.filter_map(column => column.played).map(note => names.of(note))
   first = stretch[0].position + 1
   last = first + played.size - 1
-  is_blank = stretch.all(column => column.written is none)
-  outcome = if is_blank { "You left them out" } else { "What you wrote there looks like guessing" }
+  outcome = if stretch.all(column => column.has_blank()) {
+    "You left a blank for each"
+  } else if stretch.any(column => column.has_blank()) {
+    "You left a blank there"
+  } else if stretch.all(column => column.written is none) {
+    "You left them out"
+  } else {
+    "What you wrote there looks like guessing"
+  }
+
   "Notes {first} {if played.size == 2 { "and" } else { "to" }} {last} were {played.join(" ")}. {outcome}, so no leap is blamed."
 }

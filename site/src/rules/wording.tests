@@ -44,6 +44,17 @@ test "a memory slip says which notes it was" {
     == "Notes 3 to 5 were sol la fa. What you wrote there looks like guessing, so no leap is blamed."
 }
 
+test "a slip with a blank in it says that she left one" {
+  expect explained("1543", "1?32")
+    == "You left a blank for note 2, sol. That doesn't count against the others. / Note 3 was fa, and you wrote mi. The next note is off pitch only because of that."
+  expect explained("1356421", "13???21")
+    == "Notes 3 to 5 were sol la fa. You left a blank for each, so no leap is blamed."
+  expect explained("1356421", "13?21")
+    == "Notes 3 to 5 were sol la fa. You left a blank there, so no leap is blamed."
+  expect explained("1543", "?1543?")
+    == "You added a blank before the tune began. / You added a blank after note 4."
+}
+
 test "every mistake can be explained" (melody: Melody, answer: Answer) {
   found = diagnose(melody, without_blanks(answer))
   expect found.mistakes.all(mistake => explain(found, mistake, names).ends_with("."))
