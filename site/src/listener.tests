@@ -15,11 +15,14 @@ pub FakeSpeaker is Speaker {
   fn hush(self) {}
 }
 
-// The pitches of each beat of the last thing that was played, without its rests.
-pub fn last_sound() -> List<List<Pitch>> {
+// The pitches of each beat of the last thing that was played.
+pub fn last_beats() -> List<List<Pitch>> {
   call = Speaker.play.calls.last() else return []
-  call.args.beats.map(beat => beat.pitches).filter(pitches => not pitches.is_empty())
+  call.args.beats.map(beat => beat.pitches)
 }
+
+// The same, without its rests.
+pub fn last_sound() -> List<List<Pitch>> { last_beats().filter(pitches => not pitches.is_empty()) }
 
 const major_scale = [0, 2, 4, 5, 7, 9, 11, 12]
 pub const syllables = ["do", "re", "mi", "fa", "sol", "la", "ti", "do′"]
@@ -74,7 +77,7 @@ pub fn shrunk(tune: [Int]) -> List<Int> { [tune[0], tune[1] - 1, tune[2] - 1, tu
 pub fn attempt(melody: Str, answer: Str, listens: Int = 1) -> Attempt {
   tune = notation.notes(melody)
   leap = scale.Leap(tune[1] - tune[0])
-  Attempt { melody: Melody(tune), leap, answer: Answer(notation.notes(answer)), listens }
+  Attempt { melody: Melody(tune), leap, answer: Answer(notation.answer_of(answer)), listens }
 }
 
 // Opens the page for someone who has given these answers, each after one listen.

@@ -34,7 +34,7 @@ pub live marking: Diagnosis? = match @current {
 
 pub fn show_example(example: Example) {
   @example = example
-  tune = score.phrase(@key, @tempo, :played, examples.tune)
+  tune = score.tune(@key, @tempo, examples.tune)
   answer = score.phrase(@key, @tempo, :written, example.answer())
   player.play(:stage, tune + [score.rest(700ms)] + answer)
 }
@@ -60,7 +60,7 @@ action present(take lead_in: List<score.Beat>) {
   restart if running
 
   round = @current else return
-  beats = lead_in + score.phrase(round.key, @tempo, :played, round.tune.notes)
+  beats = lead_in + score.tune(round.key, @tempo, round.tune.notes)
   player.play(:stage, beats)
 
   if round.is_handed_in { return }

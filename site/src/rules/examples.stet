@@ -1,5 +1,4 @@
 // Four answers to one tune, which show a newcomer how the page marks.
-import ./alignment { without_blanks }
 import ./diagnosis { Diagnosis }
 import ./scale { Note }
 
@@ -12,7 +11,7 @@ pub table Example | label: Str     | moral: Str {
   forgotten       | "Lost middle"  | "This is a lapse of memory, so it makes the next tune shorter."
 }
 
-pub fn Example.answer(self) -> List<Note> {
+pub fn Example.answer(self) -> List<Note?> {
   match self {
     :shrunk => [0, 4, 3, 1, 2, 0, 1]
     :reversed => [0, 5, 4, 6, 7, 5, 6]
@@ -21,4 +20,4 @@ pub fn Example.answer(self) -> List<Note> {
   }
 }
 
-pub fn Example.diagnose(self) -> Diagnosis { diagnosis.diagnose(tune, without_blanks(@answer())) }
+pub fn Example.diagnose(self) -> Diagnosis { diagnosis.diagnose(tune, @answer()) }

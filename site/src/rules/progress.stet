@@ -1,7 +1,6 @@
 // All that's known about the listener, and how an answer changes it. Her ear chooses the next
 // tune's leap, and her memory its length.
 import random
-import ./alignment { without_blanks }
 import ./composer { Tune }
 import ./diagnosis { Diagnosis, Kind }
 import ./ear { Ear }
@@ -14,11 +13,13 @@ pub const attempts_kept = 2000
 pub const spare_notes = 2
 
 pub type Melody = List<Note> where shortest_melody <= it.size <= longest_melody
-pub type Answer = List<Note> where it.size <= longest_melody + spare_notes
+
+// None is a blank, which stands for a note that she'd lost.
+pub type Answer = List<Note?> where it.size <= longest_melody + spare_notes
 
 pub data Attempt { melody: Melody, leap: Leap, answer: Answer, listens: Int, key: Key = :c }
 
-pub fn Attempt.diagnose(self) -> Diagnosis { diagnosis.diagnose(@melody, without_blanks(@answer)) }
+pub fn Attempt.diagnose(self) -> Diagnosis { diagnosis.diagnose(@melody, @answer) }
 
 // An attempt in the history. Its mistakes are kept so that a list needn't align every row again.
 pub data Entry { number: Int, attempt: Attempt, mistakes: List<Kind> }

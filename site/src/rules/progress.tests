@@ -1,10 +1,11 @@
 import random
+import ./alignment { without_blanks }
 import ./composer { Tune }
-import ./notation { notes }
+import ./notation { answer_of, notes }
 import ./scale { Note }
 
 fn attempt(melody: Str, answer: Str, listens: Int = 1) -> Attempt {
-  Attempt { melody: Melody(notes(melody)), leap: 4, answer: Answer(notes(answer)), listens }
+  Attempt { melody: Melody(notes(melody)), leap: 4, answer: Answer(answer_of(answer)), listens }
 }
 
 fn lengths_after(attempts: [Attempt]) -> List<Int> {
@@ -60,6 +61,20 @@ test "right hearings beside a miss still clear the trouble from earlier tunes" {
   expect progress.ear.trouble(-1) == 3 - 2 + 2
 }
 
+test "a blank is held against her memory, and the leap that she shrank against her ear" {
+  var progress = Progress {}
+  progress.record(attempt("8343", each("845?", "84??")))
+  expect progress.ear.troubles() == [-5] and progress.ear.trouble(-5) == 3
+  expect progress.memory.length == 3
+}
+
+test "coming in on the wrong note after a blank makes no leap tricky" {
+  var progress = Progress {}
+  progress.record(attempt("1543", "1?32"))
+  expect progress.history[0].mistakes == [:dropped_note, :wrong_entry]
+  expect progress.ear.troubles() == []
+}
+
 test "the history keeps the latest 2,000 tunes, and goes on counting" {
   var progress = Progress {}
   for _ in 0..2005 { progress.record(attempt("2654", "2543")) }
@@ -72,7 +87,7 @@ fn practice(seed: Int, listener: fn(Tune) -> List<Note>) -> (List<Tune>, Progres
   var rng = random.new(seed), progress = Progress {}, tunes = List<Tune>()
   for _ in 0..60 {
     tune = progress.next_tune(none, edit rng)
-    answer = Answer(listener(tune))
+    answer = Answer(without_blanks(listener(tune)))
     progress.record(Attempt { melody: Melody(tune.notes), leap: tune.leap, answer, listens: 1 })
     tunes.push(tune)
   }

@@ -1,5 +1,7 @@
 // What the page promises about its marking and its tunes, proved for every melody and every answer.
-import ./alignment { Column, Mark, count, has_leap, is_padded, most_notes, slips, without_blanks }
+import ./alignment {
+  Column, Mark, count, has_leap, has_written_leap, is_padded, most_notes, slips, without_blanks,
+}
 import ./composer { Tune }
 import ./diagnosis { Diagnosis, diagnose }
 import ./least_cost { is_with_gap }
@@ -245,8 +247,14 @@ fn after(take progress: Progress, attempt: Attempt) -> Progress {
 
 // Whatever she did before, one wrong leap is held against that leap, and not against any other leap
 // or against her memory.
-pub proof fn one_wrong_leap_blames_only_that_leap(before: Progress, attempt: Attempt, at: Int) {
-  require can_count_another(before) and has_one_wrong_leap(attempt.melody, attempt.answer, at)
+pub proof fn one_wrong_leap_blames_only_that_leap(
+  before: Progress,
+  attempt: Attempt,
+  notes: [Note],
+  at: Int,
+) {
+  require can_count_another(before) and attempt.answer == without_blanks(notes)
+  require has_one_wrong_leap(attempt.melody, notes, at)
 
   spec later = after(before, attempt)
   claim every leap: Leap {
@@ -259,7 +267,7 @@ pub proof fn one_wrong_leap_blames_only_that_leap(before: Progress, attempt: Att
 
   claim later.memory.length >= before.memory.length
 
-  one_wrong_leap_is_one_mistake(attempt.melody, attempt.answer, at)
+  one_wrong_leap_is_one_mistake(attempt.melody, notes, at)
 }
 
 // Whatever else is wrong with an answer, a wrong leap is a hearing mistake by itself and is left
@@ -286,27 +294,26 @@ pub proof fn a_leap_that_is_carried_on_is_one_mistake(before: Progress, attempt:
 // Whatever she did before, one dropped note or one left-out stretch is held against her memory, and
 // not against any leap.
 pub proof fn one_gap_blames_no_leap(before: Progress, attempt: Attempt, from: Int, to: Int) {
-  require can_count_another(before) and 0 <= from < to <= attempt.melody.size
-  require attempt.answer == attempt.melody[..from] + attempt.melody[to..]
+  require can_count_another(before) and is_with_gap(attempt.melody, attempt.answer, from, to)
 
   spec later = after(before, attempt)
   claim every leap: Leap { later.ear.trouble(leap) <= before.ear.trouble(leap) }
   claim later.memory.length == max(before.memory.length - 1, shortest_melody)
 
-  one_gap_is_only_a_memory_slip(attempt.melody, without_blanks(attempt.answer), from, to)
+  one_gap_is_only_a_memory_slip(attempt.melody, attempt.answer, from, to)
 }
 
 // Nor does adding a note at the end, to make up the length, shift the blame to a leap.
 pub proof fn padding_blames_no_leap(before: Progress, attempt: Attempt, at: Int) {
-  require can_count_another(before)
-    and is_padded(attempt.melody, without_blanks(attempt.answer), at)
-  require attempt.answer != attempt.melody and not is_one_hearing_mistake(attempt.diagnose())
+  require can_count_another(before) and is_padded(attempt.melody, attempt.answer, at)
+  require attempt.answer != without_blanks(attempt.melody)
+    and not is_one_hearing_mistake(attempt.diagnose())
 
   spec later = after(before, attempt)
   claim every leap: Leap { later.ear.trouble(leap) <= before.ear.trouble(leap) }
   claim later.memory.length == max(before.memory.length - 1, shortest_melody)
 
-  padding_spoils_no_other_note(attempt.melody, without_blanks(attempt.answer), at)
+  padding_spoils_no_other_note(attempt.melody, attempt.answer, at)
 }
 
 // Trouble comes off a leap only if the tune has that leap, and she wrote it from one note to the
@@ -315,6 +322,6 @@ pub proof fn only_a_leap_that_she_wrote_is_eased(before: Progress, attempt: Atte
   require can_count_another(before)
 
   claim if after(before, attempt).ear.trouble(leap) < before.ear.trouble(leap) {
-    has_leap(attempt.melody, leap) and has_leap(attempt.answer, leap)
+    has_leap(attempt.melody, leap) and has_written_leap(attempt.answer, leap)
   }
 }

@@ -6,7 +6,7 @@ import ./scale { Key, Note }
 pub type Round {
   pub readonly tune: Tune,
   pub readonly key: Key,
-  pub readonly answer: List<Note> = [],
+  pub readonly answer: List<Note?> = [],
   pub readonly listens: Int = 1,
   pub readonly is_handed_in: Bool = false,
 }
@@ -19,7 +19,7 @@ pub fn Round.is_full(self) -> Bool { @answer.size == @tune.notes.size + spare_no
 pub fn Round.write(edit self, note: Note) {
   spec has_room = not old @is_handed_in and old @answer.size < old @tune.notes.size + spare_notes
   claim self == Round { ..old self, answer: @answer }
-  claim @answer == (if has_room { old @answer + [note] } else { old @answer })
+  claim @answer == (if has_room { old @answer + [some(note)] } else { old @answer })
 
   if not @is_handed_in and not @is_full() { @answer.push(note) }
 }

@@ -1,4 +1,5 @@
 // Works out what to sound and when, for a key, a tune or a part of one.
+import ./alignment { Column, without_blanks }
 import ./diagnosis { Diagnosis, Mistake }
 import ./scale { Key, Note }
 
@@ -45,18 +46,36 @@ pub fn single(key: Key, note: Note) -> Beat {
 
 pub type Voice = played | written
 
-pub fn phrase(key: Key, tempo: Tempo, voice: Voice, notes: [Note]) -> List<Beat> {
-  // Each note sounds alone and in its turn, for one beat.
+// Whether the voice has a note or a blank in this column.
+pub fn Voice.is_in(self, column: Column) -> Bool {
+  if self == :played { column.played is not none } else { column.mark != :dropped }
+}
+
+pub fn Voice.note_in(self, column: Column) -> Note? {
+  if self == :played { column.played } else { column.written }
+}
+
+pub fn phrase(key: Key, tempo: Tempo, voice: Voice, notes: [Note?]) -> List<Beat> {
+  // Each note sounds alone and in its turn, for one beat, and a blank is silent for as long.
   claim result.size == notes.size
   claim every i, beat in result {
-    beat.pitches == [key.pitch(notes[i])] and beat.length == tempo.beat
+    beat.length == tempo.beat
+      and if notes[i] is some(note) {
+        beat.pitches == [key.pitch(note)]
+      } else {
+        beat.pitches.is_empty()
+      }
   }
 
   List.filled_by(notes.size, i => Beat {
-    pitches: [key.pitch(notes[i])],
+    pitches: if notes[i] is some(note) { [key.pitch(note)] } else { [] },
     length: tempo.beat,
     cue: if voice == :played { :played(i) } else { :written(i) },
   })
+}
+
+pub fn tune(key: Key, tempo: Tempo, notes: [Note]) -> List<Beat> {
+  phrase(key, tempo, :played, without_blanks(notes))
 }
 
 // Plays the place of a mistake as it was in the tune, and then as it was written. A misheard leap
@@ -68,16 +87,24 @@ pub fn contrast(key: Key, tempo: Tempo, found: Diagnosis, mistake: Mistake) -> L
   start = columns[..mistake.start].find_last_where(column => column.played is not none) else 0
   is_leap = mistake.kind.cause == :hearing and mistake.kind != :wrong_entry
   end = if is_leap { mistake.end } else { min(mistake.end + 1, columns.size) }
-  played = excerpt(key, tempo, :played, columns.map(column => column.played), start, end)
-  written = excerpt(key, tempo, :written, columns.map(column => column.written), start, end)
+  played = excerpt(key, tempo, :played, columns, start, end)
+  written = excerpt(key, tempo, :written, columns, start, end)
   played + [rest(tempo.beat)] + written
 }
 
-fn excerpt(key: Key, tempo: Tempo, voice: Voice, row: [Note?], start: Int, end: Int) -> List<Beat> {
-  require 0 <= start <= end <= row.size
+fn excerpt(
+  key: Key,
+  tempo: Tempo,
+  voice: Voice,
+  columns: [Column],
+  start: Int,
+  end: Int,
+) -> List<Beat> {
+  require 0 <= start <= end <= columns.size
 
-  skipped = row[..start].count(note => note is not none)
-  phrase(key, tempo, voice, row[..end].filter_map(note => note))[skipped..]
+  skipped = columns[..start].count(column => voice.is_in(column))
+  sounded = columns[..end].filter(column => voice.is_in(column))
+  phrase(key, tempo, voice, sounded.map(column => voice.note_in(column)))[skipped..]
 }
 
 pub fn frequency(pitch: Pitch) -> F64 { 440.0 * (2.0).pow(F64(pitch - 69) / 12.0) }

@@ -6,7 +6,7 @@ expect frequency(69) == 440.0 and frequency(57) == 220.0
 expect frequency(60).to_fixed(2) == "261.63"
 
 test "the row is a major scale, and a phrase has a beat for each note" {
-  beats = phrase(:d, :slow, :played, notes("12345678"))
+  beats = tune(:d, :slow, notes("12345678"))
   expect beats.flat_map(beat => beat.pitches) == [62, 64, 66, 67, 69, 71, 73, 74]
   expect beats.all(beat => beat.length == 900ms) and beats[2].cue == :played(2)
 }
@@ -41,4 +41,21 @@ test "a gap is played with the notes on both sides of it" {
   expect beats.map(beat => beat.pitches) == [[64], [67], [69], [65], [], [64], [65]]
   expect beats.last()?.cue == :written(2)
   expect contrasted("135", "").map(beat => beat.pitches) == [[60], [64], [67], []]
+}
+
+test "a blank is a silent beat, which lights up in its turn" {
+  beats = phrase(:c, :slow, :written, answer_of("1?43"))
+  expect beats.map(beat => beat.pitches) == [[60], [], [65], [64]]
+  expect beats[1] == Beat { pitches: [], length: 900ms, cue: :written(1) }
+}
+
+test "a mistake is compared with its blanks, and with those before it counted" {
+  beats = contrasted("1356421", "13?21")
+  expect beats.map(beat => beat.pitches) == [[64], [67], [69], [65], [62], [], [64], [], [62]]
+  expect beats[6..].map(beat => beat.cue) == [:written(1), :written(2), :written(3)]
+  expect contrasted("1543", "1?543").map(beat => beat.pitches) == [[60], [67], [], [60], [], [67]]
+
+  found = diagnose(notes("15432"), answer_of("?5421"))
+  expect contrast(:c, :steady, found, found.mistakes[1]).map(beat => beat.cue)
+    == [:played(2), :played(3), :rest, :written(2), :written(3)]
 }

@@ -1,4 +1,5 @@
-// Writes the history as CSV, with a row for each tune. Notes count from 1, as they do on the bars.
+// Writes the history as CSV, with a row for each tune. Notes count from 1, as they do on the bars,
+// and a blank is a question mark.
 import csv
 import ./progress { Attempt, Entry }
 import ./scale { Note }
@@ -24,12 +25,14 @@ fn cells(entry: Entry) -> List<Text> {
     wording.leap_name(leap),
     "{melody.size}",
     "{listens}",
-    digits(melody),
-    digits(answer),
+    melody.map(note => digit(note)).join(" "),
+    answer.map(digit).join(" "),
     "{entry.mistakes.count(kind => kind.cause == :hearing)}",
     "{entry.mistakes.count(kind => kind.cause == :memory)}",
     entry.mistakes.map(kind => kind.name).join(" "),
   ]
 }
 
-fn digits(notes: [Note]) -> Text { notes.map(note => "{note + 1}").join(" ") }
+fn digit(written: Note?) -> Text {
+  if written is some(note) { "{note + 1}" } else { "?" }
+}

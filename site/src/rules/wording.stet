@@ -1,7 +1,7 @@
 // Puts a diagnosis into words.
 import ./alignment { Column, Distance }
 import ./diagnosis { Diagnosis, Kind, Mistake }
-import ./scale { Names }
+import ./scale { Names, Note }
 
 must not panic
 
@@ -25,6 +25,11 @@ pub fn leap_name(leap: Distance) -> Text {
 // Such as "a 5th up".
 pub fn a_leap(leap: Distance) -> Text {
   "{if leap.abs() == 7 { "an" } else { "a" }} {leap_name(leap)}"
+}
+
+// Such as "do blank fa".
+pub fn spell(notes: [Note?], names: Names) -> Text {
+  notes.map(written => written.map(note => names.of(note)) else "blank").join(" ")
 }
 
 pub fn verdict(found: Diagnosis) -> Text {
@@ -84,7 +89,7 @@ fn misheard(column: Column, names: Names) -> Text {
   proved require column.leap is not none
 
   (some(leap), some(landing)) = (column.leap, column.played) else never
-  span = "{names.of(scale.Note(landing - leap.played))} to {names.of(landing)}"
+  span = "{names.of(Note(landing - leap.played))} to {names.of(landing)}"
   "The tune went {a_leap(leap.played)}, from {span}. You wrote {a_leap(leap.written)}."
 }
 

@@ -1,4 +1,3 @@
-import ./alignment { without_blanks }
 import ./diagnosis { diagnose }
 import ./notation { answer_of, notes }
 import ./progress { Answer, Melody }
@@ -56,6 +55,6 @@ test "a slip with a blank in it says that she left one" {
 }
 
 test "every mistake can be explained" (melody: Melody, answer: Answer) {
-  found = diagnose(melody, without_blanks(answer))
+  found = diagnose(melody, answer)
   expect found.mistakes.all(mistake => explain(found, mistake, names).ends_with("."))
 }

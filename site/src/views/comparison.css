@@ -1,7 +1,7 @@
 [data-mark="right"] { --bead: #7fe0b4 }
 [data-mark="carried"] { --bead: #9fd0ff }
 [data-mark="wrong"] { --bead: #ff8f7d }
-[data-mark="extra"] { --bead: #cdb0ff }
+[data-mark="extra"], [data-mark="blank"], [data-mark="spare"] { --bead: #cdb0ff }
 [data-mark="unjudged"] { --bead: #7d7fab }
 
 text { dominant-baseline: central; text-anchor: middle; font-size: 11.5px }

@@ -4,29 +4,32 @@ import ../rules/alignment { Column }
 import ../rules/diagnosis { Diagnosis, Mistake }
 import ../rules/scale { Names, Note }
 import ../rules/score { Voice }
+import ../rules/wording
 import ./ladder { Bead, Ladder, Link, Point, across, percent, place }
 
-// A note of the tune or of the answer, with the column that it's in.
-data Spot { at: Point, note: Note, column: Column }
+// A note of the tune, or a note or a blank of the answer, with the column that it's in.
+data Spot { at: Point, note: Note?, column: Column }
 
 fn spots(columns: [Column], voice: Voice) -> List<Spot> {
   var found = List<Spot>()
   for i, column in columns {
-    note = (if voice == :played { column.played } else { column.written }) else continue
+    if not voice.is_in(column) { continue }
+    note = voice.note_in(column)
     found.push(Spot { at: place(i, columns.size, note), note, column })
   }
 
   found
 }
 
+// No line goes into, out of or across a blank.
 fn neighbors(voice: [Spot]) -> List<(Spot, Spot)> {
   var pairs = List<(Spot, Spot)>()
   for i in 1..voice.size { pairs.push((voice[i - 1], voice[i])) }
-  pairs
+  pairs.filter(((from, to)) => from.note is not none and to.note is not none)
 }
 
 fn spell(voice: [Spot], names: Names) -> Text {
-  if voice.is_empty() { "nothing" } else { voice.map(spot => names.of(spot.note)).join(" ") }
+  if voice.is_empty() { "nothing" } else { wording.spell(voice.map(spot => spot.note), names) }
 }
 
 pub view Comparison(source: player.Source, found: Diagnosis, names: Names) {
@@ -60,7 +63,8 @@ pub view Comparison(source: player.Source, found: Diagnosis, names: Names) {
           class="note"
           data-mark={spot.column.mark.name}
           at={spot.at}
-          name={names.of(spot.note)}
+          written={spot.note}
+          names={names}
           is_lit={player.written(source) == i}
         />
       }
@@ -98,8 +102,8 @@ view Band(mistake: Mistake, number: Int, count: Int) {
 view Ring(spot: Spot, names: Names, is_lit: Bool) {
   <g class="ring" class.lit={is_lit}>
     <circle cx={percent(spot.at.x)} cy={percent(spot.at.y)} r="16"/>
-    if spot.column.mark != :right {
-      <text x={percent(spot.at.x)} y={percent(spot.at.y)}>{names.of(spot.note)}</text>
+    if spot.column.mark != :right and spot.note is some(note) {
+      <text x={percent(spot.at.x)} y={percent(spot.at.y)}>{names.of(note)}</text>
     }
   </g>
 }

@@ -6,7 +6,7 @@ import widgets/dialog
 import ../player
 import ../rules/progress { Attempt, Entry }
 import ../rules/scale { Names }
-import ../rules/score { Voice }
+import ../rules/score
 import ../rules/wording
 import ../saved
 import ./comparison { Comparison }
@@ -62,11 +62,8 @@ view Review(entry: Entry, on.close) {
   live key = entry.attempt.key
   live tempo = saved.settings.tempo
   live names = Names { naming: saved.settings.naming, key: @key }
-
-  fn hear(voice: Voice) {
-    notes = if voice == :played { entry.attempt.melody[..] } else { entry.attempt.answer[..] }
-    player.play(@source, score.phrase(@key, @tempo, voice, notes))
-  }
+  live tune = score.tune(@key, @tempo, entry.attempt.melody)
+  live answer = score.phrase(@key, @tempo, :written, entry.attempt.answer)
 
   <dialog.Dialog class="review" aria-label="Tune {entry.number}" on.close={on.close()}>
     <div class="stack">
@@ -75,8 +72,10 @@ view Review(entry: Entry, on.close) {
       <Findings source={@source} found={@found} names={@names} tempo={@tempo}/>
     </div>
     <footer>
-      <button on.click={hear(:played)}><Icon name={icons.volume_2}/>"Hear the tune"</button>
-      <button disabled={entry.attempt.answer.is_empty()} on.click={hear(:written)}>
+      <button on.click={player.play(@source, @tune)}>
+        <Icon name={icons.volume_2}/>"Hear the tune"
+      </button>
+      <button disabled={entry.attempt.answer.is_empty()} on.click={player.play(@source, @answer)}>
         <Icon name={icons.volume_2}/>"Hear yours"
       </button>
       <button class="primary" autofocus on.click={on.close()}>"Done"</button>

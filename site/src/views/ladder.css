@@ -1,4 +1,4 @@
-.ladder { flex: 1; min-height: 0; padding-inline-start: 2.2rem }
+.ladder { flex: 1; min-height: 0; padding-inline-start: 2.2rem; padding-bottom: 1.2rem }
 
 svg { display: block; width: 100%; height: 100%; overflow: visible }
 
@@ -27,6 +27,10 @@ text { dominant-baseline: central; text-anchor: middle; font-size: 12px }
 }
 
 .bead text { fill: var(--stage); font-weight: 700; font-size: 11.5px }
+
+.bead.blank circle { r: 10px; fill: var(--stage); stroke: var(--bead, #f0cd82); stroke-width: 1.5; stroke-dasharray: 3 2.2 }
+
+.bead.blank text { fill: var(--bead, #f0cd82); font-size: 13px }
 
 .bead.lit circle { scale: 1.3; filter: drop-shadow(0 0 7px var(--bead, #f0cd82)) }
 

@@ -1,12 +1,16 @@
 // Draws notes on a ladder that has a rung for each note of the row. Places are in percent, so that
 // the drawing stretches to any size while its notes and words stay legible.
 import ../rules/scale { Names, Note, top_note }
+import ../rules/wording
 
 pub data Point { x: F64, y: F64 }
 
+// Blanks have no pitch, so they hang under the ladder.
+const blank_height = 104.0
+
 // The middle of one column out of `count`, on a note's rung.
-pub fn place(column: Int, count: Int, note: Note) -> Point {
-  Point { x: across(F64(column) + 0.5, count), y: rung_height(note) }
+pub fn place(column: Int, count: Int, note: Note?) -> Point {
+  Point { x: across(F64(column) + 0.5, count), y: note.map(rung_height) else blank_height }
 }
 
 pub fn across(columns: F64, count: Int) -> F64 { 100.0 * columns / F64(max(count, 1)) }
@@ -33,19 +37,21 @@ pub view Link(from: Point, to: Point, ...line) {
   <line x1={percent(from.x)} y1={percent(from.y)} x2={percent(to.x)} y2={percent(to.y)} .../>
 }
 
-// A note that the listener wrote.
-pub view Bead(at: Point, name: Str, is_lit: Bool, ...g) {
-  <g class="bead" class.lit={is_lit} ...>
+// A note or a blank that the listener wrote.
+pub view Bead(at: Point, written: Note?, names: Names, is_lit: Bool, ...g) {
+  <g class="bead" class.blank={written is none} class.lit={is_lit} ...>
     <circle cx={percent(at.x)} cy={percent(at.y)} r="14"/>
-    <text x={percent(at.x)} y={percent(at.y)}>{name}</text>
+    <text x={percent(at.x)} y={percent(at.y)}>
+      if written is some(note) { {names.of(note)} } else { "?" }
+    </text>
   </g>
 }
 
 // An answer as it's being written. The lights along the top count out the tune without giving away
 // its shape.
-pub view Draft(answer: List<Note>, length: Int, names: Names, played: Int?, written: Int?) {
+pub view Draft(answer: List<Note?>, length: Int, names: Names, played: Int?, written: Int?) {
   live count = max(length, answer.size)
-  live spoken = answer.map(note => names.of(note)).join(" ")
+  live spoken = wording.spell(answer, names)
 
   <div class="board">
     <Ladder
@@ -66,6 +72,7 @@ pub view Draft(answer: List<Note>, length: Int, names: Names, played: Int?, writ
         <circle class="pulse" class.lit={played == i} cx={x} cy="7%" r="6"/>
       }
       for i in 1..answer.size {
+        if answer[i - 1] is none or answer[i] is none { continue }
         <Link
           class="path"
           from={place(i - 1, @count, answer[i - 1])}
@@ -73,7 +80,7 @@ pub view Draft(answer: List<Note>, length: Int, names: Names, played: Int?, writ
         />
       }
       for i, note in answer key i {
-        <Bead at={place(i, @count, note)} name={names.of(note)} is_lit={written == i}/>
+        <Bead at={place(i, @count, note)} written={note} names={names} is_lit={written == i}/>
       }
     </Ladder>
   </div>

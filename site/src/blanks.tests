@@ -1,0 +1,87 @@
+import test_tabs { BrowserTab, css, open_tab }
+import ./listener { FakeSpeaker, last_beats, open_after }
+import ./speaker { Speaker }
+
+with test_tabs, Speaker = FakeSpeaker {}
+
+fn beads(tab: BrowserTab, mark: Str) -> List<Text> {
+  tab.texts(css("dialog .bead[data-mark={mark}]"))
+}
+
+fn reopen(melody: Str, answer: Str) -> BrowserTab {
+  tab = open_after([(melody, answer)])
+  tab.click("Tune 1")
+  tab
+}
+
+test "a blank is saved, reopened, played as a silent beat and downloaded" {
+  tab = open_after([("1543", "1?43")])
+  tab.reload()
+  tab.click("Progress")
+  expect tab.texts(css(".figures dd")) == ["1", "0 of 1", "None yet", "0"]
+  tab.click("Download CSV")
+  expect tab.downloads()[0].text().lines()[1] == "1,c,5th up,4,1,1 5 4 3,1 ? 4 3,0,1,dropped_note"
+
+  tab.click("Tune 1")
+  expect tab.texts(css("dialog .bead")) == ["do", "?", "fa", "mi"]
+  expect tab.attribute(css("dialog .ladder svg"), "aria-label")
+    == "The tune was do sol fa mi. You wrote do blank fa mi."
+  tab.click("Hear yours")
+  expect last_beats() == [[60], [], [65], [64]]
+  tab.click("Compare mistake 1")
+  expect last_beats() == [[60], [67], [65], [], [60], [], [65]]
+}
+
+test "a blank is drawn in its column, on no rung, and breaks the answer's line" {
+  tab = reopen("15432", "14?21")
+  expect tab.texts(css("dialog .findings h3")) == ["Leap too small", "Dropped note"]
+  expect beads(tab, "carried") == ["re", "do"] and beads(tab, "blank") == ["?"]
+  expect tab.attribute(css(".blank circle"), "cx") == "50.00%"
+  height = tab.attribute(css(".blank circle"), "cy") else panic("it has no height")
+  expect tab.count(css(".rung[y1='{height}']")) == 0 and tab.count(css(".rung[y1='93.00%']")) == 1
+  expect tab.count(css(".answer-link")) == 2 and tab.count(css(".tune-link")) == 4
+}
+
+test "a stretch with a blank in it is one forgotten middle, and the other notes are right" {
+  tab = reopen("1356421", each("13???21", "13?21"))
+  expect tab.texts(css("dialog .findings h3")) == ["Forgotten middle"]
+  expect tab.has_text(css("dialog .findings"), "Notes 3 to 5 were sol la fa. You left a blank")
+  expect beads(tab, "right") == ["do", "mi", "re", "do"]
+}
+
+test "a blank at the end doesn't take the place of a note that was dropped earlier" {
+  tab = reopen("56723", "5623?")
+  expect tab.texts(css("dialog .findings p")) == [
+    "You left out note 3, ti. That doesn't count against the others.",
+    "You added a blank after note 5.",
+  ]
+  expect beads(tab, "right") == ["sol", "la", "re", "mi"] and beads(tab, "spare") == ["?"]
+}
+
+test "leaps into and out of blanks put no dot on the chart" {
+  expect open_after([("13564", "1?5?4")]).count(css(".dot")) == 0
+}
+
+test "a leap across a spare blank clears no trouble, and gets no dot" {
+  tab = open_after([("1543", "1432"), ("1543", "1?543")])
+  expect tab.texts(css("tbody tr"))[0] == "Tune 2 5th up 4 1 Extra note"
+  expect tab.count(css(".dot[aria-label^='5th up']")) == 1
+  tab.click("Practice")
+  expect tab.texts(css(".ear li strong")) == ["5th up"] and tab.count(css(".ear .filled")) == 3
+}
+
+test "progress that was saved before there were blanks opens whole" {
+  ear = `"ear":{"records":[[-1,{"trouble":2,"recent":[1]}]]}`
+  memory = `"memory":{"length":3,"has_held_one":false}`
+  attempt = `"attempt":{"melody":[7,2,3,2],"leap":-5,"answer":[7,3,4],"listens":1,"key":"c"}`
+  history = `"history":[{"number":1,` + attempt + `,"mistakes":["dropped_note","wrong_direction"]}]`
+  tab = open_tab("/")
+  tab.store(:local, "play-back-the-tune.progress", `{"progress":{` + "{ear},{memory},{history}\}\}")
+  tab.reload()
+  expect tab.texts(css(".ear li strong")) == ["2nd down"] and tab.count(css(".ear .filled")) == 2
+  expect tab.texts(css(".memory strong")) == ["3 notes"]
+  tab.click("Progress")
+  tab.click("Tune 1")
+  expect tab.texts(css("dialog .bead")) == ["do′", "fa", "sol"]
+  expect tab.texts(css("dialog .findings h3")) == ["Dropped note", "Wrong direction"]
+}
