@@ -30,7 +30,9 @@ test "nothing can be written or played over the tune" {
   tab = open_tab("/")
   tab.click("Start")
   wait(4s)
-  for control in ["sol", "Hear the key", "Hear the tune"] { expect tab.is_disabled(control) }
+  for control in ["sol", "Blank", "Hear the key", "Hear the tune"] {
+    expect tab.is_disabled(control)
+  }
 }
 
 test "notes are drawn as they're written, and can be undone and played back" {

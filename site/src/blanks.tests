@@ -1,5 +1,5 @@
-import test_tabs { BrowserTab, css, open_tab }
-import ./listener { FakeSpeaker, last_beats, open_after }
+import test_tabs { BrowserTab, css, open_tab, role, wait }
+import ./listener { FakeSpeaker, last_beats, open_after, spell, start_where, write }
 import ./speaker { Speaker }
 
 with test_tabs, Speaker = FakeSpeaker {}
@@ -12,6 +12,52 @@ fn reopen(melody: Str, answer: Str) -> BrowserTab {
   tab = open_after([(melody, answer)])
   tab.click("Tune 1")
   tab
+}
+
+test "Blank and 0 write a blank, which is silent when she hears hers, and is marked" {
+  tab = open_tab("/")
+  tune = start_where(tab, _ => true)
+  heard = last_beats()[6..]
+  write(tab, tune[..1])
+  if each(true, false) { tab.click("Blank") } else { tab.press("0") }
+  write(tab, tune[2..])
+  expect tab.texts(css(".bead")) == spell(tune[..1]) + ["?"] + spell(tune[2..])
+  expect tab.count(css(".path")) == 1
+  expect tab.is_visible("Fill in a blank if its note comes back to you. Check when you're ready.")
+  tab.click("Hear yours")
+  expect last_beats() == [heard[0], [], heard[2], heard[3]]
+  wait(700ms)
+  expect tab.texts(css(".bead.lit")) == ["?"]
+
+  tab.click("Check")
+  tab.press("0")
+  expect tab.is_visible("1 memory slip") and tab.texts(css(".findings h3")) == ["Dropped note"]
+  expect tab.texts(css(".bead")) == spell(tune[..1]) + ["?"] + spell(tune[2..])
+  expect tab.texts(css(".memory strong")) == ["3 notes"]
+}
+
+test "0 does nothing while the tune sounds, and writes one blank if it's held down" {
+  tab = open_tab("/")
+  _ = start_where(tab, _ => true)
+  tab.click("Hear the tune")
+  tab.press("0")
+  expect tab.count(css(".bead")) == 0
+  wait(5s)
+  tab.key_down("0")
+  for _ in 0..3 { tab.key_repeat("0") }
+  expect tab.texts(css(".bead")) == ["?"]
+}
+
+test "the prompt and the help invite a blank for a lost note, and a try at the others" {
+  tab = open_tab("/")
+  _ = start_where(tab, _ => true)
+  expect tab.is_visible(
+    "Play your best try at each note you remember. Leave a blank for a lost one."
+  )
+  tab.click("How it works")
+  for words in ["your best try", "leave a blank for one that you've lost", "Leave a blank"] {
+    expect tab.has_text(role(:dialog), words)
+  }
 }
 
 test "a blank is saved, reopened, played as a silent beat and downloaded" {

@@ -3,9 +3,10 @@ import widgets/shortcuts { Command }
 import ./rules/scale { Note, top_note }
 import ./session
 
-pub type Shortcut = note(Note) | advance | undo | tune | key | yours
+pub type Shortcut = note(Note) | blank | advance | undo | tune | key | yours
 
 pub const controls: List<Command<Shortcut>> = [
+  Command { id: :blank, label: "Leave a blank", keys: "0" },
   Command { id: :advance, label: "Start, check, or go on", keys: "enter" },
   Command { id: :undo, label: "Undo a note", keys: "backspace" },
   Command { id: :tune, label: "Hear the tune", keys: "t" },
@@ -35,8 +36,9 @@ pub fn handle(event: KeyEvent) {
 
   match shortcut {
     :note(note) => session.press(note)
+    :blank => session.leave_blank()
     :advance => session.advance()
-    :undo => session.erase_last()
+    :undo => session.undo()
     :tune => session.hear_again()
     :key => session.hear_key()
     :yours => session.hear_answer()

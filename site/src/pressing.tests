@@ -16,7 +16,7 @@ test "the first tap on Start starts a tune, on a phone that's shorter than the s
   expect tab.is_visible("Here's the key")
 }
 
-const controls = ["Start", "Hear the tune", "Hear the key", "Undo", "Check", "Next tune"]
+const controls = ["Start", "Hear the tune", "Hear the key", "Blank", "Undo", "Check", "Next tune"]
 
 test "no press moves the stage, in any window and however far it's scrolled" {
   set_time_limit(120s)

@@ -89,8 +89,13 @@ pub fn press(note: Note) {
   player.play(:stage, [if @is_muted { score.Beat { ..beat, pitches: [] } } else { beat }])
 }
 
-pub fn erase_last() {
-  if edit @current is some(round) { round.erase_last() }
+pub fn leave_blank() {
+  if @is_listening { return }
+  if edit @current is some(round) { round.write(none) }
+}
+
+pub fn undo() {
+  if edit @current is some(round) { round.undo() }
 }
 
 pub action hand_in() {

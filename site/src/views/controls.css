@@ -18,4 +18,5 @@ button[aria-pressed="true"] { background: #ffffff2b; box-shadow: inset 0 0 0 1.5
   .group { width: 100% }
   .examples { display: grid; grid-template-columns: 1fr 1fr; order: 1 }
   button { flex: 1 }
+  .hand-in { min-width: 0 }
 }

@@ -30,7 +30,10 @@ view RoundControls(round: Round) {
       "Next tune"<Icon name={icons.arrow_right}/>
     </button>
   } else {
-    <button disabled={not @has_answer} on.click={session.erase_last()}>
+    <button aria-disabled={session.is_listening} on.click={session.leave_blank()}>
+      <Icon name={icons.circle_question_mark}/>"Blank"
+    </button>
+    <button disabled={not @has_answer} on.click={session.undo()}>
       <Icon name={icons.delete}/>"Undo"
     </button>
     <button

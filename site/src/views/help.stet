@@ -6,7 +6,7 @@ pub view HelpDialog(on.close) {
   <dialog.Dialog class="help" aria-label="How it works" on.close={on.close()}>
     <h2>"How it works"</h2>
     <p>
-      "You hear four chords and the key's home note, and then a short tune. Play it back on the bars. If you've lost a part, skip it and carry on."
+      "You hear four chords and the key's home note, and then a short tune. Play it back on the bars. Give your best try at each note that you remember, even if you aren't sure of it, and leave a blank for one that you've lost. A blank is a memory slip, and never counts for or against a leap."
     </p>
     <p>
       <strong class="hearing">"Hearing mistakes"</strong>

@@ -127,9 +127,13 @@ fn advice(round: Round) -> Text {
     return "That's {(-missing).with_noun("note", "notes")} more than the tune had."
   }
 
+  if missing == 0 and round.answer.has(none) {
+    return "Fill in a blank if its note comes back to you. Check when you're ready."
+  }
+
   if missing == 0 {
     return "That's as many notes as the tune had. Check it when you're ready."
   }
 
-  "Play it back on the bars. If you've lost a part, skip it and carry on."
+  "Play your best try at each note you remember. Leave a blank for a lost one."
 }
