@@ -54,7 +54,9 @@ test "the prompt and the help invite a blank for a lost note, and a try at the o
   expect tab.is_visible(
     "Play your best try at each note you remember. Leave a blank for a lost one."
   )
+  tab.resize(390, 700)
   tab.click("How it works")
+  expect tab.bounding_box(css("dialog h2")).y > 0.0
   for words in ["your best try", "leave a blank for one that you've lost", "Leave a blank"] {
     expect tab.has_text(role(:dialog), words)
   }

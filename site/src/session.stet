@@ -94,6 +94,18 @@ pub fn leave_blank() {
   if edit @current is some(round) { round.write(none) }
 }
 
+pub fn select(place: Int) {
+  if edit @current is some(round) { round.select(place) }
+}
+
+pub fn select_previous() {
+  if @current is some(round) { select(round.selected - 1) }
+}
+
+pub fn select_next() {
+  if @current is some(round) { select(round.selected + 1) }
+}
+
 pub fn undo() {
   if edit @current is some(round) { round.undo() }
 }

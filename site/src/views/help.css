@@ -1,3 +1,5 @@
+h2 { outline: none }
+
 .hearing { color: var(--hearing) }
 
 .memory { color: var(--memory) }

@@ -4,9 +4,13 @@ import ../keys
 
 pub view HelpDialog(on.close) {
   <dialog.Dialog class="help" aria-label="How it works" on.close={on.close()}>
-    <h2>"How it works"</h2>
+    // With the focus on Done, a short window would open scrolled past the opening.
+    <h2 tabindex="-1" autofocus>"How it works"</h2>
     <p>
       "You hear four chords and the key's home note, and then a short tune. Play it back on the bars. Give your best try at each note that you remember, even if you aren't sure of it, and leave a blank for one that you've lost. A blank is a memory slip, and never counts for or against a leap."
+    </p>
+    <p>
+      "To fill in a blank or change a note, select its place on the drawing, and play the note that belongs there."
     </p>
     <p>
       <strong class="hearing">"Hearing mistakes"</strong>

@@ -1,4 +1,7 @@
-.ladder { flex: 1; min-height: 0; padding-inline-start: 2.2rem; padding-bottom: 1.2rem }
+/* The gutter has the names of the rungs. */
+.ladder, .places { --gutter: 2.2rem }
+
+.ladder { flex: 1; min-height: 0; padding-inline-start: var(--gutter); padding-bottom: 1.2rem }
 
 svg { display: block; width: 100%; height: 100%; overflow: visible }
 
@@ -10,7 +13,20 @@ text { dominant-baseline: central; text-anchor: middle; font-size: 12px }
 
 .rung-name { text-anchor: end; fill: var(--stage-muted) }
 
-.next-slot { fill: #ffffff0a }
+.sheet { position: relative; display: flex; flex: 1; flex-direction: column; min-height: 0 }
+
+.places { position: absolute; inset: 0 0 -0.55rem var(--gutter); display: flex }
+
+.place { flex: 1; min-width: 0; height: 100%; padding: 0; border-radius: 10px; cursor: pointer; touch-action: manipulation }
+
+/* The outline is for a screen with forced colors too. */
+.place[aria-current="true"] { background: #ffffff14; outline: 1.5px solid var(--stage-muted); outline-offset: -1px }
+
+.place:focus-visible { outline: 3px solid white }
+
+.past-end::after { content: ""; position: absolute; inset: 0 -7px 0 auto; border-right: 3px solid var(--stage-muted) }
+
+.selection { margin: 0; font-size: 0.78rem; color: var(--stage-muted); text-align: center }
 
 .pulse { fill: #4b4e80; transform-box: fill-box; transform-origin: center; transition: scale 250ms, fill 250ms }
 
@@ -41,7 +57,7 @@ text { dominant-baseline: central; text-anchor: middle; font-size: 12px }
 }
 
 @media (max-width: 40rem) {
-  .ladder { padding-inline-start: 1.8rem }
+  .ladder, .places { --gutter: 1.8rem }
   .bead circle { r: 11px }
   .bead text { font-size: 10px }
 }

@@ -75,11 +75,11 @@ view Board() {
     <Comparison source={:stage} found={found} names={session.names}/>
   } else if session.current is some(round) {
     <Draft
-      answer={round.answer}
-      length={round.tune.notes.size}
+      round={round}
       names={session.names}
       played={player.played(:stage)}
       written={player.written(:stage)}
+      on.select={session.select(value)}
     />
   }
 }
