@@ -89,6 +89,7 @@ pub fn align(melody: [Note], answer: [Note?]) -> List<Column> {
   claim result.filter_map(column => column.played) == melody
   claim answer_in(result) == answer
   claim adds_up(result, melody.size, answer.size) and has_real_leaps(melody, answer, result)
+  claim result.any(column => column.has_blank()) == answer.has(none)
 
   // Only a padded answer is lined up in any way but the cheapest, and only if that has two slips
   // or more.
@@ -168,6 +169,12 @@ pub spec fn is_marked_as_padded(columns: [Column], size: Int) -> Bool {
 
 // Says which note was left out, if the answer has all the others and then one more.
 fn find_padded_gap(melody: [Note], answer: [Note?]) -> Int? {
+  claim if result is some(gap) {
+    is_padded(melody, answer, gap)
+  } else {
+    every at in 0..melody.size { not is_padded(melody, answer, at) }
+  }
+
   if answer.size != melody.size or answer.has(none) { return none }
   right = without_blanks(melody)
   for gap in 0..melody.size {

@@ -108,42 +108,35 @@ pub proof fn cost_of_padding(melody: [Note], answer: [Note?], shift: Int, gap: B
 
 // Starting from another shift costs at most one slip more, and starting in a gap never costs more.
 proof fn cost_from_elsewhere(melody: [Note], answer: [Note?], shift: Int, other: Int, gap: Bool) {
-  claim least_cost(melody, answer, shift, true)
-    <= pair_cost(shift, other) + least_cost(melody, answer, other, gap)
+  spec bound = (if other == shift { 0 } else { pair_cost(shift, other) })
+    + least_cost(melody, answer, other, gap)
+  claim least_cost(melody, answer, shift, true) <= bound
+  claim least_cost(melody, answer, shift, gap) <= bound
+
   decreases melody.size + answer.size
 
   if melody.size > 0 { cost_from_elsewhere(melody[1..], answer, shift, other, true) }
   if answer.size > 0 { cost_from_elsewhere(melody, answer[1..], shift, other, gap) }
+  if melody.size > 0 and answer.size > 0 {
+    cost_from_elsewhere(melody[1..], answer[1..], shift, other, false)
+  }
 }
 
-// Leaving a note out of any answer costs at most one slip more.
+// Leaving a note or a blank out of any answer costs at most one slip more.
 pub proof fn cost_of_one_drop(melody: [Note], answer: [Note?], at: Int, shift: Int, gap: Bool) {
   require 0 <= at < answer.size
   claim least_cost(melody, answer.without(at), shift, gap)
     <= least_cost(melody, answer, shift, gap) + slip_cost
   decreases melody.size + answer.size
 
-  if melody.size > 0 { cost_of_one_drop(melody[1..], answer, at, shift, true) }
-  if at == 0 {
-    if melody.size > 0 {
-      cost_from_elsewhere(
-        melody[1..],
-        answer[1..],
-        shift,
-        shift_after(melody[0], answer[0], shift),
-        false,
-      )
-    }
-  } else {
-    cost_of_one_drop(melody, answer[1..], at - 1, shift, gap)
-    if melody.size > 0 {
-      cost_of_one_drop(
-        melody[1..],
-        answer[1..],
-        at - 1,
-        shift_after(melody[0], answer[0], shift),
-        false,
-      )
+  if at > 0 { cost_of_one_drop(melody, answer[1..], at - 1, shift, gap) }
+  if melody.size > 0 {
+    offset = shift_after(melody[0], answer[0], shift)
+    cost_of_one_drop(melody[1..], answer, at, shift, true)
+    if at == 0 {
+      cost_from_elsewhere(melody[1..], answer[1..], shift, offset, false)
+    } else {
+      cost_of_one_drop(melody[1..], answer[1..], at - 1, offset, false)
     }
   }
 }

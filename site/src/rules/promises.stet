@@ -97,7 +97,7 @@ pub proof fn padding_spoils_no_other_note(melody: [Note], answer: [Note?], at: I
 }
 
 proof fn one_slip_in_step_is_misheard(melody: [Note], answer: [Note?]) {
-  require melody.size <= most_notes and answer.size == melody.size
+  require melody.size <= most_notes and answer.size == melody.size and not answer.has(none)
 
   spec columns = alignment.align_cheaply(melody, answer)
   claim if slips(columns) == 1 { is_one_hearing_mistake(diagnose(melody, answer)) }
@@ -147,6 +147,7 @@ pub proof fn one_gap_is_only_a_memory_slip(melody: [Note], answer: [Note?], from
 // which slips they are, and an extra note's two may come back as two wrong notes.
 pub proof fn a_dropped_note_adds_at_most_one_slip(melody: [Note], answer: [Note?], at: Int) {
   require melody.size <= longest_melody and 0 <= at < answer.size <= most_notes
+  require answer[at] is not none
 
   spec whole = diagnose(melody, answer).columns
   spec shortened = diagnose(melody, answer.without(at)).columns
@@ -160,7 +161,7 @@ pub proof fn a_dropped_note_adds_at_most_one_slip(melody: [Note], answer: [Note?
   padding_saves_no_slips(melody, answer)
 
   // If leaving the note out makes it a padded answer, with three slips, it had an extra note's two.
-  prove if answer.size > melody.size { slips(whole) >= 2 }
+  prove if answer.size > melody.size and not answer.has(none) { slips(whole) >= 2 }
 }
 
 proof fn padding_saves_no_slips(melody: [Note], answer: [Note?]) {
@@ -187,10 +188,14 @@ pub proof fn a_forgotten_stretch_has_lost_its_shape(melody: [Note], answer: [Not
   spec found = diagnose(melody, answer)
   claim every it in found.mistakes {
     if it.kind.is_lost_stretch() {
-      any at in it.start..it.end { loses_shape(found.columns[at]) }
+      (any at in it.start..it.end { loses_shape(found.columns[at]) })
+        or (it.end - it.start >= 2
+          and every at in it.start..it.end { is_missing(found.columns[at]) })
     }
   }
 }
+
+spec fn is_missing(column: Column) -> Bool { column.played is not none and column.written is none }
 
 spec fn loses_shape(column: Column) -> Bool {
   (column.mark == :dropped and column.follows_gap)
@@ -213,7 +218,7 @@ pub proof fn only_the_melody_has_no_mistakes(melody: [Note], answer: [Note?]) {
 
 proof fn no_fault_keeps_pitch(melody: [Note], answer: [Note?], columns: [Column], at: Int) {
   require alignment.is_in_step(melody, answer, columns) and 0 <= at < columns.size
-  require every column in columns { column.mark != :wrong }
+  require every column in columns { column.mark is :right | :carried }
   claim answer[at] == melody[at]
 
   if at > 0 { no_fault_keeps_pitch(melody, answer, columns, at - 1) }

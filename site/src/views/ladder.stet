@@ -66,12 +66,8 @@ pub view Draft(round: Round, names: Names, played: Int?, written: Int?, on.selec
           <circle class="pulse" class.lit={played == i} cx={x} cy="7%" r="6"/>
         }
         for i in 1..@answer.size {
-          if @answer[i - 1] is none or @answer[i] is none { continue }
-          <Link
-            class="path"
-            from={place(i - 1, @count, @answer[i - 1])}
-            to={place(i, @count, @answer[i])}
-          />
+          (some(from), some(to)) = (@answer[i - 1], @answer[i]) else continue
+          <Link class="path" from={place(i - 1, @count, from)} to={place(i, @count, to)}/>
         }
         for i, note in @answer key i {
           <Bead at={place(i, @count, note)} written={note} names={names} is_lit={written == i}/>
