@@ -90,6 +90,7 @@ pub fn align(melody: [Note], answer: [Note?]) -> List<Column> {
   claim answer_in(result) == answer
   claim adds_up(result, melody.size, answer.size) and has_real_leaps(melody, answer, result)
   claim result.any(column => column.has_blank()) == answer.has(none)
+  claim has_unbroken_leaps(result)
 
   // Only a padded answer is lined up in any way but the cheapest, and only if that has two slips
   // or more.
@@ -143,6 +144,43 @@ spec fn has_real_leaps(melody: [Note], answer: [Note?], columns: [Column]) -> Bo
   }
 }
 
+// Both ends of a leap are notes that she wrote, and only extra notes come between them.
+pub spec fn is_unbroken_leap(columns: [Column], at: Int, leap: Hearing) -> Bool {
+  require 0 <= at < columns.size
+
+  (some(played), some(written)) = (columns[at].played, columns[at].written) else return false
+  ends_with_note(columns, at, played - leap.played, written - leap.written)
+}
+
+// But for extra notes, the last column before `end` has this played note and this written one.
+spec fn ends_with_note(columns: [Column], end: Int, played: Int, written: Int) -> Bool {
+  require 0 <= end <= columns.size
+
+  any at in 0..end {
+    columns[at].played is some(over)
+      and columns[at].written is some(under)
+      and over == played
+      and under == written
+      and every later in at + 1..end { columns[later].mark == :extra }
+  }
+}
+
+spec fn has_unbroken_leaps(columns: [Column]) -> Bool {
+  every at in 0..columns.size {
+    if columns[at].leap is some(leap) { is_unbroken_leap(columns, at, leap) }
+  }
+}
+
+spec fn leads_to(melody: [Note], columns: [Column], cursor: Cursor) -> Bool {
+  require cursor.played <= melody.size
+
+  has_unbroken_leaps(columns)
+    and if cursor.follows_note() {
+      last = melody[cursor.played - 1]
+      ends_with_note(columns, columns.size, last, last + cursor.shift)
+    }
+}
+
 pub spec fn slips(columns: [Column]) -> Int { columns.sum(column => column.slips()) }
 
 // The note at `gap` is left out, and any note is then added at the end.
@@ -191,7 +229,7 @@ fn align_around(melody: [Note], answer: [Note?], gap: Int) -> List<Column> {
   claim result.filter_map(column => column.played) == melody
   claim answer_in(result) == answer
   claim adds_up(result, melody.size, answer.size) and is_marked_as_padded(result, melody.size)
-  claim has_real_leaps(melody, answer, result)
+  claim has_real_leaps(melody, answer, result) and has_unbroken_leaps(result)
 
   var cursor = Cursor {}, columns = List<Column>()
   for at in 0..melody.size {
@@ -206,7 +244,7 @@ fn align_around(melody: [Note], answer: [Note?], gap: Int) -> List<Column> {
 
     invariant if at > gap { not columns[gap].follows_gap }
     invariant adds_up(columns, at, cursor.written) and count(columns, :right) == cursor.written
-    invariant has_real_leaps(melody, answer, columns)
+    invariant has_real_leaps(melody, answer, columns) and leads_to(melody, columns, cursor)
 
     column = if at == gap { drop(melody, cursor) } else { pair(melody, answer, cursor) }
     cursor = cursor.after(column)
@@ -226,6 +264,7 @@ pub fn align_cheaply(melody: [Note], answer: [Note?]) -> List<Column> {
   // No other alignment costs less.
   claim result.sum(column => column.cost()) == least_cost(melody, answer, 0, false)
   claim adds_up(result, melody.size, answer.size) and has_real_leaps(melody, answer, result)
+  claim has_unbroken_leaps(result)
   claim if unpaired(result) == 0 { is_in_step(melody, answer, result) }
 
   var search = Search { melody, answer }, cursor = Cursor {}, columns = List<Column>()
@@ -239,7 +278,7 @@ pub fn align_cheaply(melody: [Note], answer: [Note?]) -> List<Column> {
     invariant columns.sum(column => column.cost()) + cost_from(melody, answer, cursor)
       == least_cost(melody, answer, 0, false)
     invariant adds_up(columns, cursor.played, cursor.written)
-    invariant has_real_leaps(melody, answer, columns)
+    invariant has_real_leaps(melody, answer, columns) and leads_to(melody, columns, cursor)
     invariant if cursor.follows_note() and columns.last()?.mark != :extra {
       cursor.written > 0
         and answer[cursor.written - 1] is some(note)

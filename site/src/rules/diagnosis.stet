@@ -294,6 +294,7 @@ pub fn Diagnosis.hearings(self) -> List<Hearing> {
     result.any(hearing => is_miss_of(hearing, leap)) == @names_as_misheard(leap)
   }
 
+  claim every hearing in result { @columns.any(column => column.leap == hearing) }
   claim every hearing in result {
     if hearing.written == hearing.played { has_direct_leap(@columns, hearing) }
   }

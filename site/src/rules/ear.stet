@@ -55,6 +55,13 @@ pub fn Ear.learn_from(edit self, hearings: [Hearing]) {
     if @trouble(leap) > old @trouble(leap) { hearings.any(hearing => is_miss_of(hearing, leap)) }
   }
 
+  // All that's known of any other leap stays as it was.
+  claim every leap: Leap {
+    if not hearings.any(hearing => hearing.played == leap) {
+      @records.get(leap) == (old @records).get(leap)
+    }
+  }
+
   // Each right hearing takes a point off, and then each miss adds its points.
   claim every leap: Leap {
     cleared = max((old @trouble(leap)) - right_count(hearings, leap), 0)
@@ -62,6 +69,12 @@ pub fn Ear.learn_from(edit self, hearings: [Hearing]) {
   }
 
   for at, hearing in hearings {
+    invariant every leap: Leap {
+      if not hearings.any(other => other.played == leap) {
+        @records.get(leap) == (old @records).get(leap)
+      }
+    }
+
     invariant every leap: Leap {
       @trouble(leap) == max((old @trouble(leap)) - right_count(hearings[..at], leap), 0)
     }
@@ -71,6 +84,12 @@ pub fn Ear.learn_from(edit self, hearings: [Hearing]) {
 
   spec cleared_ear = self
   for at, hearing in hearings {
+    invariant every leap: Leap {
+      if not hearings.any(other => other.played == leap) {
+        @records.get(leap) == (old @records).get(leap)
+      }
+    }
+
     invariant every leap: Leap {
       @trouble(leap)
         == min(cleared_ear.trouble(leap) + miss_points(hearings[..at], leap), most_trouble)
@@ -95,7 +114,7 @@ spec fn miss_points(hearings: [Hearing], leap: Leap) -> Int {
 
 fn Ear.learn(edit self, hearing: Hearing) {
   claim every leap: Leap {
-    if leap != hearing.played { @trouble(leap) == old @trouble(leap) }
+    if leap != hearing.played { @records.get(leap) == (old @records).get(leap) }
   }
 
   claim every leap: Leap {

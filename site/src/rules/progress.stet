@@ -67,6 +67,13 @@ pub fn Progress.record(edit self, attempt: Attempt) {
     }
   }
 
+  // A leap's trouble, and its dots on the chart, only change if the answer has a hearing of it.
+  claim every leap: Leap {
+    if @ear.records.get(leap) != (old @ear.records).get(leap) {
+      attempt.diagnose().hearings().any(hearing => hearing.played == leap)
+    }
+  }
+
   found = attempt.diagnose()
   @ear.learn_from(found.hearings())
   @memory = @memory.after(memory.recall_of(found.count(:memory), attempt.listens))

@@ -1,6 +1,7 @@
 // What the page promises about its marking and its tunes, proved for every melody and every answer.
 import ./alignment {
-  Column, Mark, count, has_leap, has_written_leap, is_padded, most_notes, slips, without_blanks,
+  Column, Mark, count, has_leap, has_written_leap, is_padded, is_unbroken_leap, most_notes, slips,
+  without_blanks,
 }
 import ./composer { Tune }
 import ./diagnosis { Diagnosis, diagnose }
@@ -37,19 +38,42 @@ pub proof fn one_wrong_leap_is_one_mistake(melody: [Note], answer: [Note], at: I
   claim (mistakes[0].kind == :stretched) == (played * written >= 0 and written.abs() > played.abs())
   claim columns[at].leap?.played == played
 
-  // Every note from the wrong leap on is off by the same amount.
-  prove every i in 0..melody.size {
-    answer[i] - melody[i] == (if i < at { 0 } else { written - played })
+  one_wrong_leap_is_one_wrong_note(melody, answer, without_blanks(answer), at)
+  prove every column in columns { not column.has_blank() }
+  prove diagnosis.is_only_fault(columns, at)
+}
+
+proof fn one_wrong_leap_is_one_wrong_note(melody: [Note], notes: [Note], answer: [Note?], at: Int) {
+  require melody.size <= longest_melody and has_one_wrong_leap(melody, notes, at)
+  require is_blanked(notes, answer) and answer[at - 1] is not none and answer[at] is not none
+
+  spec columns = alignment.align(melody, answer)
+  spec played = leap_into(melody, at)
+  spec written = leap_into(notes, at)
+  claim columns.size == melody.size and alignment.unpaired(columns) == 0
+  claim count(columns, :wrong) == 1 and not columns[at].follows_gap
+  claim every i in 0..columns.size {
+    (columns[i].mark == :wrong) == (i == at) and columns[i].mark is not :dropped | :extra | :spare
   }
 
-  least_cost.cost_of_one_shift(melody, without_blanks(answer), at, written - played)
+  claim columns[at].leap is some(leap) and leap.played == played and leap.written == written
 
-  // A dropped note would need an extra one to make up the length, which costs too much.
-  prove count(columns, :dropped) == 0
-    and count(columns, :extra) == 0
-    and columns.size == melody.size
+  // Every note from the wrong leap on is off by the same amount.
+  prove every i in 0..melody.size {
+    notes[i] - melody[i] == (if i < at { 0 } else { written - played })
+  }
+
+  least_cost.cost_of_one_shift(melody, answer, at, written - played)
+  prove slips(columns) <= 1
+
+  // A dropped note would need an extra one or a spare blank to make up the length, which costs too
+  // much.
+  prove alignment.unpaired(columns) == 0 and columns.size == melody.size
+  prove alignment.is_in_step(melody, answer, columns)
   prove columns[at].leap is some(leap) and leap.played == played and leap.written == written
-  prove diagnosis.is_only_fault(columns, at)
+  prove columns[at].mark == :wrong
+  prove count(columns, :wrong) == 1
+  lone_mark_has_one_place(columns, :wrong)
 }
 
 // If a note is dropped and the rest are written, that's the only mistake, and the rest are right.
@@ -328,5 +352,129 @@ pub proof fn only_a_leap_that_she_wrote_is_eased(before: Progress, attempt: Atte
 
   claim if after(before, attempt).ear.trouble(leap) < before.ear.trouble(leap) {
     has_leap(attempt.melody, leap) and has_written_leap(attempt.answer, leap)
+  }
+}
+
+// The answer is these notes, with a blank in place of any of them.
+spec fn is_blanked(notes: [Note], answer: [Note?]) -> Bool {
+  answer.size == notes.size
+    and every i in 0..notes.size { answer[i] is none or answer[i] == notes[i] }
+}
+
+// If any notes of a right answer are blanked, each that's written is marked right in its own place.
+pub proof fn blanks_spoil_no_right_note(melody: [Note], answer: [Note?]) {
+  require melody.size <= most_notes and is_blanked(melody, answer)
+
+  spec found = diagnose(melody, answer)
+  claim found.columns.size == melody.size
+  claim every i in 0..melody.size {
+    found.columns[i].mark == (if answer[i] is none { :blank } else { :right })
+  }
+
+  claim every it in found.mistakes { it.kind.cause == :memory }
+
+  least_cost.cost_in_parallel(melody, answer, 0, false)
+  prove alignment.is_in_step(melody, answer, found.columns) and found.columns.size == melody.size
+}
+
+// One wrong leap followed by correct leaps is still one hearing mistake, in that place and of that
+// kind, whichever notes outside it are blanked.
+pub proof fn blanks_hide_no_wrong_leap(melody: [Note], notes: [Note], answer: [Note?], at: Int) {
+  require melody.size <= longest_melody and has_one_wrong_leap(melody, notes, at)
+  require is_blanked(notes, answer) and answer[at - 1] is not none and answer[at] is not none
+
+  spec found = diagnose(melody, answer)
+  spec played = leap_into(melody, at)
+  spec written = leap_into(notes, at)
+  claim found.columns.size == melody.size and found.columns[at].leap?.played == played
+  claim every it in found.mistakes { (it.kind.cause == :hearing) == (it.start == at) }
+  claim any it in found.mistakes {
+    it.start == at
+      and it.end == at + 1
+      and (it.kind == :wrong_direction) == (played * written < 0)
+      and (it.kind == :shrunk) == (played * written >= 0 and written.abs() < played.abs())
+      and (it.kind == :stretched) == (played * written >= 0 and written.abs() > played.abs())
+  }
+
+  one_wrong_leap_is_one_wrong_note(melody, notes, answer, at)
+  lone_wrong_note_is_misheard(found, at)
+}
+
+proof fn lone_wrong_note_is_misheard(found: Diagnosis, at: Int) {
+  spec columns = found.columns
+
+  require 0 <= at < columns.size and count(columns, :dropped) == 0 and count(columns, :wrong) == 1
+  require columns[at].mark == :wrong
+
+  claim any it in found.mistakes {
+    it.start == at and it.end == at + 1 and it.kind.cause == :hearing
+  }
+
+  prove every it in found.mistakes {
+    columns[it.start..it.end].count(column => column.mark is :wrong | :dropped) <= 1
+  }
+
+  prove every it in found.mistakes {
+    if it.start <= at < it.end { not it.kind.is_lost_stretch() }
+  }
+}
+
+// A mistake that has a blank in it is a memory slip, and has no note that she wrote. It's either a
+// spare blank by itself, or the whole of a stretch of missing notes.
+pub proof fn a_blank_takes_in_no_written_note(melody: [Note], answer: [Note?], at: Int) {
+  require melody.size <= most_notes and answer.size <= most_notes
+
+  spec found = diagnose(melody, answer)
+
+  require 0 <= at < found.columns.size and found.columns[at].has_blank()
+
+  claim any it in found.mistakes { it.start <= at < it.end }
+  claim every it in found.mistakes {
+    if it.start <= at < it.end {
+      it.kind.cause == :memory
+        and (every i in it.start..it.end { found.columns[i].written is none })
+        and if found.columns[at].mark == :spare {
+          it.kind == :extra_note and it.end == it.start + 1
+        } else {
+          diagnosis.is_whole_gap(found.columns, it.start, it.end)
+            and (it.kind == :dropped_note) == (it.end == it.start + 1)
+        }
+    }
+  }
+}
+
+// Every answer with a blank has a memory slip, and so shortens the tunes.
+pub proof fn a_blank_is_a_memory_slip(before: Progress, attempt: Attempt) {
+  require can_count_another(before) and attempt.answer.has(none)
+
+  spec found = attempt.diagnose()
+  claim any it in found.mistakes { it.kind.cause == :memory }
+  claim after(before, attempt).memory.length == max(before.memory.length - 1, shortest_melody)
+
+  prove every at in 0..found.columns.size {
+    if found.columns[at].has_blank() {
+      any it in found.mistakes { it.kind.cause == :memory }
+    }
+  } by {
+    if found.columns[at].has_blank() {
+      a_blank_takes_in_no_written_note(attempt.melody, attempt.answer, at)
+    }
+  }
+}
+
+// A blank never counts for or against a leap. Neither a leap's trouble nor its dots on the chart
+// change, unless she wrote both its ends and left no blank between them.
+pub proof fn a_blank_counts_for_no_leap(before: Progress, attempt: Attempt, leap: Leap) {
+  require can_count_another(before)
+
+  spec columns = attempt.diagnose().columns
+  spec ear = after(before, attempt).ear
+  claim if ear.trouble(leap) != before.ear.trouble(leap)
+      or ear.recent(leap) != before.ear.recent(leap) {
+    any at in 0..columns.size {
+      columns[at].leap is some(hearing)
+        and hearing.played == leap
+        and is_unbroken_leap(columns, at, hearing)
+    }
   }
 }

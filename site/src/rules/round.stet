@@ -50,6 +50,7 @@ pub fn Round.write(edit self, written: Note?) {
   spec has_room = not old @is_handed_in and place < old @tune.notes.size + spare_notes
   claim self == Round { ..old self, answer: @answer, selected: @selected, steps: @steps }
   claim if not has_room { self == old self }
+  claim if has_room { @steps == old @steps + [Step { answer: old @answer, place }] }
 
   // Nothing is inserted or shifted, and the empty places before it become blanks.
   claim if has_room {
@@ -75,12 +76,22 @@ pub fn Round.write(edit self, written: Note?) {
 }
 
 pub fn Round.undo(edit self) {
+  // The last write that's left is taken back whole, and its place is selected again.
+  claim if not old @is_handed_in and (old @steps).last() is some(last) {
+    self == Round { ..old self, answer: last.answer, selected: last.place, steps: @steps }
+      and @steps + [last] == old @steps
+  } else {
+    self == old self
+  }
+
   if @is_handed_in { return }
   step = @steps.pop() else return
   (@answer, @selected) = (step.answer, step.place)
 }
 
 pub fn Round.count_listen(edit self) {
+  claim self == Round { ..old self, listens: @listens }
+
   if not @is_handed_in { @listens += 1 }
 }
 
