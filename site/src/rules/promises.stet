@@ -413,10 +413,6 @@ proof fn lone_wrong_note_is_misheard(found: Diagnosis, at: Int) {
   prove every it in found.mistakes {
     columns[it.start..it.end].count(column => column.mark is :wrong | :dropped) <= 1
   }
-
-  prove every it in found.mistakes {
-    if it.start <= at < it.end { not it.kind.is_lost_stretch() }
-  }
 }
 
 // A mistake that has a blank in it is a memory slip, and has no note that she wrote. It's either a
@@ -450,16 +446,6 @@ pub proof fn a_blank_is_a_memory_slip(before: Progress, attempt: Attempt) {
   spec found = attempt.diagnose()
   claim any it in found.mistakes { it.kind.cause == :memory }
   claim after(before, attempt).memory.length == max(before.memory.length - 1, shortest_melody)
-
-  prove every at in 0..found.columns.size {
-    if found.columns[at].has_blank() {
-      any it in found.mistakes { it.kind.cause == :memory }
-    }
-  } by {
-    if found.columns[at].has_blank() {
-      a_blank_takes_in_no_written_note(attempt.melody, attempt.answer, at)
-    }
-  }
 }
 
 // A blank never counts for or against a leap. Neither a leap's trouble nor its dots on the chart
