@@ -111,7 +111,7 @@ pub fn align(melody: [Note], answer: [Note?]) -> List<Column> {
   columns
 }
 
-pub fn answer_in(columns: [Column]) -> List<Note?> {
+fn answer_in(columns: [Column]) -> List<Note?> {
   columns.filter(column => column.mark != :dropped).map(column => column.written)
 }
 
@@ -338,7 +338,7 @@ spec fn in_step(melody: [Note], answer: [Note?], at: Int) -> Cursor {
 }
 
 // How far above the melody the last note before `at` was written, if each is in its own place.
-pub spec fn shift_before(melody: [Note], answer: [Note?], at: Int) -> Distance {
+spec fn shift_before(melody: [Note], answer: [Note?], at: Int) -> Distance {
   require 0 <= at <= min(melody.size, answer.size)
   decreases at
 
@@ -465,9 +465,9 @@ fn Search.is_finished(self, cursor: Cursor) -> Bool {
   cursor.played == @melody.size and cursor.written == @answer.size
 }
 
-// Returns the best column to put next, and the price of finishing that way. A tie goes to a pair,
-// and then to a dropped note.
-fn Search.best_column(edit self, cursor: Cursor) -> (Column, Price) {
+// Returns the best column to put next, and the price of finishing that way. The functions that
+// recurse do as little as they can, so as to fit on the stack.
+fn Search.best_column(edit self, cursor: Cursor) -> Choice {
   proved require cursor.is_within(@melody, @answer) and not @is_finished(cursor)
   claim @melody == old @melody and @answer == old @answer
   claim can_come_next(@melody, @answer, cursor, result.0)
@@ -481,22 +481,26 @@ fn Search.best_column(edit self, cursor: Cursor) -> (Column, Price) {
 
   pairing = @priced(cursor, pair(@melody, @answer, cursor))
   adding = @priced(cursor, add(@answer, cursor))
+  best_of(pairing, dropping, adding, @answer.get(cursor.written + 1) is some(none))
+}
 
-  // Just before a blank, an extra note goes first, or it would come between the blank and its gap.
-  if @answer.get(cursor.written + 1) is some(none) {
-    return cheaper(cheaper(pairing, adding), dropping)
-  }
+// A column, and the price of finishing if it comes next.
+type Choice = (Column, Price)
 
+// A tie goes to a pair, and then to a dropped note. Just before a blank, though, an extra note goes
+// first, or it would come between the blank and its gap.
+fn best_of(pairing: Choice, dropping: Choice, adding: Choice, is_before_blank: Bool) -> Choice {
+  if is_before_blank { return cheaper(cheaper(pairing, adding), dropping) }
   cheaper(cheaper(pairing, dropping), adding)
 }
 
-fn cheaper(first: (Column, Price), second: (Column, Price)) -> (Column, Price) {
+fn cheaper(first: Choice, second: Choice) -> Choice {
   (held, rival) = (first.1, second.1)
   is_better = rival.cost < held.cost or (rival.cost == held.cost and rival.kept > held.kept)
   if is_better { second } else { first }
 }
 
-fn Search.priced(edit self, cursor: Cursor, column: Column) -> (Column, Price) {
+fn Search.priced(edit self, cursor: Cursor, column: Column) -> Choice {
   proved require cursor.is_within(@melody, @answer)
     and can_come_next(@melody, @answer, cursor, column)
   claim @melody == old @melody and @answer == old @answer
@@ -506,9 +510,14 @@ fn Search.priced(edit self, cursor: Cursor, column: Column) -> (Column, Price) {
   decreases 3 * cursor.room_left()
 
   rest = @price_to_finish(cursor.after(column))
-  is_in_place = cursor.played == cursor.written and column.mark is not :dropped | :extra | :spare
-  is_kept = is_in_place and @answer.has(none)
-  (column, Price { cost: column.cost() + rest.cost, kept: Int(is_kept) + rest.kept })
+  kept = Int(is_kept(@answer, cursor, column))
+  (column, Price { cost: column.cost() + rest.cost, kept: kept + rest.kept })
+}
+
+fn is_kept(answer: [Note?], cursor: Cursor, column: Column) -> Bool {
+  cursor.played == cursor.written
+    and column.mark is not :dropped | :extra | :spare
+    and answer.has(none)
 }
 
 fn Search.price_to_finish(edit self, cursor: Cursor) -> Price {
