@@ -18,9 +18,10 @@ const attempt = {
   listens: 1,
   key: "b_flat",
 }
+const longestAnswer = "do Blank sol re Blank Blank ti mi la Blank do fa ti Blank".split(" ")
 const mistakes = Array(12).fill("wrong_direction")
 const history = Array.from({ length: 2000 }, (_, i) => ({ number: i + 1, attempt, mistakes }))
-const saved = JSON.stringify({ progress: { history } })
+const saved = JSON.stringify({ progress: { memory: { length: 12 }, history } })
 
 test("with 2,000 tunes, Check and Progress are immediate", async () => {
   const inPage = await browser.open(`localStorage.setItem("${key}", ${JSON.stringify(saved)})`)
@@ -31,10 +32,11 @@ test("with 2,000 tunes, Check and Progress are immediate", async () => {
   for (const [i, start] of ["Start", "Next tune", "Next tune"].entries()) {
     await click(start)
     await waitFor("Your turn")
-    await click("do")
+    for (const label of longestAnswer) await click(label)
     times.Check.push(await click("Check"))
     const kept = JSON.parse(await inPage(key => localStorage.getItem(key), key)).progress.history
     assert.deepEqual([kept.length, kept.at(-1).number], [2000, 2001 + i])
+    assert.deepEqual(kept.at(-1).attempt.answer.slice(0, 3), [0, null, 4])
 
     times.Progress.push(await click("Progress"))
     assert.ok(await inPage(row => document.body.innerText.includes(row), `Tune ${2001 + i}`))

@@ -25,6 +25,8 @@ test "a write replaces what's in its place, and Undo brings that back" {
   expect round.is_at("153", 3)
   round.undo()
   expect round.is_at("143", 2)
+  round.write_all("5432")
+  expect round.hand_in()?.answer == Answer(answer_of("15432"))
 }
 
 test "empty places before a write become blanks, and are undone with it" {
@@ -37,6 +39,12 @@ test "empty places before a write become blanks, and are undone with it" {
   expect round.is_at("???3", 5)
   for _ in 0..each(1, 2) { round.undo() }
   expect round.is_at("", 4)
+
+  round.write_all("32")
+  round.count_listen()
+  round.select(0)
+  round.write_all("154")
+  expect round.is_at("15432", 4) and round.listens == 2
 }
 
 test "a full answer takes no more, but can be changed" {
