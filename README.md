@@ -15,6 +15,14 @@ leaves the browser.
     stet prove
     stet release        # writes the site to site/dist
 
+## Questions for the owner
+
+- **What's selected once the last place is written?** One place should always be, but a further bar must
+  change nothing. For now, the selection is drawn as a line past the end, until Left, Undo or a click.
+- **Is a wrong note just after a blank ever a guess?** For now, it's "Came in on the wrong note" unless
+  it's part of a stretch that would be forgotten without the blank's help. So 1356421 answered 1?81721 is
+  a dropped note and a forgotten middle, and no leap is blamed.
+
 ## The rules that it keeps
 
 The first three are the brief's, within the limits that are given below.
@@ -60,8 +68,8 @@ The brief leaves the rest open, so these are decisions. Tunes are written as the
   if it's one note long, and otherwise a forgotten stretch. A spare blank is an extra note. Neither takes
   in a note that you wrote, or helps to make the notes near it count as forgotten. A leap into, out of or
   across a blank is neither a miss nor a right hearing, so a wrong note just after one is "Came in on the
-  wrong note". Guesses beside a blank are still a forgotten stretch if they'd be one by themselves. A
-  blank is a silent beat when it's played back, and "?" in the CSV.
+  wrong note". Guesses beside a blank are a forgotten stretch if they'd be one by themselves, and are
+  otherwise put down to hearing. A blank is a silent beat when it's played back, and "?" in the CSV.
 - **Hearing mistakes** are a wrong direction, a leap that's too small or too big, and a wrong note at
   the start or just after a gap. That last kind isn't held against any leap. A wrong leap that lands on
   the right pitch is finding your place again, and no mistake. So 1545123 answered 1434123 is one shrunk
@@ -107,6 +115,13 @@ every tune and answer that the page can have, and any earlier progress.
   mistake, in that place, and is rightly called a wrong direction, too small or too big.
 - Whatever else is wrong with an answer, a leap that's lined up as wrong and carried on is a hearing
   mistake by itself, and is left tricky.
+- If any notes outside that one wrong leap are blanks, it's still the only hearing mistake, in the same
+  place and of the same kind.
+- If any notes of a right answer are blanks, every note that's written is marked right in its own place,
+  and nothing is put down to hearing.
+- A mistake with a blank in it is a memory slip, and has no written note in it. It's a spare blank by
+  itself, called an extra note, or else a whole stretch of missing notes, called a dropped note just when
+  it's one note long. Which part of the tune a longer one is named for is only tested.
 - If one note is left out of a right answer, that's the only mistake, and every other note is marked
   right. Whatever else is wrong with an answer, leaving out one more note adds at most one slip. That
   limits the number of slips, and not which notes they fall on.
@@ -116,10 +131,11 @@ every tune and answer that the page can have, and any earlier progress.
   down to hearing. That it's named as a single forgotten stretch is only tested.
 - A stretch is called forgotten only if two notes in a row are missing from it, or one of its leaps
   doesn't go the way that the tune did.
-- An answer has no mistakes exactly when it's the melody. Mistakes are listed in order, and each wrong,
-  dropped or extra note is in just one of them.
-- The alignment has every note of both, in order. No other costs less, unless the answer is padded like
-  that and every reading of it has two slips or more.
+- An answer has no mistakes exactly when it's the melody. Mistakes are listed in order, and each blank, and
+  each wrong, dropped or extra note, is in just one of them.
+- The alignment has every note and blank of both, in order. No other costs less, unless the answer is
+  padded like that and every reading of it has two slips or more. That a tie goes to the places that you
+  chose is only tested, against every reading of short answers.
 
 **Hearing and memory**
 
@@ -131,10 +147,13 @@ every tune and answer that the page can have, and any earlier progress.
 - The hearings that are counted change each leap's trouble by just the points given above. A leap loses
   trouble only if the tune has it, and she wrote it somewhere from one note to the very next. Beyond
   that, picking out an answer's right hearings is only tested.
+- A leap's trouble, and the hearings that the chart draws as its dots, change only if you wrote both its
+  ends, as they're lined up, and left no blank between them.
+- Every answer with a blank has a memory slip.
 - An answer with a memory slip shortens the tunes by one, down to 3. Without one they never get
   shorter, and hearing mistakes make no difference to when they grow.
-- Beyond the cases above, which mistakes are put down to hearing and which to memory is only tested, and
-  so is reading a leap's two sizes off the notes.
+- Beyond the cases above, which mistakes are put down to hearing and which to memory is only tested.
+  That includes that a blank doesn't help to make the notes near it count as forgotten.
 
 **Tunes and rounds**
 
@@ -144,6 +163,11 @@ every tune and answer that the page can have, and any earlier progress.
 - While any leap is tricky, the next tune is composed around a tricky one, unless it's a fourth tune or
   you've chosen a leap.
 - Recording a tune keeps every earlier one as it was, but for the oldest once there are 2,000.
+- Only a place of the tune or the answer can be selected, or the next if there's room, and selecting
+  changes nothing else. Nor does another listen move the selection.
+- A write changes just the selected place, makes blanks of the empty ones before it, and selects the next.
+  An answer never has more than two places over its tune. Undo brings back the answer and the selection
+  from before the last write that's left. Which button or key does what, and the lock, are only tested.
 - A round hands in its own tune and the notes that were written, and gives nothing to record a second
   time. **Start over** erases your progress only after you confirm.
 
@@ -167,9 +191,13 @@ every tune and answer that the page can have, and any earlier progress.
 - All that the page says, draws, plays and saves. The page tests listen through a fake speaker and
   answer what they heard. They also check that no press scrolls the stage, that Tab reaches the leap
   chart's tooltips, that each sound lights up only its own tune, and that Start over leaves no copy of
-  damaged progress.
+  damaged progress. They tap each of 14 places on a simulated phone, and read what a screen reader is
+  given, but neither a real phone nor a real screen reader has been tried.
+- That an answer with no blank is marked as it was before there were blanks. The earlier tests and claims
+  still hold, and the two versions agreed on 150,000 generated answers when they were compared by hand.
 - Speed. site/test/full_history.mjs times Check and Progress in Chromium with 2,000 of the longest tunes,
-  and allows 200 ms. Each took under 50 ms when it was written. It hasn't been timed on a phone.
+  and an answer of 14 notes and blanks. It allows 200 ms. When it was last changed, each took under 30 ms,
+  or about 60 the first time. It hasn't been timed on a phone.
 - The real speaker. site/test/speaker.mjs has Chromium render the built page's sound into a buffer, and
   finds the notes in it. It checks their pitch, tuning, order and timing, that they're audible and don't
   clip, that a new sound cuts off the last, and that suspended sound is resumed. It also takes down a new
@@ -186,4 +214,6 @@ every tune and answer that the page can have, and any earlier progress.
 | views/ | The two screens and their drawings, each with its styles |
 
 It uses Stet's look, icons, dialog, tabs, tooltips, shortcuts and data table. It leaves out toasts,
-since an answer's feedback has to stay on screen. The charts are drawn by hand, as there's no part for them.
+since an answer's feedback has to stay on screen. It leaves out undo, whose steps are private, so that no
+claim could say that each fits its tune, and list keys, since Left and Right are shortcuts like the rest.
+The charts are drawn by hand, as there's no part for them.
