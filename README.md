@@ -74,12 +74,12 @@ The brief leaves the rest open, so these are decisions. Tunes are written as the
   the start or just after a gap. That last kind isn't held against any leap. A wrong leap that lands on
   the right pitch is finding your place again, and no mistake. So 1545123 answered 1434123 is one shrunk
   5th and not two, and some of a steady shrinker's leaps go unnamed.
-- **Memory slips** are a dropped note, an extra note, and a forgotten opening, middle or ending. A
-  stretch is forgotten if two notes in a row are missing, or if three or more close together are missed
-  and one of the leaps written there doesn't go the way that the tune did. A wrong note that touches
-  such a stretch, or is one note from it, is part of it. But a wrong leap that's *carried on* never is.
-  That's one which starts from a note in order, and is followed by a right leap and then by anything
-  but another wrong note.
+- **Memory slips** are a dropped note, an extra note, and a forgotten opening, middle or ending. Blanks
+  aside, a stretch is forgotten if two notes in a row are missing, or if three or more close together are
+  missed and one of the leaps written there doesn't go the way that the tune did. A wrong note that
+  touches such a stretch, or is one note from it, is part of it. But a wrong note that's *carried on*
+  never is. That's one which comes after a note in order or a blank, and is followed by a right leap and
+  then by anything but another wrong note.
 - **Tricky leaps.** Shrinking a leap adds 3 points of trouble, up to 9, and another miss adds 2. A
   right hearing takes one off. A leap with an extra note inside it is never a right hearing, though it
   may be a miss. An answer's right hearings are counted before its misses, so a missed leap is always

@@ -235,6 +235,10 @@ test "guesses beside a blank are forgotten if they would be by themselves, and a
   expect found("1356421", "1?81721") == "dropped_note 1..2, lost_middle 2..5"
 }
 
+test "a wrong note that's carried on from after a blank is no part of a forgotten stretch" {
+  expect found("15431231", "1?87") == "dropped_note 1..2, wrong_entry 2..3, lost_ending 4..8"
+}
+
 test "no leap into, out of or across a blank is heard, rightly or wrongly" {
   expect heard("13564", "1?5?4") == []
   expect heard("15432", "14?21") == [(4, 3), (-1, -1)]
