@@ -15,14 +15,6 @@ leaves the browser.
     stet prove
     stet release        # writes the site to site/dist
 
-## Questions for the owner
-
-- **What's selected once the last place is written?** One place should always be, but a further bar must
-  change nothing. For now, the selection is drawn as a line past the end, until Left, Undo or a click.
-- **Is a wrong note just after a blank ever a guess?** For now, it's "Came in on the wrong note" unless
-  it's part of a stretch that would be forgotten without the blank's help. So 1356421 answered 1?81721 is
-  a dropped note and a forgotten middle, and no leap is blamed.
-
 ## The rules that it keeps
 
 The first three are the brief's, within the limits that are given below.
@@ -39,6 +31,8 @@ The first three are the brief's, within the limits that are given below.
 - If you blank any notes of a right answer, every note that you wrote is marked right.
 - One wrong leap followed by correct leaps is still one hearing mistake, whichever notes outside it you
   blank.
+- With **Start and end on do** on, every new tune starts on the lowest bar, and ends on do or do′.
+- That switch never changes the tune in hand, or how an answer is marked.
 
 The brief leaves the rest open, so these are decisions. Tunes are written as the digits on the bars, and
 ? is a blank.
@@ -90,6 +84,10 @@ The brief leaves the rest open, so these are decisions. Tunes are written as the
   for one shrink, by one note. Shrinking the leap by more, or mishearing another, can still run off the
   row. So can shrinking it every time that it comes, in about a tenth of 12-note tunes around a 3rd, and
   about one in a hundred around a 4th. Older tunes without this room still open.
+- **Start and end on do** is a switch in Settings. It's off at first, applies from the next tune, and is
+  kept like the other settings. It holds at every length, whoever chose the leap, and has no part in choosing
+  either. You still write the first and last notes, and they're marked like any others. The room to carry
+  on is kept, so a tune around a 3rd or wider ends on do′ if that leap is up, and on do if it's down.
 - **Length** starts at 4 notes, and stays from 3 to 12. A memory slip takes one off, and two tunes
   without one add one. A tune that took more than two listens doesn't count toward those two.
 - The bars and Blank are locked while the tune sounds, though selecting and Undo aren't. A tune that's half
