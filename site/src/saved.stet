@@ -12,6 +12,7 @@ pub data Settings {
   naming: Naming = :syllables,
   tempo: Tempo = :steady,
   writes_silently: Bool = false,
+  starts_and_ends_on_do: Bool = false,
 }
 
 Settings is Json

@@ -44,7 +44,7 @@ pub fn choose_leap(leap: Leap?) { @chosen_leap = leap }
 pub fn start_tune() {
   if @is_writing or hand_in.running { return }
   var rng = random.new(Random.below(1 << 48))
-  tune = saved.progress.next_tune(@chosen_leap, edit rng)
+  tune = saved.progress.next_tune(@chosen_leap, saved.settings.starts_and_ends_on_do, edit rng)
   @current = Round(tune, Key.all[rng.below(Key.all.size)])
   present(score.cadence(@key) + [score.rest(700ms)])
 }

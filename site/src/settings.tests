@@ -1,4 +1,4 @@
-import test_tabs { BrowserTab, css, open_tab, role }
+import test_tabs { BrowserTab, css, open_tab }
 import ./listener { FakeSpeaker, check, last_sound, start_where, write }
 import ./speaker { Speaker }
 
@@ -46,7 +46,7 @@ test "a mistake is compared in the tune's key and at the chosen tempo, now and w
 test "silent bars make no sound until the answer is checked" {
   tab = open_tab("/")
   tab.click("Settings")
-  tab.click(role(:switch))
+  tab.click("Silent bars while I write, as in a dictation exam")
   tab.click("Done")
   tune = start_where(tab, _ => true)
   write(tab, tune[..2])

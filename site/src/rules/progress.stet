@@ -85,8 +85,12 @@ pub fn Progress.record(edit self, attempt: Attempt) {
 }
 
 // `chosen` is a leap that the listener has asked to practice.
-pub fn Progress.next_tune(self, chosen: Leap?, edit rng: random.Rng) -> Tune {
+pub fn Progress.next_tune(self, chosen: Leap?, is_on_do: Bool, edit rng: random.Rng) -> Tune {
   claim result.notes.size == @memory.length
+  claim if is_on_do {
+    result.notes[0] == 0 and result.notes[result.notes.size - 1] is 0 | 7
+  }
+
   claim if chosen is some(leap) { result.leap == leap }
   claim every leap: Leap {
     is_due = chosen is none and @ear.trouble(leap) > 0 and @tunes_done() % 4 != 3
@@ -94,5 +98,9 @@ pub fn Progress.next_tune(self, chosen: Leap?, edit rng: random.Rng) -> Tune {
   }
 
   leap = chosen else @ear.choose_leap(@tunes_done(), edit rng)
+  if is_on_do {
+    return composer.compose_on_do(leap, @memory.length, edit rng)
+  }
+
   composer.compose(leap, @memory.length, edit rng)
 }

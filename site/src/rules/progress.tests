@@ -86,7 +86,7 @@ test "the history keeps the latest 2,000 tunes, and goes on counting" {
 fn practice(seed: Int, listener: fn(Tune) -> List<Note>) -> (List<Tune>, Progress) {
   var rng = random.new(seed), progress = Progress {}, tunes = List<Tune>()
   for _ in 0..60 {
-    tune = progress.next_tune(none, edit rng)
+    tune = progress.next_tune(none, false, edit rng)
     answer = Answer(without_blanks(listener(tune)))
     progress.record(Attempt { melody: Melody(tune.notes), leap: tune.leap, answer, listens: 1 })
     tunes.push(tune)

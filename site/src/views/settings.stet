@@ -36,6 +36,15 @@ pub view SettingsDialog(on.close) {
         />
         "Silent bars while I write, as in a dictation exam"
       </label>
+      <label>
+        <input
+          type="checkbox"
+          role="switch"
+          checked={@settings.starts_and_ends_on_do}
+          on.change={saved.choose(Settings { ..@settings, starts_and_ends_on_do: checked })}
+        />
+        "Start and end on do"
+      </label>
     </div>
     <footer><button class="primary" on.click={on.close()}>"Done"</button></footer>
   </dialog.Dialog>
