@@ -75,6 +75,12 @@ test "coming in on the wrong note after a blank makes no leap tricky" {
   expect progress.ear.troubles() == []
 }
 
+test "missing the repeated note of 188 is held against no leap" {
+  var progress = Progress {}
+  progress.record(attempt("188", "187"))
+  expect progress.ear.troubles() == [] and progress.memory.length == 4
+}
+
 test "the history keeps the latest 2,000 tunes, and goes on counting" {
   var progress = Progress {}
   for _ in 0..2005 { progress.record(attempt("2654", "2543")) }

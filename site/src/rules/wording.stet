@@ -89,6 +89,10 @@ fn misheard(column: Column, names: Names) -> Text {
   proved require column.leap is not none
 
   (some(leap), some(landing)) = (column.leap, column.played) else never
+  if leap.played == 0 {
+    return "The tune stayed on {names.of(landing)}. You wrote {a_leap(leap.written)}."
+  }
+
   span = "{names.of(Note(landing - leap.played))} to {names.of(landing)}"
   "The tune went {a_leap(leap.played)}, from {span}. You wrote {a_leap(leap.written)}."
 }

@@ -32,6 +32,12 @@ test "a hearing mistake says what was played, what was written and what it carri
   expect explained("135", "235") == "Note 1 was do, and you wrote re."
 }
 
+test "the one tune that repeats a note is explained like any other" {
+  expect explained("188", "187") == "The tune stayed on do′. You wrote a 2nd down."
+  expect explained("188", "177")
+    == "The tune went an octave up, from do to do′. You wrote a 7th up. The next note is off pitch only because of that."
+}
+
 test "a memory slip says which notes it was" {
   expect explained("135864", "15864")
     == "You left out note 2, mi. That doesn't count against the others."
