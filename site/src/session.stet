@@ -42,11 +42,23 @@ pub fn show_example(example: Example) {
 pub fn choose_leap(leap: Leap?) { @chosen_leap = leap }
 
 pub fn start_tune() {
+  // A tune that she's still writing is never replaced.
+  claim if old @is_writing { @current == old @current }
+
   if @is_writing or hand_in.running { return }
+  @current = next_round()
+  present(score.cadence(@key) + [score.rest(700ms)])
+}
+
+// Only this reads the switch, so a change to it applies from the next tune.
+fn next_round() -> Round {
+  claim if old saved.settings.starts_and_ends_on_do {
+    result.tune.notes[0] == 0 and result.tune.notes.last() is some(0 | 7)
+  }
+
   var rng = random.new(Random.below(1 << 48))
   tune = saved.progress.next_tune(@chosen_leap, saved.settings.starts_and_ends_on_do, edit rng)
-  @current = Round(tune, Key.all[rng.below(Key.all.size)])
-  present(score.cadence(@key) + [score.rest(700ms)])
+  Round(tune, Key.all[rng.below(Key.all.size)])
 }
 
 pub fn hear_again() {

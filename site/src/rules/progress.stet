@@ -104,3 +104,15 @@ pub fn Progress.next_tune(self, chosen: Leap?, is_on_do: Bool, edit rng: random.
 
   composer.compose(leap, @memory.length, edit rng)
 }
+
+// Given the same luck, a tune on do has the leap and the length that any other would have had.
+pub proof fn being_on_do_changes_no_choice(progress: Progress, chosen: Leap?, rng: random.Rng) {
+  spec on = tune_from(progress, chosen, true, rng)
+  spec off = tune_from(progress, chosen, false, rng)
+  claim on.leap == off.leap and on.notes.size == off.notes.size
+}
+
+fn tune_from(progress: Progress, chosen: Leap?, is_on_do: Bool, rng: random.Rng) -> Tune {
+  var luck = copy rng
+  progress.next_tune(chosen, is_on_do, edit luck)
+}
