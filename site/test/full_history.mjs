@@ -1,5 +1,6 @@
 #!/usr/bin/env node
-// Times Check and Progress in the built page, with a full history of the longest tunes and answers.
+// Times Start, Check and Progress in the built page, with a full history of the longest tunes and
+// answers.
 import assert from "node:assert/strict"
 import { after, test } from "node:test"
 import { launch } from "./helpers/chromium.mjs"
@@ -23,20 +24,26 @@ const mistakes = Array(12).fill("wrong_direction")
 const history = Array.from({ length: 2000 }, (_, i) => ({ number: i + 1, attempt, mistakes }))
 const saved = JSON.stringify({ progress: { memory: { length: 12 }, history } })
 
-test("with 2,000 tunes, Check and Progress are immediate", async () => {
-  const inPage = await browser.open(`localStorage.setItem("${key}", ${JSON.stringify(saved)})`)
+// A tune on do is the more work to compose.
+const settings = JSON.stringify({ starts_and_ends_on_do: true })
+
+test("with 2,000 tunes, Start, Check and Progress are immediate", async () => {
+  const inPage = await browser.open(`
+    localStorage.setItem("${key}", ${JSON.stringify(saved)})
+    localStorage.setItem("play-back-the-tune.settings", ${JSON.stringify(settings)})`)
   const { waitFor, click } = controls(inPage)
   await waitFor("Start")
 
-  const times = { Check: [], Progress: [] }
+  const times = { Start: [], Check: [], Progress: [] }
   for (const [i, start] of ["Start", "Next tune", "Next tune"].entries()) {
-    await click(start)
+    times.Start.push(await click(start))
     await waitFor("Your turn")
     for (const label of longestAnswer) await click(label)
     times.Check.push(await click("Check"))
     const kept = JSON.parse(await inPage(key => localStorage.getItem(key), key)).progress.history
     assert.deepEqual([kept.length, kept.at(-1).number], [2000, 2001 + i])
     assert.deepEqual(kept.at(-1).attempt.answer.slice(0, 3), [0, null, 4])
+    assert.match(kept.at(-1).attempt.melody.join(""), /^0.+[07]$/)
 
     times.Progress.push(await click("Progress"))
     assert.ok(await inPage(row => document.body.innerText.includes(row), `Tune ${2001 + i}`))

@@ -137,6 +137,8 @@ fn Outline.strain(self, leap: Leap, length: Length) -> Int {
   arrival = Note(@takeoff + leap)
   moves_after = length - 1 - @landing
   lead_in = if @landing == 1 { 0 } else { strain_between(0, @takeoff, @landing - 1) }
+
+  // A note after the leap shows whether she carried on, so doing without one counts as strain too.
   way_home = if moves_after == 0 { 4 } else { strain_between(arrival, @ending, moves_after) }
   lead_in + way_home + (if is_tritone(@takeoff, arrival) { tolerance } else { 0 })
 }
