@@ -7,8 +7,8 @@ Press **Start** to hear a key and a short tune. Play it back on the eight bars, 
 and press **Check**. For a note that you've lost, press **Blank** or 0, and come back to it by a click on
 the drawing or with Left and Right. The page draws your answer over the tune, names each mistake, and lets
 you hear the two side by side. The next tunes feature the leaps that you missed, and their length follows
-your memory. **Progress** charts both, reopens any past tune, and downloads your history as CSV. Nothing
-leaves the browser.
+your memory. **Progress** charts both, reopens any past tune, and downloads your history as CSV. A beginner
+can turn on **Start and end on do** in **Settings**. Nothing leaves the browser.
 
     stet run --watch    # serves it at http://127.0.0.1:8080
     stet test           # add --scripts for the real speaker's sound, and the speed with a full history
@@ -62,8 +62,9 @@ The brief leaves the rest open, so these are decisions. Tunes are written as the
   if it's one note long, and otherwise a forgotten stretch. A spare blank is an extra note. Neither takes
   in a note that you wrote, or helps to make the notes near it count as forgotten. A leap into, out of or
   across a blank is neither a miss nor a right hearing, so a wrong note just after one is "Came in on the
-  wrong note". Guesses beside a blank are a forgotten stretch if they'd be one by themselves, and are
-  otherwise put down to hearing. A blank is a silent beat when it's played back, and "?" in the CSV.
+  wrong note", unless it belongs to a stretch that would be forgotten without the blank's help. So 1356421
+  answered 1?81721 is a dropped note and a forgotten middle. Other guesses beside a blank are put down to
+  hearing. A blank is a silent beat when it's played back, and "?" in the CSV.
 - **Hearing mistakes** are a wrong direction, a leap that's too small or too big, and a wrong note at
   the start or just after a gap. That last kind isn't held against any leap. A wrong leap that lands on
   the right pitch is finding your place again, and no mistake. So 1545123 answered 1434123 is one shrunk
@@ -83,11 +84,18 @@ The brief leaves the rest open, so these are decisions. Tunes are written as the
   bottom bar from the first time that its leap lands, or off the top bar if the leap is down. That's room
   for one shrink, by one note. Shrinking the leap by more, or mishearing another, can still run off the
   row. So can shrinking it every time that it comes, in about a tenth of 12-note tunes around a 3rd, and
-  about one in a hundred around a 4th. Older tunes without this room still open.
+  about one in a hundred around a 4th, or fewer if they start and end on do. Older tunes without this room
+  still open.
 - **Start and end on do** is a switch in Settings. It's off at first, applies from the next tune, and is
   kept like the other settings. It holds at every length, whoever chose the leap, and has no part in choosing
   either. You still write the first and last notes, and they're marked like any others. The room to carry
   on is kept, so a tune around a 3rd or wider ends on do′ if that leap is up, and on do if it's down.
+- **Short tunes on do** have little freedom. With three notes, each leap has just one tune, such as 138 for
+  the 3rd up and 131 for the 3rd down. The octave up is 188, since 181 would leave no room to carry on.
+  That's the only tune that repeats a note, and missing the repeat is a hearing mistake that's held against
+  no leap. With four notes, each leap has a few tunes, and from there on nothing but the practiced leap is
+  wider than a 5th. In a tune of up to five notes, a leap down may land on the last note. Otherwise a note
+  always follows the leap, as it does with the switch off.
 - **Length** starts at 4 notes, and stays from 3 to 12. A memory slip takes one off, and two tunes
   without one add one. A tune that took more than two listens doesn't count toward those two.
 - The bars and Blank are locked while the tune sounds, though selecting and Undo aren't. A tune that's half
@@ -158,6 +166,9 @@ every tune and answer that the page can have, and any earlier progress.
 - A composed tune is on the row, has the length that was asked for, and contains its leap.
 - From the first time that its 3rd or wider lands, a tune keeps off the bottom bar, or the top one if the
   leap is down. So whichever one time you write that leap a note too small, the rest fits on the row.
+- With **Start and end on do** on, a new tune starts on the lowest bar and ends on do or do′, and the two
+  rules above still hold. From the same random numbers, it has the leap and the length that it would have
+  had with the switch off. Starting a tune never replaces one that you're still writing.
 - While any leap is tricky, the next tune is composed around a tricky one, unless it's a fourth tune or
   you've chosen a leap.
 - Recording a tune keeps every earlier one as it was, but for the oldest once there are 2,000.
@@ -185,6 +196,10 @@ every tune and answer that the page can have, and any earlier progress.
   a fifth are held against some leap, instead or as well. Two guesses alone are put down to hearing.
 - That tunes are varied, and mostly start and end on a note of the key's chord, and that tricky leaps
   are drawn in proportion to their trouble.
+- That tunes on do are varied and singable, and all that's said above of the short ones. That with the
+  switch off, a seed gives the tunes that it gave before.
+- That the switch is kept, and that turning it leaves the tune in hand, your answer, past tunes and the
+  example as they were. The marking is given only a tune and an answer, and never the switch.
 - That training settles where it should, for one made-up listener who shrinks leaps and one who forgets.
 - All that the page says, draws, plays and saves. The page tests listen through a fake speaker and
   answer what they heard. They also check that no press scrolls the stage, that Tab reaches the leap
@@ -193,9 +208,9 @@ every tune and answer that the page can have, and any earlier progress.
   given, but neither a real phone nor a real screen reader has been tried.
 - That an answer with no blank is marked as it was before there were blanks. The earlier tests and claims
   still hold, and the two versions agreed on 150,000 generated answers when they were compared by hand.
-- Speed. site/test/full_history.mjs times Check and Progress in Chromium with 2,000 of the longest tunes,
-  and an answer of 14 notes and blanks. It allows 200 ms. When it was last changed, each took under 30 ms,
-  or about 60 the first time. It hasn't been timed on a phone.
+- Speed. site/test/full_history.mjs times Start, Check and Progress in Chromium with 2,000 of the longest
+  tunes, a new tune on do, and an answer of 14 notes and blanks. It allows 200 ms. When they were last timed,
+  each took under 30 ms, or about 60 the first time. It hasn't been timed on a phone.
 - The real speaker. site/test/speaker.mjs has Chromium render the built page's sound into a buffer, and
   finds the notes in it. It checks their pitch, tuning, order and timing, that they're audible and don't
   clip, that a new sound cuts off the last, and that suspended sound is resumed. It also takes down a new
