@@ -93,9 +93,9 @@ The brief leaves the rest open, so these are decisions. Tunes are written as the
 - **Short tunes on do** have little freedom. With three notes, each leap has just one tune, such as 138 for
   the 3rd up and 131 for the 3rd down. The octave up is 188, since 181 would leave no room to carry on.
   That's the only tune that repeats a note, and missing the repeat is a hearing mistake that's held against
-  no leap. With four notes, each leap has a few tunes, and from there on nothing but the practiced leap is
-  wider than a 5th. In a tune of up to five notes, a leap down may land on the last note. Otherwise a note
-  always follows the leap, as it does with the switch off.
+  no leap. With four notes, each leap has a few tunes, though the 7th down is nearly always 1371. From four
+  notes on, nothing but the practiced leap is wider than a 5th. In a tune of up to five notes, a leap down
+  may land on the last note. Otherwise a note always follows the leap, as it does with the switch off.
 - **Length** starts at 4 notes, and stays from 3 to 12. A memory slip takes one off, and two tunes
   without one add one. A tune that took more than two listens doesn't count toward those two.
 - The bars and Blank are locked while the tune sounds, though selecting and Undo aren't. A tune that's half
