@@ -113,72 +113,80 @@ The brief leaves the rest open, so these are decisions. Tunes are written as the
 ## What's proved
 
 The claims are in site/src/rules/, and those about marking are gathered in promises.stet. They cover
-every tune and answer that the page can have, and any earlier progress.
+every tune and answer that the page can have, and any earlier progress. Two limits apply throughout:
+
+- **They're mostly about the rules, and not the page that uses them.** It's only tested that the page
+  passes on your presses, your chosen leap and your progress, records each tune once, and shows and saves
+  the result.
+- **They go by how the page lines your answer up with the tune.** With two or more mistakes, that may not
+  be what happened, so misheard leaps can be put down to memory, or a lost note to hearing. 1358 answered
+  1235 shrinks every leap, but is marked as an extra note and a dropped one, and shortens the tunes.
 
 **Marking**
 
 - If the first note is right and just one leap is wrong, there's exactly one mistake. It's a hearing
-  mistake, in that place, and is rightly called a wrong direction, too small or too big.
-- Whatever else is wrong with an answer, a leap that's lined up as wrong and carried on is a hearing
-  mistake by itself, and is left tricky.
-- If any notes outside that one wrong leap are blanks, it's still the only hearing mistake, in the same
-  place and of the same kind.
-- If any notes of a right answer are blanks, every note that's written is marked right in its own place,
+  mistake, in that place, and is rightly called a wrong direction, too small or too big. If you blank any
+  notes outside that leap, it's still the only hearing mistake, in the same place and of the same kind.
+- Whatever else is wrong with an answer, a wrong leap that's carried on is a hearing mistake by itself,
+  and is left tricky.
+- If you blank any notes of a right answer, every note that you wrote is marked right in its own place,
   and nothing is put down to hearing.
-- A mistake with a blank in it is a memory slip, and has no written note in it. It's a spare blank by
-  itself, called an extra note, or else a whole stretch of missing notes, called a dropped note just when
-  it's one note long. Which part of the tune a longer one is named for is only tested.
+- A blank is always part of a memory slip, which takes in no note that you wrote. A spare blank is an extra
+  note. Any other goes with all the missing notes beside it, as a dropped note if it's alone, and otherwise
+  as a forgotten stretch. Whether that's called the opening, middle or ending is only tested.
 - If one note is left out of a right answer, that's the only mistake, and every other note is marked
-  right. Whatever else is wrong with an answer, leaving out one more note adds at most one slip. That
-  limits the number of slips, and not which notes they fall on.
+  right.
+- Leaving a note out of any answer adds at most one slip, as **Aligning** counts them. The mistakes that
+  you're shown can still change by more: 585 answered 378 is one forgotten tune, and 37 is three mistakes.
 - If one note is left out and one is added at the end, those are the only two mistakes and every other
   note is marked right, unless the answer is the tune after all or is one hearing mistake.
 - If one stretch is left out of a right answer, every other note is marked right, and nothing is put
   down to hearing. That it's named as a single forgotten stretch is only tested.
-- A stretch is called forgotten only if two notes in a row are missing from it, or one of its leaps
-  doesn't go the way that the tune did.
-- An answer has no mistakes exactly when it's the melody. Mistakes are listed in order, and each blank, and
+- A stretch is called forgotten only if two notes in a row are missing from it, or one of its leaps, as
+  they're lined up, doesn't go the way that the tune did.
+- An answer has no mistakes exactly when it's the tune. Mistakes are listed in order, and each blank, and
   each wrong, dropped or extra note, is in just one of them.
-- The alignment has every note and blank of both, in order. No other costs less, unless the answer is
-  padded like that and every reading of it has two slips or more. That a tie goes to the places that you
-  chose is only tested, against every reading of short answers.
+- Lining up keeps every note and blank of the tune and the answer, in order. It takes the reading with the
+  fewest slips, and then the fewest notes off pitch, except where **Padding** applies. That a tie goes to
+  the places that you chose is only tested, against every reading of short answers.
 
 **Hearing and memory**
 
 - After any answer, each leap that's named as a wrong direction, too small or too big is tricky, and no
   other leap is trickier than it was.
-- One wrong leap, as above, is held against that leap and no other, and doesn't shorten the tunes. One
-  dropped note or one left-out stretch shortens them, down to 3, and is held against no leap. So does a
-  padded answer, as above.
-- The hearings that are counted change each leap's trouble by just the points given above. A leap loses
-  trouble only if the tune has it, and she wrote it somewhere from one note to the very next. Beyond
-  that, picking out an answer's right hearings is only tested.
+- If the first note is right and just one leap is wrong, that's held against that leap and no other, and
+  doesn't shorten the tunes.
+- If your only mistake is to leave out one note or one stretch, that shortens the tunes, down to 3, and is
+  held against no leap. The same goes for an answer that's marked as padded.
+- Each hearing that's counted is worth just the points under **Tricky leaps**. A leap loses trouble only if
+  the tune has it, and you wrote it somewhere from one note to the very next. It's only tested that your
+  right hearings are all found, and that each hearing is counted just once.
 - A leap's trouble, and the hearings that the chart draws as its dots, change only if you wrote both its
-  ends, as they're lined up, and left no blank between them.
-- Every answer with a blank has a memory slip.
-- An answer with a memory slip shortens the tunes by one, down to 3. Without one they never get
-  shorter, and hearing mistakes make no difference to when they grow.
+  ends and left no blank between them.
+- An answer with a memory slip, and so any with a blank, shortens the tunes by one, down to 3. Without one
+  they never get shorter, and what's marked as a hearing mistake makes no difference to when they grow.
 - Beyond the cases above, which mistakes are put down to hearing and which to memory is only tested.
   That includes that a blank doesn't help to make the notes near it count as forgotten.
 
 **Tunes and rounds**
 
 - A composed tune is on the row, has the length that was asked for, and contains its leap.
-- From the first time that its 3rd or wider lands, a tune keeps off the bottom bar, or the top one if the
-  leap is down. So whichever one time you write that leap a note too small, the rest fits on the row.
+- A tune around a 3rd or wider keeps off the bottom bar from the first time that its leap lands, or off the
+  top bar if the leap is down. So if you write that leap a note too small, once, the rest fits on the row.
 - With **Start and end on do** on, a new tune starts on the lowest bar and ends on do or do′, and the two
-  rules above still hold. From the same random numbers, it has the leap and the length that it would have
-  had with the switch off. Starting a tune never replaces one that you're still writing.
+  rules above still hold. The switch makes no difference to which leap and length are chosen.
+- Starting a tune never replaces one that you're still writing.
 - While any leap is tricky, the next tune is composed around a tricky one, unless it's a fourth tune or
   you've chosen a leap.
-- Recording a tune keeps every earlier one as it was, but for the oldest once there are 2,000.
-- Only a place of the tune or the answer can be selected, or the next if there's room, and selecting
-  changes nothing else. Nor does another listen move the selection.
+- Adding a tune to the history keeps every earlier one as it was, but for the oldest once there are 2,000.
+- You can select only a place of the tune or the answer, or the next one if there's room. Selecting
+  changes nothing else, and another listen doesn't move the selection.
 - A write changes just the selected place, makes blanks of the empty ones before it, and selects the next.
   An answer never has more than two places over its tune. Undo brings back the answer and the selection
-  from before the last write that's left. Which button or key does what, and the lock, are only tested.
-- A round hands in its own tune and the notes that were written, and gives nothing to record a second
-  time. **Start over** erases your progress only after you confirm.
+  from before the last write that's left. That the bars are locked while the tune sounds is only tested.
+- What's handed in for marking is the tune that was composed and the notes that you wrote, and it can be
+  handed in only once.
+- **Start over** erases your progress only after you confirm.
 
 **Panics**
 
