@@ -7,7 +7,7 @@
 ### For the owner to decide
 
 These are allowed by README.md as it stands, but could hurt a listener. Each was seen in the built page.
-The worst is first, and the rates are from simulated listeners.
+The worst is first. The rates are from simulated listeners, on a native build of rules/.
 
 1. **Should shrinking every leap ever count as forgetting?** 1358 answered 1235 has each rise, one note too
    small. It's marked as an extra note and a dropped note, with no hearing mistake. The length goes from 4
@@ -31,7 +31,7 @@ The worst is first, and the rates are from simulated listeners.
    ticket asks for varied tunes, and README.md warns only about three and four notes.
 5. **Should right notes be called guessing?** 358675 answered 356 has all three notes marked right, and
    reads "What you wrote there looks like guessing". That's said of about one in seven answers that only
-   leave out three notes.
+   leave out three notes of six or more.
 6. **Should digits go to the bars after a leap is chosen?** If she picks "octave up" from the menu while
    she's writing, the focus stays there. Pressing 3 then writes nothing, and changes her choice to "3rd up".
 
@@ -42,7 +42,7 @@ The worst is first, and the rates are from simulated listeners.
   runs off the row in about two in a hundred 12-note tunes, where README.md says one.
 - **Marking:** over a million answers, with gaps, padding, blanks, shrunk leaps and random edits, and every
   answer to 188. The wording named the right notes and the right part of the tune. Blanking a right note
-  never added a hearing mistake or made its neighbors guesses. These two ran on a native build of rules/.
+  never added a hearing mistake or made its neighbors guesses.
 - **The built page, in Chromium:** 135 rounds, about a third of them with random writing, selecting, Undo,
   listening and turning the switch. Each draft, length and CSV row matched a separate model, with the marking
   taken from the native build. Also double clicks, keys behind a dialog, and 14 places on a phone's screen.
