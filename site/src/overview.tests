@@ -145,6 +145,20 @@ test "a dropped note and one that fills out the length are held against memory, 
   expect tab.count(css(".ear li")) == 0 and tab.texts(css(".memory strong")) == ["3 notes"]
 }
 
+test "shrinking every leap is held against those leaps, and doesn't shorten the tunes" {
+  (melody, answer, way) = each(("1358", "1235", "up"), ("8641", "8764", "down"))
+  tab = open_after([(melody, answer)])
+  tab.click("Tune 1")
+  expect tab.is_visible("Tune 1: 3 hearing mistakes")
+  expect tab.texts(css("dialog .findings h3")) == List.filled(3, "Leap too small")
+  tab.click("Done")
+  tab.click("Practice")
+  expect tab.texts(css(".ear li strong")) == ["3rd {way}", "4th {way}"]
+  expect tab.count(css(".ear li:first-child .filled")) == 6
+  expect tab.count(css(".ear li:last-child .filled")) == 3
+  expect tab.texts(css(".memory strong")) == ["4 notes"]
+}
+
 test "a saved tune with no room to carry on from its leap still opens" {
   tab = open_after([("15413", "15413")])
   tab.click("Tune 1")

@@ -92,6 +92,19 @@ test "shrinking every leap, but following the shape, is put down to hearing" {
   expect found("1358", "4567") == "wrong_entry 0..1, shrunk 1..2, shrunk 2..3, shrunk 3..4"
 }
 
+test "an answer that only shrinks is read note for note, though it could be slid along" {
+  expect found("1358", "1235") == "shrunk 1..2, shrunk 2..3, shrunk 3..4"
+  expect found("8641", "8764") == "shrunk 1..2, shrunk 2..3, shrunk 3..4"
+  expect found("35724", "34512") == "shrunk 1..2, shrunk 2..3, shrunk 3..4, shrunk 4..5"
+  expect found("136468", "124345")
+    == "shrunk 1..2, shrunk 2..3, shrunk 3..4, shrunk 4..5, shrunk 5..6"
+}
+
+test "it isn't read so if it's padded, or if another reading has fewer slips" {
+  expect found("153", "132") == "dropped_note 1..2, extra_note 3..4"
+  expect found("1358758", "1235435") == "extra_note 1..2, wrong_direction 4..5, dropped_note 7..8"
+}
+
 test "a misheard leap and a dropped note in one answer are told apart" {
   expect found("2687535", "257424") == "shrunk 1..2, dropped_note 3..4"
 }
