@@ -77,6 +77,11 @@ fn chosen(bits: Int, size: Size) -> List<Int> {
   List.filled_by(size, i => Int(i)).filter(i => (bits >> i) & 1 == 1)
 }
 
+fn has_padding(melody: [Note], answer: [Note]) -> Bool {
+  answer.size == melody.size
+    and any at in 0..melody.size { answer[..answer.size - 1] == melody[..at] + melody[at + 1..] }
+}
+
 type Phrase = List<Note> where it.size <= 6
 
 test "no way of pairing the notes needs fewer slips, unless the answer is padded" (
@@ -85,13 +90,38 @@ test "no way of pairing the notes needs fewer slips, unless the answer is padded
 ) {
   columns = align(melody, without_blanks(answer))
   fewest = fewest_slips(melody, answer)
-  has_padding = answer.size == melody.size
-    and any at in 0..melody.size { answer[..answer.size - 1] == melody[..at] + melody[at + 1..] }
-
   expect columns.sum(column => column.slips())
-    == (if has_padding and fewest > 1 { 3 } else { fewest })
+    == (if has_padding(melody, answer) and fewest > 1 { 3 } else { fewest })
   expect columns.filter_map(column => column.played) == melody
   expect columns.filter_map(column => column.written) == answer
+}
+
+// Every answer that starts on the melody's first note, and takes each leap its way and no further.
+fn shrunk_answers(melody: [Note]) -> List<List<Note>> {
+  var answers: List<List<Note>> = [[melody[0]]]
+  for i in 1..melody.size {
+    leap = melody[i] - melody[i - 1]
+    sizes = List.filled_by(leap.abs(), less => if leap > 0 { leap - less } else { leap + less })
+    answers = answers.flat_map(
+      start => sizes.filter_map(size => Note.of(start[i - 1] + size)).map(next => start + [next])
+    )
+  }
+
+  answers
+}
+
+test "an answer that only shrinks is read note for note, unless it's padded or that costs a slip" (
+  seed: Int,
+) {
+  var rng = random.new(seed)
+  melody = List.filled_by(Size(rng.between(3, 5)), _ => Note(rng.below(8)))
+  for answer in shrunk_answers(melody) {
+    written = without_blanks(answer)
+    in_place = weigh(melody, written, List.filled_by(melody.size, i => some(Int(i)))).slips
+    is_cheapest = in_place == fewest_slips(melody, answer)
+    is_note_for_note = align(melody, written).size == melody.size
+    expect is_note_for_note == (is_cheapest and not (has_padding(melody, answer) and in_place > 1))
+  }
 }
 
 type Answer = List<Note?> where it.size <= 6

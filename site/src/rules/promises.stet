@@ -76,6 +76,41 @@ proof fn one_wrong_leap_is_one_wrong_note(melody: [Note], notes: [Note], answer:
   lone_mark_has_one_place(columns, :wrong)
 }
 
+// The first note is right, and each leap goes the tune's way and is no bigger.
+spec fn only_shrinks(melody: [Note], answer: [Note]) -> Bool {
+  answer.size == melody.size > 0
+    and answer[0] == melody[0]
+    and every i in 1..melody.size {
+      (played, written) = (leap_into(melody, i), leap_into(answer, i))
+      0 < written <= played or played <= written < 0
+    }
+}
+
+// Note for note, a wrong leap is a slip unless it lands on the right pitch.
+spec fn is_slip_in_place(melody: [Note], answer: [Note], at: Int) -> Bool {
+  1 <= at < min(melody.size, answer.size)
+    and answer[at] != melody[at]
+    and leap_into(answer, at) != leap_into(melody, at)
+}
+
+// An answer that only shrinks is read note for note, and has no mistake but leaps too small, unless
+// it's padded or another reading has fewer slips.
+pub proof fn shrinking_is_only_leaps_too_small(melody: [Note], notes: [Note]) {
+  spec answer = without_blanks(notes)
+  spec slips_in_place = range_list(0, melody.size).count(at => is_slip_in_place(melody, notes, at))
+
+  require melody.size <= longest_melody and only_shrinks(melody, notes)
+  require every gap in 0..melody.size { not is_padded(melody, answer, gap) }
+  require least_cost.least_cost(melody, answer, 0, false) >= alignment.slip_cost * slips_in_place
+
+  spec found = diagnose(melody, answer)
+  claim found.columns.size == melody.size
+  claim every it in found.mistakes { it.kind == :shrunk }
+  claim every at in 0..melody.size {
+    is_slip_in_place(melody, notes, at) == any it in found.mistakes { it.start == at }
+  }
+}
+
 // If a note is dropped and the rest are written, that's the only mistake, and the rest are right.
 pub proof fn one_dropped_note_is_one_mistake(melody: [Note], at: Int) {
   require 0 <= at < melody.size <= most_notes
