@@ -24,6 +24,8 @@ The first three are the brief's, within the limits that are given below.
 - Every tune stays on the row of notes, and contains the leap that it was composed to practice.
 - Dropping one note and adding one at the end makes no other note wrong, unless the answer is one
   hearing mistake.
+- An answer that only shrinks has no mistake but leaps too small, unless it's padded or another reading has
+  fewer slips.
 - If you write the practiced 3rd or wider one note too small, you can carry on to the end without leaving
   the row.
 - Hearing chooses the next tune's leap, and memory its length. Neither is blamed for the other.
@@ -54,6 +56,12 @@ The brief leaves the rest open, so these are decisions. Tunes are written as the
   is answered 5733. The rule goes no further. If the note is added anywhere else, or anything else is
   wrong too, the gap may still be put down to hearing: 567234 answered 562334 is two wrong directions.
   Nor does it apply to an answer with a blank.
+- **Shrinking.** An answer *only shrinks* if it has no blank, has the tune's length and first note, and each
+  of its leaps goes the tune's way and is no bigger. A repeated note goes neither way. Such an answer is
+  read note for note, unless another reading has fewer slips or **Padding** applies. So 1358 answered 1235
+  is three leaps too small. No rule can always tell shrinking from forgetting, and this one goes no further.
+  153 answered 132 is padded. 1358758 answered 1235435 is an extra note, a wrong direction and a dropped
+  note, since that's four slips and note for note is five.
 - **Aligning blanks.** A blank stands for one note of the tune, and costs no slip. A spare one, which stands
   for no note, costs one. If readings of an answer with a blank tie, the page takes the one that leaves
   the most notes and blanks in the places that you chose. A misplaced blank can still read as one hearing
@@ -119,8 +127,8 @@ every tune and answer that the page can have, and any earlier progress. Two limi
   passes on your presses, your chosen leap and your progress, records each tune once, and shows and saves
   the result.
 - **They go by how the page lines your answer up with the tune.** With two or more mistakes, that may not
-  be what happened, so misheard leaps can be put down to memory, or a lost note to hearing. 1358 answered
-  1235 shrinks every leap, but is marked as an extra note and a dropped one, and shortens the tunes.
+  be what happened, so misheard leaps can be put down to memory, or a lost note to hearing. **Padding** and
+  **Shrinking** have examples.
 
 **Marking**
 
@@ -129,6 +137,9 @@ every tune and answer that the page can have, and any earlier progress. Two limi
   notes outside that leap, it's still the only hearing mistake, in the same place and of the same kind.
 - Whatever else is wrong with an answer, a wrong leap that's carried on is a hearing mistake by itself,
   and is left tricky.
+- An answer that only shrinks is read note for note, unless it's padded or another reading has fewer slips.
+  Each leap that's too small is then named so, unless it lands on the right pitch, and there's no other
+  mistake.
 - If you blank any notes of a right answer, every note that you wrote is marked right in its own place,
   and nothing is put down to hearing.
 - A blank is always part of a memory slip, which takes in no note that you wrote. A spare blank is an extra
@@ -147,8 +158,8 @@ every tune and answer that the page can have, and any earlier progress. Two limi
 - An answer has no mistakes exactly when it's the tune. Mistakes are listed in order, and each blank, and
   each wrong, dropped or extra note, is in just one of them.
 - Lining up keeps every note and blank of the tune and the answer, in order. It takes the reading with the
-  fewest slips, and then the fewest notes off pitch, except where **Padding** applies. That a tie goes to
-  the places that you chose is only tested, against every reading of short answers.
+  fewest slips, and then the fewest notes off pitch, except where **Padding** or **Shrinking** applies. That
+  a tie goes to the places that you chose is only tested, against every reading of short answers.
 
 **Hearing and memory**
 
@@ -214,8 +225,6 @@ every tune and answer that the page can have, and any earlier progress. Two limi
   chart's tooltips, that each sound lights up only its own tune, and that Start over leaves no copy of
   damaged progress. They tap each of 14 places on a simulated phone, and read what a screen reader is
   given, but neither a real phone nor a real screen reader has been tried.
-- That an answer with no blank is marked as it was before there were blanks. The earlier tests and claims
-  still hold, and the two versions agreed on 150,000 generated answers when they were compared by hand.
 - Speed. site/test/full_history.mjs times Start, Check and Progress in Chromium with 2,000 of the longest
   tunes, a new tune on do, and an answer of 14 notes and blanks. It allows 200 ms. When they were last timed,
   each took under 30 ms, or about 60 the first time. It hasn't been timed on a phone.

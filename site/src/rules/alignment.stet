@@ -2,8 +2,9 @@
 //
 // A written note is in order if it has the right pitch, or if it's the right leap from the note
 // before it. Of all the ways to line the two up, this finds one that needs the fewest slips, and
-// among those, one with the fewest notes off pitch. The one exception is an answer that drops a
-// note and then fills out the length.
+// among those, one with the fewest notes off pitch. There are two exceptions. An answer that drops
+// a note and then fills out the length is read as just that, and one that only shrinks its leaps is
+// read note for note if that needs no more slips.
 //
 // In an answer, none is a blank, which she left for a note that she'd lost. That shows where she
 // meant her notes to go, so such an answer's ties go to the places that she chose.
@@ -92,20 +93,30 @@ pub fn align(melody: [Note], answer: [Note?]) -> List<Column> {
   claim result.any(column => column.has_blank()) == answer.has(none)
   claim has_unbroken_leaps(result)
 
-  // Only a padded answer is lined up in any way but the cheapest, and only if that has two slips
-  // or more.
+  // Only two kinds of answer are lined up in any way but the cheapest: one that's padded, if the
+  // cheapest has two slips or more, and one that only shrinks, if that adds no slip.
   spec cheapest = align_cheaply(melody, answer)
   claim if slips(cheapest) > 1 and any at in 0..melody.size { is_padded(melody, answer, at) } {
     is_marked_as_padded(result, melody.size)
+  } else if only_shrinks(melody, answer)
+      and slips(align_in_step(melody, answer)) == slips(cheapest) {
+    result == align_in_step(melody, answer)
   } else {
     result == cheapest
   }
 
   columns = align_cheaply(melody, answer)
+  fewest_slips = columns.sum(column => column.slips())
 
   // In an answer of the right length, a lone slip can only be one mistake of hearing.
-  if columns.sum(column => column.slips()) > 1 and find_padded_gap(melody, answer) is some(gap) {
+  if fewest_slips > 1 and find_padded_gap(melody, answer) is some(gap) {
     return align_around(melody, answer, gap)
+  }
+
+  // Shrunk leaps can land on the melody's other notes, and those right pitches are only luck.
+  if only_shrinks(melody, answer) {
+    note_for_note = align_in_step(melody, answer)
+    if note_for_note.sum(column => column.slips()) == fewest_slips { return note_for_note }
   }
 
   columns
@@ -252,6 +263,44 @@ fn align_around(melody: [Note], answer: [Note?], gap: Int) -> List<Column> {
   }
 
   columns.push(add(answer, cursor))
+  columns
+}
+
+// Whether the answer has no blank, has the melody's length and first note, and takes each leap the
+// melody's way and no further. A repeated note goes neither way.
+pub fn only_shrinks(melody: [Note], answer: [Note?]) -> Bool {
+  if melody.is_empty() or answer.size != melody.size or answer[0] != melody[0] { return false }
+  for at in 1..melody.size {
+    (some(from), some(to)) = (answer[at - 1], answer[at]) else return false
+    (played, written) = (melody[at] - melody[at - 1], to - from)
+    if not (0 < written <= played or played <= written < 0) { return false }
+  }
+
+  true
+}
+
+pub fn align_in_step(melody: [Note], answer: [Note?]) -> List<Column> {
+  proved require answer.size == melody.size <= most_notes and not answer.has(none)
+  claim result.size == melody.size and unpaired(result) == 0 and is_in_step(melody, answer, result)
+  claim result.filter_map(column => column.played) == melody
+  claim answer_in(result) == answer
+  claim adds_up(result, melody.size, answer.size)
+  claim has_real_leaps(melody, answer, result) and has_unbroken_leaps(result)
+
+  var cursor = Cursor {}, columns = List<Column>()
+  for at in 0..melody.size {
+    invariant columns.size == at and cursor == in_step(melody, answer, at)
+    invariant unpaired(columns) == 0 and is_in_step(melody, answer, columns)
+    invariant columns.filter_map(column => column.played) == melody[..at]
+    invariant answer_in(columns) == answer[..at]
+    invariant adds_up(columns, at, at)
+    invariant has_real_leaps(melody, answer, columns) and leads_to(melody, columns, cursor)
+
+    column = pair(melody, answer, cursor)
+    cursor = cursor.after(column)
+    columns.push(column)
+  }
+
   columns
 }
 

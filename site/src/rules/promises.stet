@@ -78,12 +78,10 @@ proof fn one_wrong_leap_is_one_wrong_note(melody: [Note], notes: [Note], answer:
 
 // The first note is right, and each leap goes the tune's way and is no bigger.
 spec fn only_shrinks(melody: [Note], answer: [Note]) -> Bool {
-  answer.size == melody.size > 0
-    and answer[0] == melody[0]
-    and every i in 1..melody.size {
-      (played, written) = (leap_into(melody, i), leap_into(answer, i))
-      0 < written <= played or played <= written < 0
-    }
+  answer.size == melody.size > 0 and answer[0] == melody[0] and every i in 1..melody.size {
+    (played, written) = (leap_into(melody, i), leap_into(answer, i))
+    0 < written <= played or played <= written < 0
+  }
 }
 
 // Note for note, a wrong leap is a slip unless it lands on the right pitch.
@@ -109,6 +107,69 @@ pub proof fn shrinking_is_only_leaps_too_small(melody: [Note], notes: [Note]) {
   claim every at in 0..melody.size {
     is_slip_in_place(melody, notes, at) == any it in found.mistakes { it.start == at }
   }
+
+  spec columns = alignment.align_in_step(melody, answer)
+  prove every at in 0..melody.size { is_marked_in_place(melody, notes, columns[at], at) } by {
+    shrunk_note_in_place(melody, notes, at)
+  }
+
+  slips_add_up_in_place(melody, notes, columns, melody.size)
+  cost_in_place(melody, notes, 0)
+  prove slips(columns) == slips(alignment.align_cheaply(melody, answer))
+  prove alignment.only_shrinks(melody, answer)
+  prove found.columns == columns
+  shrunk_notes_are_misheard(found)
+}
+
+// The note is in order, or else it's a slip whose leap went the right way and not far enough.
+spec fn is_in_order_or_shrunk(column: Column) -> Bool {
+  (column.mark is :right | :carried or (column.mark == :wrong and column.leap is not none))
+    and if column.leap is some(leap) {
+      0 < leap.written <= leap.played or leap.played <= leap.written < 0
+    }
+}
+
+spec fn is_marked_in_place(melody: [Note], notes: [Note], column: Column, at: Int) -> Bool {
+  is_in_order_or_shrunk(column) and (column.mark == :wrong) == is_slip_in_place(melody, notes, at)
+}
+
+proof fn shrunk_note_in_place(melody: [Note], notes: [Note], at: Int) {
+  require 0 <= at < melody.size <= longest_melody and only_shrinks(melody, notes)
+
+  spec columns = alignment.align_in_step(melody, without_blanks(notes))
+  claim is_marked_in_place(melody, notes, columns[at], at)
+}
+
+proof fn slips_add_up_in_place(melody: [Note], notes: [Note], columns: [Column], end: Int) {
+  require 0 <= end <= columns.size
+  require every at in 0..end { is_marked_in_place(melody, notes, columns[at], at) }
+  claim slips(columns[..end]) == range_list(0, end).count(at => is_slip_in_place(melody, notes, at))
+
+  if end > 0 { slips_add_up_in_place(melody, notes, columns, end - 1) }
+}
+
+// From any place on, the cheapest reading has no more slips than note for note.
+proof fn cost_in_place(melody: [Note], notes: [Note], from: Int) {
+  require 0 <= from <= melody.size and notes.size == melody.size > 0 and notes[0] == melody[0]
+
+  spec shift = if from == 0 { 0 } else { notes[from - 1] - melody[from - 1] }
+  spec later = range_list(from, melody.size).count(at => is_slip_in_place(melody, notes, at))
+  claim least_cost.least_cost(melody[from..], without_blanks(notes)[from..], shift, false)
+    <= alignment.slip_cost * later + melody.size - from
+
+  decreases melody.size - from
+
+  if from < melody.size { cost_in_place(melody, notes, from + 1) }
+}
+
+proof fn shrunk_notes_are_misheard(found: Diagnosis) {
+  require every column in found.columns { is_in_order_or_shrunk(column) }
+  claim every it in found.mistakes { it.kind == :shrunk }
+  claim every at in 0..found.columns.size {
+    (found.columns[at].mark == :wrong) == any it in found.mistakes { it.start == at }
+  }
+
+  prove every it in found.mistakes { not it.kind.is_lost_stretch() }
 }
 
 // If a note is dropped and the rest are written, that's the only mistake, and the rest are right.
