@@ -1,5 +1,5 @@
 import test_tabs { BrowserTab, css, open_tab, wait }
-import ./listener { FakeSpeaker, check, open_after, take_down, write }
+import ./listener { FakeSpeaker, check, last_sound, open_after, start_where, take_down, write }
 import ./speaker { Speaker }
 
 with test_tabs, Speaker = FakeSpeaker {}
@@ -58,4 +58,31 @@ test "a past tune's sound lights up that tune, and nothing else" {
   }
 
   expect lights_up(tab) == not is_erased
+}
+
+test "a past tune is locked during a listen, and closing it stops only its own sound" {
+  tab = open_tab("/")
+  _ = start_where(tab, _ => true)
+  check(tab, [0])
+  tab.click("Next tune")
+  (new_tune, hushes) = (last_sound(), Speaker.hush.calls.size)
+  tab.click("Progress")
+  tab.click("Tune 1")
+  compares = List.filled_by(tab.count(css(".findings li")), i => "Compare mistake {i + 1}")
+  buttons = compares + ["Hear the tune", "Hear yours"]
+  is_all_locked = buttons.all(button => tab.is_disabled(button))
+  tab.click("Done")
+  tab.click("Practice")
+  wait(10s)
+  expect last_sound() == new_tune and Speaker.hush.calls.size == hushes
+  expect is_all_locked and not compares.is_empty()
+  expect tab.is_visible("Your turn") and tab.texts(css(".facts"))[0].ends_with("1 listen")
+
+  tab.click("Progress")
+  tab.click("Tune 1")
+  expect buttons.all(button => tab.is_enabled(button))
+  tab.click("Hear the tune")
+  expect last_sound().size == 4
+  tab.click("Done")
+  expect last_sound() == []
 }
