@@ -86,3 +86,48 @@ test "a past tune is locked during a listen, and closing it stops only its own s
   tab.click("Done")
   expect last_sound() == []
 }
+
+// Starts a first listen or a second one, for someone who has a past tune, and goes part of the way
+// into it. Gives the time that's left until its last note begins.
+fn begin_listen(tab: BrowserTab) -> Duration {
+  tab.click("Practice")
+  tab.click("Start")
+  if each(true, false) { return 3500ms + 3 * 620ms }
+  write(tab, take_down()[..2])
+  tab.click("Hear the tune")
+  wait(1s)
+  3 * 620ms - 1s
+}
+
+const places: List<List<Text>> = [
+  ["Practice"],
+  ["Progress"],
+  ["Progress", "Tune 1"],
+  ["Settings"],
+  ["How it works"],
+]
+
+// The keyboard reaches every button, even one that's locked or is added later.
+test "whatever is pressed, a listen sounds to its last note, and the bars are locked until then" {
+  set_time_limit(120s)
+  tab = open_after([("26543", "25432")])
+  time_left = begin_listen(tab)
+  calls = (Speaker.play.calls.size, Speaker.hush.calls.size)
+  place = places[each(0..places.size)]
+  for tabs in 0..30 {
+    for label in place { tab.click(label) }
+    for _ in 0..tabs { tab.press("tab") }
+    if tab.count(css("button:focus")) == 1 { tab.press("enter") }
+    if tab.count(css("dialog")) > 0 {
+      tab.click(if tab.is_visible("Done") { "Done" } else { "Cancel" })
+    }
+
+    expect (Speaker.play.calls.size, Speaker.hush.calls.size) == calls
+  }
+
+  tab.click("Practice")
+  wait(time_left)
+  expect tab.count(css(".pulse.lit")) == 1 and tab.count(css(".bar[aria-disabled=true]")) == 8
+  wait(200ms)
+  expect tab.is_visible("Your turn") and tab.is_enabled("sol")
+}
