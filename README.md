@@ -35,6 +35,7 @@ The first three are the brief's, within the limits that are given below.
   blank.
 - With **Start and end on do** on, every new tune starts on the lowest bar, and ends on do or do′.
 - That switch never changes the tune in hand, or how an answer is marked.
+- Until a listen's last note, the bars are locked, and no press but **Start over** cuts it off.
 
 The brief leaves the rest open, so these are decisions. Tunes are written as the digits on the bars, and
 ? is a blank.
@@ -106,8 +107,10 @@ The brief leaves the rest open, so these are decisions. Tunes are written as the
   may land on the last note. Otherwise a note always follows the leap, as it does with the switch off.
 - **Length** starts at 4 notes, and stays from 3 to 12. A memory slip takes one off, and two tunes
   without one add one. A tune that took more than two listens doesn't count toward those two.
-- The bars and Blank are locked while the tune sounds, though selecting and Undo aren't. A tune that's half
-  written at a reload is dropped, without a warning or a record.
+- **A listen** is a hearing of the tune in hand before it's checked. Until its last note, the bars and Blank
+  are locked, and so is every button that plays something, even a past tune's. Selecting and Undo aren't.
+  Closing a past tune stops only its own sound.
+- A tune that's half written at a reload is dropped, without a warning or a record.
 - **The history** keeps the latest 2,000 tunes. Older ones leave the table, the CSV and the figures, but
   for the count of tunes written. The table, the charts and the CSV keep the marking that a tune got at
   the time, while a reopened tune is marked by today's rules. A history that had already lost tunes to
@@ -194,7 +197,10 @@ every tune and answer that the page can have, and any earlier progress. Two limi
   changes nothing else, and another listen doesn't move the selection.
 - A write changes just the selected place, makes blanks of the empty ones before it, and selects the next.
   An answer never has more than two places over its tune. Undo brings back the answer and the selection
-  from before the last write that's left. That the bars are locked while the tune sounds is only tested.
+  from before the last write that's left.
+- While the bars are locked for a listen, asking to play or stop any other sound does nothing. Every sound
+  is asked for in that way, but that **Start over** cuts off a listen once you confirm. That the lock lasts
+  until the last note, and that a locked bar writes nothing, are only tested.
 - What's handed in for marking is the tune that was composed and the notes that you wrote, and it can be
   handed in only once.
 - **Start over** erases your progress only after you confirm.
@@ -240,7 +246,7 @@ every tune and answer that the page can have, and any earlier progress. Two limi
 |-|-|
 | rules/ | Composing, aligning, diagnosing and adapting, with no vars or views |
 | session.stet, saved.stet, keys.stet | The tune in hand, what's saved, and the shortcuts |
-| player.stet, speaker.stet | What's sounding, and the Web Audio behind it |
+| player.stet, speaker.stet | What's sounding, the lock on a listen, and the Web Audio behind them |
 | views/ | The two screens and their drawings, each with its styles |
 
 It uses Stet's look, icons, dialog, tabs, tooltips, shortcuts and data table. It leaves out toasts,

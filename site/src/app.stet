@@ -4,6 +4,7 @@ import widgets/dialog
 import widgets/tabs
 import widgets/tooltips
 import ./keys
+import ./player
 import ./saved
 import ./speaker { Speaker, WebAudio }
 import ./views/help { HelpDialog }
@@ -16,6 +17,10 @@ must only panic explicitly
 with Speaker = WebAudio {}
 
 claim before saved.erase_progress() { dialog.confirm returned true }
+
+// Every sound goes through the player, and only Start over has it cut off a listen.
+claim never uses Speaker except [player.sound]
+claim before player.cut_off() { dialog.confirm returned true }
 
 table Screen | label: Str {
   practice   | "Practice"

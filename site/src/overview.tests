@@ -181,6 +181,7 @@ test "a past tune doesn't light up to the sound of a new one" {
   tab.click("Progress")
   tab.click("Tune 1")
   expect tab.count(css("dialog .lit")) == 0
+  wait(1400ms)
   tab.click("Hear the tune")
   expect tab.count(css("dialog .ring.lit")) == 1
 }

@@ -1,4 +1,5 @@
 // Plays one thing at a time, and says which beat is sounding so that the page can light it up.
+// Only Start over may cut off a listen, so the lock is kept here, where every sound passes.
 import ./rules/score { Beat, Cue }
 import ./speaker { Speaker }
 
@@ -8,6 +9,9 @@ pub type Source = stage | past(Int)
 var sounding = Source.stage
 var cue: Cue? = none
 pub var is_silent = false
+
+// A listen lasts until its last note, and meanwhile nothing else can be played.
+pub var is_listening = false
 
 pub live pressed = if @cue is some(:pressed(note)) { some(note) } else { none }
 
@@ -19,9 +23,34 @@ pub fn written(source: Source) -> Int? {
   if @sounding == source and @cue is some(:written(position)) { position } else { none }
 }
 
-pub fn stop() { play(@sounding, []) }
+// Takes over from whatever is sounding, unless that's a listen.
+pub fn play(source: Source, take beats: List<Beat>) {
+  claim if old @is_listening { sound never called and @is_listening }
 
-pub action play(source: Source, take beats: List<Beat>) {
+  if not @is_listening { sound(source, beats) }
+}
+
+// Plays a tune that she's to write down.
+pub fn listen(take beats: List<Beat>) {
+  claim if old @is_listening { sound never called }
+
+  play(:stage, beats)
+  @is_listening = true
+}
+
+pub fn stop(source: Source) {
+  claim if old @is_listening or old @sounding != source { sound never called }
+
+  if @sounding == source { play(source, []) }
+}
+
+// Stops any sound, even a listen.
+pub fn cut_off() {
+  @is_listening = false
+  stop(@sounding)
+}
+
+action sound(source: Source, take beats: List<Beat>) {
   restart if running
 
   @sounding = source
@@ -30,11 +59,19 @@ pub action play(source: Source, take beats: List<Beat>) {
 
   // Each wait is measured from the start, so that late timers don't leave the lights behind.
   var due = Clock.monotonic()
-  for beat in beats {
+  for i, beat in beats {
     @cue = beat.cue
+    if i == beats.size - 1 {
+      // A quick listener starts to write while the last note is still ringing.
+      await sleep_until(due + 150ms)
+      @is_listening = false
+    }
+
     due += beat.length
-    await sleep(max(due - Clock.monotonic(), 0s))
+    await sleep_until(due)
   }
 
   @cue = none
 }
+
+fn sleep_until(due: MonotonicTime) { await sleep(max(due - Clock.monotonic(), 0s)) }

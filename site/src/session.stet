@@ -16,7 +16,7 @@ pub var chosen_leap: Leap? = none
 pub var example = Example.shrunk
 
 // The notes can't be written while the tune is sounding, or it wouldn't be held in memory at all.
-pub var is_listening = false
+pub live is_listening = player.is_listening
 
 live tempo = saved.settings.tempo
 pub live key = @current?.key else Key.c
@@ -68,24 +68,13 @@ pub fn hear_again() {
   present([])
 }
 
-action present(take lead_in: List<score.Beat>) {
-  restart if running
-
+fn present(take lead_in: List<score.Beat>) {
   round = @current else return
   beats = lead_in + score.tune(round.key, @tempo, round.tune.notes)
-  player.play(:stage, beats)
-
-  if round.is_handed_in { return }
-
-  // A quick listener starts to write while the last note is still ringing.
-  @is_listening = true
-  await sleep(score.time_of_last(beats) + 150ms)
-  @is_listening = false
+  if round.is_handed_in { player.play(:stage, beats) } else { player.listen(beats) }
 }
 
-pub fn hear_key() {
-  if not @is_listening { player.play(:stage, score.cadence(@key)) }
-}
+pub fn hear_key() { player.play(:stage, score.cadence(@key)) }
 
 pub fn hear_answer() {
   round = @current else return
@@ -153,7 +142,6 @@ pub action start_over() {
   }
 
   saved.erase_progress()
-  present.stop()
-  player.stop()
-  (@current, @chosen_leap, @is_listening) = (none, none, false)
+  player.cut_off()
+  (@current, @chosen_leap) = (none, none)
 }

@@ -108,10 +108,3 @@ fn excerpt(
 }
 
 pub fn frequency(pitch: Pitch) -> F64 { 440.0 * (2.0).pow(F64(pitch - 69) / 12.0) }
-
-// How long it is until the last beat begins.
-pub fn time_of_last(beats: [Beat]) -> Duration {
-  var time = 0s
-  for i in 1..beats.size { time += beats[i - 1].length }
-  time
-}

@@ -20,6 +20,7 @@ pub view Findings(source: player.Source, found: Diagnosis, names: Names, tempo: 
           <button
             class="small"
             aria-label="Compare mistake {i + 1}"
+            aria-disabled={player.is_listening}
             on.click={player.play(source, score.contrast(names.key, tempo, found, mistake))}
           >
             <Icon name={icons.volume_2}/>"Compare"

@@ -38,9 +38,9 @@ pub view History(history: List<Entry>) {
     @opened = history.first_where(entry => entry.number == number)
   }
 
-  fn close() {
+  fn close(entry: Entry) {
     @opened = none
-    player.stop()
+    player.stop(:past(entry.number))
   }
 
   <data_table.Table table={@table} label="Your tunes">
@@ -53,7 +53,7 @@ pub view History(history: List<Entry>) {
     }
   </data_table.Table>
   if @table.page_count > 1 { <data_table.Footer table={@table}/> }
-  if @opened is some(entry) { <Review entry={entry} on.close={close()}/> }
+  if @opened is some(entry) { <Review entry={entry} on.close={close(entry)}/> }
 }
 
 view Review(entry: Entry, on.close) {
@@ -72,10 +72,14 @@ view Review(entry: Entry, on.close) {
       <Findings source={@source} found={@found} names={@names} tempo={@tempo}/>
     </div>
     <footer>
-      <button on.click={player.play(@source, @tune)}>
+      <button aria-disabled={player.is_listening} on.click={player.play(@source, @tune)}>
         <Icon name={icons.volume_2}/>"Hear the tune"
       </button>
-      <button disabled={entry.attempt.answer.is_empty()} on.click={player.play(@source, @answer)}>
+      <button
+        disabled={entry.attempt.answer.is_empty()}
+        aria-disabled={player.is_listening}
+        on.click={player.play(@source, @answer)}
+      >
         <Icon name={icons.volume_2}/>"Hear yours"
       </button>
       <button class="primary" autofocus on.click={on.close()}>"Done"</button>
