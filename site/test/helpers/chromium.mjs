@@ -12,6 +12,7 @@ const contentTypes = { ".html": "text/html", ".js": "text/javascript" }
 async function serve(folder) {
   const server = createServer(async (request, response) => {
     const { pathname } = new URL(request.url, "http://site")
+    if (pathname === "/elsewhere") return response.end("Another page")
     const file = join(folder, pathname === "/" ? "index.html" : pathname)
     const body = await readFile(file).catch(() => null)
     response.writeHead(body ? 200 : 404, { "content-type": contentTypes[extname(file)] ?? "" })
