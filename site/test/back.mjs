@@ -18,9 +18,14 @@ const bars = ["do", "re", "mi", "fa", "sol", "la", "ti", "do′"]
 const majorScale = [0, 2, 4, 5, 7, 9, 11, 12]
 const homes = { A: 57, "B♭": 58, C: 60, D: 62, "E♭": 63, F: 65, G: 67 }
 
+// She has one past tune, which is do sol fa re in C, and wrote its first three notes.
+const attempt = { melody: [0, 4, 3, 1], leap: 4, answer: [0, 4, 3], listens: 1, key: "c" }
+const saved = { progress: { history: [{ number: 1, attempt, mistakes: ["dropped_note"] }] } }
+const store = `localStorage["play-back-the-tune.progress"] ??= '${JSON.stringify(saved)}'`
+
 // The closures that are passed to `inPage` run in Chromium.
 async function openPage() {
-  const inPage = await browser.open(scripts.join(";"))
+  const inPage = await browser.open([...scripts, store].join(";"))
   const { waitFor, click, leaveFor } = controls(inPage)
   let secondsPlayed = 0
 
@@ -77,14 +82,50 @@ async function assertWholeListen(page, listens) {
   assert.match(await page.inPage(() => document.body.innerText), /Every note right/)
 }
 
-describe("after Back", { concurrency: true }, () => {
-  for (const seconds of [8, 2]) {
-    test(`from ${seconds} s away, a new tune is heard whole, lit and locked`, async () => {
+// The chords and a rest take 3.5 s, and each of the four notes 0.62 s.
+const listens = {
+  "8 s away, in the chords": { stays: [1], away: 8 },
+  "2 s away, in the chords": { stays: [1], away: 2 },
+  "a moment away, in the tune": { stays: [4.3], away: 0.5 },
+  "going away twice": { stays: [1, 1], away: 2 },
+}
+
+describe("after Back", { concurrency: 2 }, () => {
+  for (const [name, { stays, away }] of Object.entries(listens)) {
+    test(`from ${name}, a new tune is heard whole, lit and locked`, async () => {
       const page = await openPage()
       await page.click("Start")
-      await page.stayFor(1)
-      await page.leaveFor(seconds)
+      for (const seconds of stays) {
+        await page.stayFor(seconds)
+        await page.leaveFor(away)
+      }
+
       await assertWholeListen(page, "1 listen")
     })
   }
+
+  test("so is a second listen, but one that was over doesn't come again", async () => {
+    const page = await openPage()
+    await page.click("Start")
+    await page.stayFor(6.5)
+    await page.waitFor("Your turn")
+    await page.leaveFor(0.5)
+    await page.stayFor(0.5)
+    assert.match(await page.inPage(() => document.body.innerText), /Your turn/)
+
+    await page.click("Hear the tune")
+    await page.stayFor(0.3)
+    await page.leaveFor(2)
+    await assertWholeListen(page, "2 listens")
+  })
+
+  test("a sound that's no listen has its lights in step too", async () => {
+    const page = await openPage()
+    for (const label of ["Progress", "Tune 1", "Hear the tune"]) await page.click(label)
+    await page.stayFor(0.3)
+    await page.leaveFor(2)
+    await sleep(4000)
+    const lights = await page.lightsAndSounds()
+    assert.deepEqual(lights.map(light => light.pitches), [[60], [67], [65], [62]])
+  })
 })
