@@ -11,7 +11,7 @@ your memory. **Progress** charts both, reopens any past tune, and downloads your
 can turn on **Start and end on do** in **Settings**. Nothing leaves the browser.
 
     stet run --watch    # serves it at http://127.0.0.1:8080
-    stet test           # add --scripts for the real speaker's sound, and the speed with a full history
+    stet test           # add --scripts for the real speaker's sound, Back, and the speed with a full history
     stet prove
     stet release        # writes the site to site/dist
 
@@ -110,7 +110,9 @@ The brief leaves the rest open, so these are decisions. Tunes are written as the
 - **A listen** is a hearing of the tune in hand before it's checked. Until its last note, the bars and Blank
   are locked, and so is every button that plays something, even a past tune's. Selecting and Undo aren't.
   Closing a past tune stops only its own sound.
-- A tune that's half written at a reload is dropped, without a warning or a record.
+- **Back.** If you go to another page in the middle of a sound, it starts again when Back restores this one.
+  A listen is then locked as before, and still counts as one. A tune that's half written at a reload is
+  dropped, without a warning or a record, and that includes a Back that reloads the page.
 - **The history** keeps the latest 2,000 tunes. Older ones leave the table, the CSV and the figures, but
   for the count of tunes written. The table, the charts and the CSV keep the marking that a tune got at
   the time, while a reopened tune is marked by today's rules. A history that had already lost tunes to
@@ -198,9 +200,9 @@ every tune and answer that the page can have, and any earlier progress. Two limi
 - A write changes just the selected place, makes blanks of the empty ones before it, and selects the next.
   An answer never has more than two places over its tune. Undo brings back the answer and the selection
   from before the last write that's left.
-- While the bars are locked for a listen, asking to play or stop any other sound does nothing. Every sound
-  is asked for in that way, but that **Start over** cuts off a listen once you confirm. That the lock lasts
-  until the last note, and that a locked bar writes nothing, are only tested.
+- While the bars are locked for a listen, asking the player to play or stop a sound does nothing, and
+  nothing else reaches the speaker. The player is told to cut a listen off only once you confirm **Start
+  over**. That the lock lasts until the last note, and that a locked bar writes nothing, are only tested.
 - What's handed in for marking is the tune that was composed and the notes that you wrote, and it can be
   handed in only once.
 - **Start over** erases your progress only after you confirm.
@@ -239,6 +241,9 @@ every tune and answer that the page can have, and any earlier progress. Two limi
   clip, that a new sound cuts off the last, and that suspended sound is resumed. It also takes down a new
   tune from the sound alone, which has to be marked right. Playing in real time is only checked to run
   without an error, and nobody has yet judged the sound by ear.
+- Back. site/test/back.mjs leaves the built page during a listen or a past tune, has Chromium restore it,
+  and checks that each note sounds with its own light. A phone that suspends the sound without leaving the
+  page, as for a call, hasn't been tried, and the lights and the lock wouldn't wait for it.
 
 ## The code
 

@@ -10,6 +10,9 @@ var sounding = Source.stage
 var cue: Cue? = none
 pub var is_silent = false
 
+// All the beats of what's sounding, until she has heard its last note.
+var unfinished: List<Beat> = []
+
 // A listen lasts until its last note, and meanwhile nothing else can be played.
 pub var is_listening = false
 
@@ -53,7 +56,7 @@ pub fn cut_off() {
 action sound(source: Source, take beats: List<Beat>) {
   restart if running
 
-  @sounding = source
+  (@sounding, @unfinished) = (source, beats)
   Speaker.hush()
   @is_silent = not Speaker.play(beats)
 
@@ -64,7 +67,7 @@ action sound(source: Source, take beats: List<Beat>) {
     if i == beats.size - 1 {
       // A quick listener starts to write while the last note is still ringing.
       await sleep_until(due + 150ms)
-      @is_listening = false
+      (@unfinished, @is_listening) = ([], false)
     }
 
     due += beat.length
@@ -72,6 +75,18 @@ action sound(source: Source, take beats: List<Beat>) {
   }
 
   @cue = none
+}
+
+// While she's at another page, the browser holds the sound still but the clock runs on. So if Back
+// restores this page, an unfinished sound starts again, and a listen stays locked all the while.
+task start_again_after_back {
+  loop {
+    await Window.wait_for(["pagehide"])
+    if not sound.running { continue }
+    sound.stop()
+    await Window.wait_for(["pageshow"])
+    sound(@sounding, @unfinished)
+  }
 }
 
 fn sleep_until(due: MonotonicTime) { await sleep(max(due - Clock.monotonic(), 0s)) }

@@ -31,8 +31,8 @@ async function openPage() {
 
   async function stayFor(seconds) {
     secondsPlayed += seconds
-    await inPage(seconds => recorder.playUntil(seconds), secondsPlayed)
-    await sleep(1000 * seconds)
+    const played = inPage(seconds => recorder.playUntil(seconds), secondsPlayed)
+    await Promise.all([played, sleep(1000 * seconds)])
   }
 
   // Gives each light since Back, with the pitches that sounded as it came on.
@@ -51,7 +51,7 @@ async function openPage() {
 // Presses Blank and 3 as soon as the tune's first note lights up, if it ever does.
 const interrupt = page =>
   page.inPage(async () => {
-    while (!document.querySelector(".pulse.lit") && !document.body.innerText.includes("Your turn")) {
+    while (!/Hold on to all|Your turn/.test(document.body.innerText)) {
       await new Promise(resolve => setTimeout(resolve, 20))
     }
 
