@@ -10,6 +10,10 @@ fn explained(melody: Str, answer: Str) -> Text {
   found.mistakes.map(mistake => explain(found, mistake, names)).join(" / ")
 }
 
+fn kinds(melody: Str, answer: Str) -> List<Kind> {
+  diagnose(notes(melody), answer_of(answer)).mistakes.map(mistake => mistake.kind)
+}
+
 expect a_leap(4) == "a 5th up" and a_leap(-7) == "an octave down" and a_leap(-1) == "a 2nd down"
 expect list_kinds([:shrunk, :dropped_note, :shrunk]) == "Leap too small ×2, Dropped note"
 
@@ -46,6 +50,15 @@ test "a memory slip says which notes it was" {
   expect explained("1356421", "13421")
     == "Notes 3 and 4 were sol la. You left them out, so no leap is blamed."
   expect explained("1356421", "1328721")
+    == "Notes 3 to 5 were sol la fa. What you wrote there looks like guessing, so no leap is blamed."
+}
+
+test "right notes in a forgotten stretch aren't called guessing, though wrong ones are" {
+  expect kinds("358675", "356") == [:lost_ending]
+  expect explained("358675", "356")
+    == "Notes 3 to 6 were do′ la ti sol. You left out 3 of them, so no leap is blamed."
+  expect kinds("1356421", "1381721") == [:lost_middle]
+  expect explained("1356421", "1381721")
     == "Notes 3 to 5 were sol la fa. What you wrote there looks like guessing, so no leap is blamed."
 }
 
