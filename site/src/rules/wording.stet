@@ -115,15 +115,25 @@ fn forgotten(stretch: [Column], names: Names) -> Text {
   played = stretch.filter_map(column => column.played).map(note => names.of(note))
   first = stretch[0].position + 1
   last = first + played.size - 1
-  outcome = if stretch.all(column => column.has_blank()) {
+  "Notes {first} {if played.size == 2 { "and" } else { "to" }} {last} were {played.join(" ")}. {outcome(stretch)}, so no leap is blamed."
+}
+
+const guessing = "What you wrote there looks like guessing"
+
+// Says what she did about a forgotten stretch.
+fn outcome(stretch: [Column]) -> Text {
+  // A stretch with no wrong or extra note is never called guessing.
+  claim if result == guessing {
+    any column in stretch { column.mark is :wrong | :extra }
+  }
+
+  if stretch.all(column => column.has_blank()) {
     "You left a blank for each"
   } else if stretch.any(column => column.has_blank()) {
     "You left a blank there"
   } else if stretch.all(column => column.written is none) {
     "You left them out"
   } else {
-    "What you wrote there looks like guessing"
+    guessing
   }
-
-  "Notes {first} {if played.size == 2 { "and" } else { "to" }} {last} were {played.join(" ")}. {outcome}, so no leap is blamed."
 }

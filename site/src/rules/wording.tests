@@ -1,3 +1,4 @@
+import random
 import ./diagnosis { diagnose }
 import ./notation { answer_of, notes }
 import ./progress { Answer, Melody }
@@ -76,4 +77,27 @@ test "a slip with a blank in it says that she left one" {
 test "every mistake can be explained" (melody: Melody, answer: Answer) {
   found = diagnose(melody, answer)
   expect found.mistakes.all(mistake => explain(found, mistake, names).ends_with("."))
+}
+
+test "a stretch is called guessing if a note is wrong or extra, and otherwise its gaps are counted" (
+  melody: Melody,
+  seed: Int,
+) {
+  // She leaves out about half of the notes, and changes or adds a few.
+  var rng = random.new(seed), answer = List<Note?>()
+  for note in melody {
+    if rng.chance(0.1) { answer.push(Note(rng.below(8))) }
+    if rng.chance(0.5) { answer.push(note) }
+  }
+
+  found = diagnose(melody, answer)
+  for mistake in found.mistakes.filter(mistake => mistake.kind.is_lost_stretch()) {
+    marks = found.columns[mistake.start..mistake.end].map(column => column.mark)
+    left_out = marks.count(mark => mark == :dropped)
+    is_guessed = marks.has(:wrong) or marks.has(:extra)
+    words = explain(found, mistake, names)
+    expect words.contains("guessing") == is_guessed
+    expect words.contains("left out {left_out} of them")
+      == (not is_guessed and left_out < marks.size)
+  }
 }
