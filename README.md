@@ -33,6 +33,7 @@ The first three are the brief's, within the limits that are given below.
 - If you blank any notes of a right answer, every note that you wrote is marked right.
 - One wrong leap followed by correct leaps is still one hearing mistake, whichever notes outside it you
   blank.
+- A stretch with no wrong or extra note is never called guessing.
 - With **Start and end on do** on, every new tune starts on the lowest bar, and ends on do or do′.
 - That switch never changes the tune in hand, or how an answer is marked.
 - Until a listen's last note, the bars are locked, and no press but **Start over** cuts it off.
@@ -83,7 +84,8 @@ The brief leaves the rest open, so these are decisions. Tunes are written as the
   missed and one of the leaps written there doesn't go the way that the tune did. A wrong note that
   touches such a stretch, or is one note from it, is part of it. But a wrong note that's *carried on*
   never is. That's one which comes after a note in order or a blank, and is followed by a right leap and
-  then by anything but another wrong note.
+  then by anything but another wrong note. A forgotten stretch "looks like guessing" only if a note in it is
+  marked wrong or extra. Otherwise, if you wrote some of it, you're told how many of its notes you left out.
 - **Tricky leaps.** Shrinking a leap adds 3 points of trouble, up to 9, and another miss adds 2. A
   right hearing takes one off. A leap with an extra note inside it is never a right hearing, though it
   may be a miss. An answer's right hearings are counted before its misses, so a missed leap is always
@@ -160,6 +162,8 @@ every tune and answer that the page can have, and any earlier progress. Two limi
   down to hearing. That it's named as a single forgotten stretch is only tested.
 - A stretch is called forgotten only if two notes in a row are missing from it, or one of its leaps, as
   they're lined up, doesn't go the way that the tune did.
+- A forgotten stretch with no wrong or extra note is never said to look like guessing. What's said in its
+  place, such as the count of notes left out, is only tested.
 - An answer has no mistakes exactly when it's the tune. Mistakes are listed in order, and each blank, and
   each wrong, dropped or extra note, is in just one of them.
 - Lining up keeps every note and blank of the tune and the answer, in order. It takes the reading with the

@@ -133,7 +133,9 @@ fn outcome(stretch: [Column]) -> Text {
     "You left a blank there"
   } else if stretch.all(column => column.written is none) {
     "You left them out"
-  } else {
+  } else if stretch.any(column => column.mark is :wrong | :extra) {
     guessing
+  } else {
+    "You left out {stretch.count(column => column.mark == :dropped)} of them"
   }
 }
