@@ -23,3 +23,22 @@ test "on a phone, a past tune opens at its top, even if she scrolled down it the
   tab.press("escape")
   expect not tab.is_visible(role(:dialog))
 }
+
+// The last is a laptop's at 400% zoom.
+const windows = [(1280, 720), (390, 664), (375, 553), (667, 300), (320, 180)]
+
+test "every dialog opens at its top, in any window" {
+  set_time_limit(120s)
+  tab = open_after([("1543", "?5?3"), ("135864213531", "12475311")])
+  var scrolled = List<Text>()
+  for (width, height) in windows {
+    tab.resize(width, height)
+    for opener in ["Tune 1", "Tune 2", "Start over", "Settings", "How it works"] {
+      tab.click(opener)
+      if not shows_top_of(tab, "h2") { scrolled.push("{opener} at {width} by {height}") }
+      tab.press("escape")
+    }
+  }
+
+  expect scrolled == []
+}
