@@ -234,9 +234,10 @@ every tune and answer that the page can have, and any earlier progress. Two limi
 - That training settles where it should, for one made-up listener who shrinks leaps and one who forgets.
 - All that the page says, draws, plays and saves. The page tests listen through a fake speaker and
   answer what they heard. They also check that no press scrolls the stage, that Tab reaches the leap
-  chart's tooltips, that each sound lights up only its own tune, and that Start over leaves no copy of
-  damaged progress. They tap each of 14 places on a simulated phone, and read what a screen reader is
-  given, but neither a real phone nor a real screen reader has been tried.
+  chart's tooltips, that each sound lights up only its own tune, that no button cuts off a listen, that
+  each dialog opens at its top, and that Start over leaves no copy of damaged progress. They tap each of
+  14 places on a simulated phone, and read what a screen reader is given, but neither a real phone nor a
+  real screen reader has been tried.
 - Speed. site/test/full_history.mjs times Start, Check and Progress in Chromium with 2,000 of the longest
   tunes, a new tune on do, and an answer of 14 notes and blanks. It allows 200 ms. When they were last timed,
   each took under 30 ms, or about 60 the first time. It hasn't been timed on a phone.

@@ -67,7 +67,8 @@ view Review(entry: Entry, on.close) {
 
   <dialog.Dialog class="review" aria-label="Tune {entry.number}" on.close={on.close()}>
     <div class="stack">
-      <h2>"Tune {entry.number}: {wording.verdict(@found)}"</h2>
+      // With the focus on Done, a short window would open scrolled past the title and the drawing.
+      <h2 tabindex="-1" autofocus>"Tune {entry.number}: {wording.verdict(@found)}"</h2>
       <div class="backdrop dark"><Comparison source={@source} found={@found} names={@names}/></div>
       <Findings source={@source} found={@found} names={@names} tempo={@tempo}/>
     </div>
@@ -82,7 +83,7 @@ view Review(entry: Entry, on.close) {
       >
         <Icon name={icons.volume_2}/>"Hear yours"
       </button>
-      <button class="primary" autofocus on.click={on.close()}>"Done"</button>
+      <button class="primary" on.click={on.close()}>"Done"</button>
     </footer>
   </dialog.Dialog>
 }
