@@ -172,6 +172,14 @@ proof fn shrunk_notes_are_misheard(found: Diagnosis) {
   prove every it in found.mistakes { not it.kind.is_lost_stretch() }
 }
 
+// An answer that's neither padded nor only shrinks is read in the cheapest way.
+pub proof fn any_other_answer_is_read_cheaply(melody: [Note], notes: [Note], answer: [Note?]) {
+  require melody.size <= most_notes and answer.size <= most_notes and is_blanked(notes, answer)
+  require answer.has(none) or not only_shrinks(melody, notes)
+  require every gap in 0..melody.size { not is_padded(melody, answer, gap) }
+  claim diagnose(melody, answer).columns == alignment.align_cheaply(melody, answer)
+}
+
 // If a note is dropped and the rest are written, that's the only mistake, and the rest are right.
 pub proof fn one_dropped_note_is_one_mistake(melody: [Note], at: Int) {
   require 0 <= at < melody.size <= most_notes
