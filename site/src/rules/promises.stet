@@ -315,12 +315,23 @@ pub proof fn a_forgotten_stretch_has_lost_its_shape(melody: [Note], answer: [Not
 
   spec found = diagnose(melody, answer)
   claim every it in found.mistakes {
-    if it.kind.is_lost_stretch() {
-      (any at in it.start..it.end { loses_shape(found.columns[at]) })
-        or (it.end - it.start >= 2
-          and every at in it.start..it.end { is_missing(found.columns[at]) })
-    }
+    if it.kind.is_lost_stretch() { has_lost_shape(found.columns, it.start, it.end) }
   }
+
+  lost_stretches_have_lost_shape(found)
+}
+
+proof fn lost_stretches_have_lost_shape(found: Diagnosis) {
+  claim every it in found.mistakes {
+    if it.kind.is_lost_stretch() { has_lost_shape(found.columns, it.start, it.end) }
+  }
+}
+
+spec fn has_lost_shape(columns: [Column], start: Int, end: Int) -> Bool {
+  require 0 <= start <= end <= columns.size
+
+  (any at in start..end { loses_shape(columns[at]) })
+    or (end - start >= 2 and every at in start..end { is_missing(columns[at]) })
 }
 
 spec fn is_missing(column: Column) -> Bool { column.played is not none and column.written is none }
