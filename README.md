@@ -95,7 +95,7 @@ The brief leaves the rest open, so these are decisions. Tunes are written as the
   bottom bar from the first time that its leap lands, or off the top bar if the leap is down. That's room
   for one shrink, by one note. Shrinking the leap by more, or mishearing another, can still run off the
   row. So can shrinking it every time that it comes, in about a tenth of 12-note tunes around a 3rd, and
-  about one in a hundred around a 4th, or fewer if they start and end on do. Older tunes without this room
+  about two in a hundred around a 4th, or fewer if they start and end on do. Older tunes without this room
   still open.
 - **Start and end on do** is a switch in Settings. It's off at first, applies from the next tune, and is
   kept like the other settings. It holds at every length, whoever chose the leap, and has no part in choosing
@@ -106,7 +106,9 @@ The brief leaves the rest open, so these are decisions. Tunes are written as the
   That's the only tune that repeats a note, and missing the repeat is a hearing mistake that's held against
   no leap. With four notes, each leap has a few tunes, though the 7th down is nearly always 1371. From four
   notes on, nothing but the practiced leap is wider than a 5th. In a tune of up to five notes, a leap down
-  may land on the last note. Otherwise a note always follows the leap, as it does with the switch off.
+  may land on the last note. Otherwise a note always follows the leap, as it does with the switch off. Even
+  at six notes, the octave down has only a few tunes on do.
+- A short tune can come twice running, most often on do, and counts like any other.
 - **Length** starts at 4 notes, and stays from 3 to 12. A memory slip takes one off, and two tunes
   without one add one. A tune that took more than two listens doesn't count toward those two.
 - **A listen** is a hearing of the tune in hand before it's checked. Until its last note, the bars and Blank
@@ -124,6 +126,9 @@ The brief leaves the rest open, so these are decisions. Tunes are written as the
 - **Saved progress that can't be read** is set aside, and the page says so until the next tune is checked.
   **Start over** erases that copy along with the rest of your progress, and keeps your settings. A tune
   that's checked in another tab after that is still recorded, as the first of the new history.
+- **Keys.** A shortcut may scroll the page to the stage. While the menu of leaps has the focus, digits go to
+  it and not to the bars.
+- Forced colors, such as Windows' high contrast, aren't supported.
 
 ## What's proved
 
@@ -233,11 +238,11 @@ every tune and answer that the page can have, and any earlier progress. Two limi
   example as they were. The marking is given only a tune and an answer, and never the switch.
 - That training settles where it should, for one made-up listener who shrinks leaps and one who forgets.
 - All that the page says, draws, plays and saves. The page tests listen through a fake speaker and
-  answer what they heard. They also check that no press scrolls the stage, that Tab reaches the leap
-  chart's tooltips, that each sound lights up only its own tune, that no button cuts off a listen, that
-  each dialog opens at its top, and that Start over leaves no copy of damaged progress. They tap each of
-  14 places on a simulated phone, and read what a screen reader is given, but neither a real phone nor a
-  real screen reader has been tried.
+  answer what they heard. They also check that no click or tap scrolls the stage, that Tab reaches the
+  leap chart's tooltips, that each sound lights up only its own tune, that no button cuts off a listen,
+  that each dialog opens at its top, and that Start over leaves no copy of damaged progress. They tap each
+  of 14 places on a simulated phone, and read what a screen reader is given, but neither a real phone nor
+  a real screen reader has been tried.
 - Speed. site/test/full_history.mjs times Start, Check and Progress in Chromium with 2,000 of the longest
   tunes, a new tune on do, and an answer of 14 notes and blanks. It allows 200 ms. When they were last timed,
   each took under 30 ms, or about 60 the first time. It hasn't been timed on a phone.

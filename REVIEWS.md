@@ -1,5 +1,8 @@
 # Reviews
 
+Nothing below is still open. The ticket "Shrunk leaps called forgetting, and four other faults" had both
+bugs and three of the questions fixed, and settled the other questions as the page has them.
+
 ## 2027-01-09, second review, at 06118cd
 
 **Two small bugs were found.** Neither loses data or marks an answer wrongly. This review looked at what the
