@@ -132,7 +132,7 @@ The brief leaves the rest open, so these are decisions. Tunes are written as the
 
 ## What's proved
 
-The claims are in site/src/rules/, and those about marking are gathered in promises.stet. They cover
+Most claims are in site/src/rules/, and those about marking are gathered in promises.stet. They cover
 every tune and answer that the page can have, and any earlier progress. Two limits apply throughout:
 
 - **They're mostly about the rules, and not the page that uses them.** It's only tested that the page
