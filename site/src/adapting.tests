@@ -1,6 +1,7 @@
 import test_tabs { BrowserTab, css, open_tab, wait }
 import ./listener {
-  FakeSpeaker, check, next_tune, open_after, shrunk, start_where, start_with_a_fifth, write,
+  FakeSpeaker, check, choose_leap, next_tune, open_after, shrunk, start, start_with_a_fifth,
+  store_progress, write,
 }
 import ./speaker { Speaker }
 
@@ -33,7 +34,7 @@ test "a reversed step is listed and practiced, though the steps after it were ri
   tab = open_after([("5432", "5654")])
   tab.click("Practice")
   expect tab.texts(css(".ear li strong")) == ["2nd down"] and tab.count(css(".ear .filled")) == 2
-  check(tab, start_where(tab, _ => true))
+  check(tab, start(tab))
   expect tab.has_text(css(".stage header"), "It was composed around a 2nd down.")
 }
 
@@ -52,7 +53,7 @@ test "tunes grow in spite of a misheard leap, and shrink after a dropped note" {
 
 test "a tune that took three listens doesn't count toward a longer one" {
   tab = open_tab("/")
-  tune = start_where(tab, _ => true)
+  tune = start(tab)
   for _ in 0..2 {
     tab.click("Hear the tune")
     wait(5s)
@@ -65,7 +66,7 @@ test "a tune that took three listens doesn't count toward a longer one" {
 test "a leap that the listener chooses is used until she hands the choice back" {
   tab = open_tab("/")
   check(tab, shrunk(start_with_a_fifth(tab)))
-  tab.type("Compose the next tunes around", "octave down")
+  choose_leap(tab, "octave down")
   for _ in 0..3 {
     tune = next_tune(tab)
     expect any i in 1..tune.size { tune[i - 1] == 7 and tune[i] == 0 }
@@ -73,7 +74,7 @@ test "a leap that the listener chooses is used until she hands the choice back" 
     wait(1s)
   }
 
-  tab.type("Compose the next tunes around", "Whatever I need")
+  choose_leap(tab, "Whatever I need")
   expect has_a_fifth_up(next_tune(tab))
 }
 
@@ -82,13 +83,13 @@ test "progress outlasts a reload" {
   check(tab, shrunk(start_with_a_fifth(tab)))
   tab.reload()
   expect tab.texts(css(".ear li strong")) == ["5th up"]
-  expect has_a_fifth_up(start_where(tab, _ => true))
+  expect has_a_fifth_up(start(tab))
 }
 
 test "two tabs that are both in the middle of a tune both count" {
   (first, second) = (open_tab("/"), open_tab("/"))
-  write(first, start_where(first, _ => true))
-  write(second, start_where(second, _ => true))
+  write(first, start(first))
+  write(second, start(second))
   first.click("Check")
   second.click("Check")
   wait(1s)
@@ -97,7 +98,7 @@ test "two tabs that are both in the middle of a tune both count" {
 
 test "saved progress that makes no sense is set aside" {
   tab = open_tab("/")
-  tab.store(:local, "play-back-the-tune.progress", `{"progress":{"memory":{"length":400}}}`)
+  store_progress(tab, `{"progress":{"memory":{"length":400}}}`)
   tab.reload()
-  expect start_where(tab, _ => true).size == 4
+  expect start(tab).size == 4
 }

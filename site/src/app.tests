@@ -1,5 +1,5 @@
 import test_tabs { BrowserTab, css, open_tab, wait }
-import ./listener { FakeSpeaker, last_sound, open_after, spell, take_down, write }
+import ./listener { FakeSpeaker, last_sound, open_after, spell, start, take_down, write }
 import ./speaker { Speaker }
 
 with test_tabs, Speaker = FakeSpeaker {}
@@ -65,8 +65,7 @@ test "hearing it again plays the same tune, is counted, and keeps the answer" {
 
 test "an answer can run two notes over, and no more" {
   tab = open_tab("/")
-  tab.click("Start")
-  _ = take_down()
+  _ = start(tab)
   write(tab, [0, 1, 2, 3, 4])
   expect tab.is_visible("That's 1 note more than the tune had.")
   write(tab, [5, 6])
@@ -99,8 +98,7 @@ test "every screen fits a small phone, and the bars stay put when an answer is m
   tab.click("Practice")
   expect not tab.overflows_horizontally(css("html"))
   tab.resize(1280, 800)
-  tab.click("Start")
-  write(tab, take_down())
+  write(tab, start(tab))
   before = tab.bounding_box(css(".keyboard"))
   tab.click("Check")
   expect tab.bounding_box(css(".keyboard")) == before
@@ -122,8 +120,7 @@ fn rung(tab: BrowserTab, name: Str) -> Text {
 
 test "a written note sits on its own rung, and higher notes are higher up" {
   tab = open_tab("/")
-  tab.click("Start")
-  _ = take_down()
+  _ = start(tab)
   write(tab, [1, 5])
   expect tab.attribute(css(".bead circle[cx='12.50%']"), "cy") == rung(tab, "re")
   expect tab.attribute(css(".bead circle[cx='37.50%']"), "cy") == rung(tab, "la")

@@ -1,12 +1,10 @@
 import test_tabs { BrowserTab, css, open_tab, role, wait }
-import ./listener { FakeSpeaker, last_beats, open_after, spell, start_where, write }
+import ./listener {
+  FakeSpeaker, beads, last_beats, open_after, spell, start, store_progress, write,
+}
 import ./speaker { Speaker }
 
 with test_tabs, Speaker = FakeSpeaker {}
-
-fn beads(tab: BrowserTab, mark: Str) -> List<Text> {
-  tab.texts(css("dialog .bead[data-mark={mark}]"))
-}
 
 fn reopen(melody: Str, answer: Str) -> BrowserTab {
   tab = open_after([(melody, answer)])
@@ -16,7 +14,7 @@ fn reopen(melody: Str, answer: Str) -> BrowserTab {
 
 test "Blank and 0 write a blank, which is silent when she hears hers, and is marked" {
   tab = open_tab("/")
-  tune = start_where(tab, _ => true)
+  tune = start(tab)
   heard = last_beats()[6..]
   write(tab, tune[..1])
   if each(true, false) { tab.click("Blank") } else { tab.press("0") }
@@ -38,7 +36,7 @@ test "Blank and 0 write a blank, which is silent when she hears hers, and is mar
 
 test "0 does nothing while the tune sounds, and writes one blank if it's held down" {
   tab = open_tab("/")
-  _ = start_where(tab, _ => true)
+  _ = start(tab)
   tab.click("Hear the tune")
   tab.press("0")
   expect tab.count(css(".bead")) == 0
@@ -50,7 +48,7 @@ test "0 does nothing while the tune sounds, and writes one blank if it's held do
 
 test "the prompt and the help invite a blank for a lost note, and a try at the others" {
   tab = open_tab("/")
-  _ = start_where(tab, _ => true)
+  _ = start(tab)
   expect tab.is_visible(
     "Play your best try at each note you remember. Leave a blank for a lost one."
   )
@@ -124,7 +122,7 @@ test "progress that was saved before there were blanks opens whole" {
   attempt = `"attempt":{"melody":[7,2,3,2],"leap":-5,"answer":[7,3,4],"listens":1,"key":"c"}`
   history = `"history":[{"number":1,` + attempt + `,"mistakes":["dropped_note","wrong_direction"]}]`
   tab = open_tab("/")
-  tab.store(:local, "play-back-the-tune.progress", `{"progress":{` + "{ear},{memory},{history}\}\}")
+  store_progress(tab, `{"progress":{` + "{ear},{memory},{history}\}\}")
   tab.reload()
   expect tab.texts(css(".ear li strong")) == ["2nd down"] and tab.count(css(".ear .filled")) == 2
   expect tab.texts(css(".memory strong")) == ["3 notes"]

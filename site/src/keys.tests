@@ -1,5 +1,5 @@
 import test_tabs { css, open_tab, role, wait }
-import ./listener { FakeSpeaker, last_sound, start_where, take_down, write }
+import ./listener { FakeSpeaker, last_sound, start, take_down, write }
 import ./speaker { Speaker }
 
 with test_tabs, Speaker = FakeSpeaker {}
@@ -37,7 +37,7 @@ test "keys do nothing while the tune is sounding, and Enter doesn't give up" {
 
 test "a key that's held down writes one note" {
   tab = open_tab("/")
-  _ = start_where(tab, _ => true)
+  _ = start(tab)
   tab.key_down("5")
   for _ in 0..3 { tab.key_repeat("5") }
   expect tab.texts(css(".bead")) == ["sol"]
@@ -45,14 +45,14 @@ test "a key that's held down writes one note" {
 
 test "Enter checks an answer that was clicked in" {
   tab = open_tab("/")
-  write(tab, start_where(tab, _ => true))
+  write(tab, start(tab))
   tab.press("enter")
   expect tab.is_visible("Every note right")
 }
 
 test "Enter presses a button that has been tabbed to" {
   tab = open_tab("/")
-  _ = start_where(tab, _ => true)
+  _ = start(tab)
   write(tab, [0])
   tab.press_in("la", "enter")
   expect tab.texts(css(".bead")) == ["do", "la"] and tab.is_focused("la")
@@ -60,7 +60,7 @@ test "Enter presses a button that has been tabbed to" {
 
 test "the help lists the keys, which are left alone while it's open" {
   tab = open_tab("/")
-  _ = start_where(tab, _ => true)
+  _ = start(tab)
   tab.click("How it works")
   expect tab.has_text(role(:dialog), "Undo a note")
   tab.press("3")

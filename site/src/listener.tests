@@ -1,9 +1,8 @@
-// Lets a page test hear what the page plays.
+// What the page tests share: a listener who hears what the page plays, and writes it down.
 import json
-import test_tabs { BrowserTab, open_tab, wait }
-import ./rules/notation
-import ./rules/progress { Answer, Attempt, Melody, Progress }
-import ./rules/scale
+import test_tabs { BrowserTab, css, open_tab, wait }
+import ./rules/notation { attempt }
+import ./rules/progress { Attempt, Progress }
 import ./rules/score { Beat, Pitch }
 import ./saved
 import ./speaker { Speaker }
@@ -43,11 +42,19 @@ pub fn write(tab: BrowserTab, notes: [Int]) {
 
 pub fn spell(notes: [Int]) -> List<Text> { notes.map(note => Text(syllables[note])) }
 
-// Reloads the page until it composes a tune that suits the test.
-pub fn start_where(tab: BrowserTab, suits: fn([Int]) -> Bool) -> List<Int> {
+pub fn start(tab: BrowserTab) -> List<Int> {
+  tab.click("Start")
+  take_down()
+}
+
+pub fn choose_leap(tab: BrowserTab, name: Str) { tab.type("Compose the next tunes around", name) }
+
+// Reloads the page until it composes a tune that suits the test. A reload forgets her choice of a
+// leap, so `around` chooses it each time.
+pub fn start_where(tab: BrowserTab, suits: fn([Int]) -> Bool, around: Str? = none) -> List<Int> {
   for _ in 0..500 {
-    tab.click("Start")
-    tune = take_down()
+    if around is some(leap) { choose_leap(tab, leap) }
+    tune = start(tab)
     if suits(tune) { return tune }
     tab.reload()
   }
@@ -73,14 +80,29 @@ pub fn start_with_a_fifth(tab: BrowserTab) -> List<Int> {
 
 pub fn shrunk(tune: [Int]) -> List<Int> { [tune[0], tune[1] - 1, tune[2] - 1, tune[3] - 1] }
 
-// A tune and an answer, in digits.
-pub fn attempt(melody: Str, answer: Str, listens: Int = 1) -> Attempt {
-  tune = notation.notes(melody)
-  leap = scale.Leap(tune[1] - tune[0])
-  Attempt { melody: Melody(tune), leap, answer: Answer(notation.answer_of(answer)), listens }
+// The names on the beads that have this mark.
+pub fn beads(tab: BrowserTab, mark: Str) -> List<Text> { tab.texts(css(".bead[data-mark={mark}]")) }
+
+pub fn start_over(tab: BrowserTab) {
+  for label in ["Progress", "Start over", "Erase"] { tab.click(label) }
 }
 
-// Opens the page for someone who has given these answers, each after one listen.
+// The tests have their own copies of the keys, so that they notice if the page stops reading what
+// was saved under them.
+pub fn store_progress(tab: BrowserTab, text: Str) {
+  tab.store(:local, "play-back-the-tune.progress", text)
+}
+
+pub fn store_settings(tab: BrowserTab, text: Str) {
+  tab.store(:local, "play-back-the-tune.settings", text)
+}
+
+// Replaces her progress with that of a new listener whose tunes have this many notes.
+pub fn set_length(tab: BrowserTab, length: Int) {
+  store_progress(tab, `{"progress":{"memory":{"length":` + "{length}\}\}\}")
+}
+
+// Opens Progress for someone who has given these answers, each after one listen.
 pub fn open_after(answers: [(Str, Str)]) -> BrowserTab {
   open_after_attempts(answers.map(((melody, answer)) => attempt(melody, answer)))
 }
@@ -90,7 +112,7 @@ pub fn open_after_attempts(attempts: [Attempt]) -> BrowserTab {
   for next in attempts { progress.record(next) }
 
   tab = open_tab("/")
-  tab.store(:local, "play-back-the-tune.progress", json.encode(saved.Saved { progress }))
+  store_progress(tab, json.encode(saved.Saved { progress }))
   tab.click("Progress")
   tab
 }

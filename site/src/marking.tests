@@ -1,17 +1,15 @@
-import test_tabs { BrowserTab, css, open_tab, wait }
+import test_tabs { css, open_tab, wait }
 import ./listener {
-  FakeSpeaker, check, last_sound, next_tune, shrunk, spell, start_where, start_with_a_fifth,
-  take_down, write,
+  FakeSpeaker, beads, check, last_sound, next_tune, shrunk, spell, start, start_where,
+  start_with_a_fifth, write,
 }
 import ./speaker { Speaker }
 
 with test_tabs, Speaker = FakeSpeaker {}
 
-fn beads(tab: BrowserTab, mark: Str) -> List<Text> { tab.texts(css(".bead[data-mark={mark}]")) }
-
 test "what was sounded is what's marked right" {
   tab = open_tab("/")
-  tune = start_where(tab, _ => true)
+  tune = start(tab)
   check(tab, tune)
   expect tab.is_visible("Every note right")
   expect beads(tab, "right") == spell(tune) and tab.count(css(".band")) == 0
@@ -63,7 +61,7 @@ test "two notes missing from the middle are a forgotten middle" {
 
 test "giving up shows the tune" {
   tab = open_tab("/")
-  tune = start_where(tab, _ => true)
+  tune = start(tab)
   tab.click("I lost it")
   expect tab.texts(css(".findings h3")) == ["Forgotten tune"]
   expect tab.texts(css(".ring text")) == spell(tune)
@@ -71,7 +69,7 @@ test "giving up shows the tune" {
 
 test "once an answer is marked, the bars and replays no longer change it" {
   tab = open_tab("/")
-  tune = start_where(tab, _ => true)
+  tune = start(tab)
   check(tab, tune)
   tab.click("Hear the tune")
   write(tab, [3])
@@ -81,7 +79,7 @@ test "once an answer is marked, the bars and replays no longer change it" {
 
 test "a double click on Check doesn't skip the marking" {
   tab = open_tab("/")
-  write(tab, start_where(tab, _ => true))
+  write(tab, start(tab))
   tab.click("Check")
   wait(100ms)
   tab.click("Next tune")

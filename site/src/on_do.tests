@@ -1,6 +1,9 @@
 // The switch for tunes that start and end on do.
 import test_tabs { BrowserTab, css, open_tab, wait }
-import ./listener { FakeSpeaker, check, last_sound, open_after, spell, take_down, write }
+import ./listener {
+  FakeSpeaker, check, choose_leap, last_sound, next_tune, open_after, set_length, spell, start,
+  start_over, start_where, store_settings, write,
+}
 import ./speaker { Speaker }
 
 with test_tabs, Speaker = FakeSpeaker {}
@@ -20,36 +23,11 @@ fn is_on(tab: BrowserTab) -> Bool {
   is_checked
 }
 
-fn choose(tab: BrowserTab, leap: Str) { tab.type("Compose the next tunes around", leap) }
-
-fn set_length(tab: BrowserTab, length: Int) {
-  saved = `{"progress":{"memory":{"length":` + "{length}\}\}\}"
-  tab.store(:local, "play-back-the-tune.progress", saved)
-}
-
-fn start(tab: BrowserTab) -> List<Int> {
-  tab.click(if tab.is_visible("Start") { "Start" } else { "Next tune" })
-  take_down()
-}
-
-// Reloads the page until it composes a tune around the 2nd up that opens with these notes.
-fn start_with(tab: BrowserTab, opening: [Int], length: Int) -> List<Int> {
-  set_length(tab, length)
-  for _ in 0..500 {
-    choose(tab, "2nd up")
-    tune = start(tab)
-    if tune[..opening.size] == opening { return tune }
-    tab.reload()
-  }
-
-  panic("no tune suited")
-}
-
 fn hear_tunes(tab: BrowserTab, count: Size, length: Int) -> List<List<Int>> {
   var tunes = List<List<Int>>()
   for _ in 0..count {
     set_length(tab, length)
-    tunes.push(start(tab))
+    tunes.push(if tab.is_visible("Start") { start(tab) } else { next_tune(tab) })
     tab.click("I lost it")
     wait(1s)
   }
@@ -64,7 +42,7 @@ test "it's off for a new listener" { expect not is_on(open_tab("/")) }
 test "settings from before the switch open whole, with it off, and outlast turning it on" {
   tab = open_tab("/")
   earlier = `{"naming":"numbers","tempo":"slow","writes_silently":true}`
-  tab.store(:local, "play-back-the-tune.settings", earlier)
+  store_settings(tab, earlier)
   tab.reload()
   tab.click("Settings")
   for expected in [false, true] {
@@ -80,7 +58,7 @@ test "50 tunes around a chosen leap all start and end on do, and most are differ
   (name, leap, length) = each(("2nd up", 1, 8), ("2nd down", -1, 12))
   tab = open_tab("/")
   flip(tab)
-  choose(tab, name)
+  choose_leap(tab, name)
   tunes = hear_tunes(tab, 50, length)
   for tune in tunes {
     expect tune.size == length and is_on_do(tune)
@@ -101,7 +79,8 @@ test "so do tunes of every length around the page's own leaps, whichever tab tur
 fn start_12321() -> BrowserTab {
   tab = open_tab("/")
   flip(tab)
-  _ = start_with(tab, [0, 1, 2, 1, 0], 5)
+  set_length(tab, 5)
+  _ = start_where(tab, tune => tune == [0, 1, 2, 1, 0], around: "2nd up")
   tab
 }
 
@@ -127,9 +106,7 @@ test "a blank for the last note is a dropped note, and shortens the tunes" {
 
 test "turning it on leaves the tune in hand and her answer, and applies from the next" {
   tab = open_tab("/")
-
-  // The ticket has 3454, but only about one tune in 400 is just that.
-  tune = start_with(tab, [2, 3], 4)
+  tune = start_where(tab, tune => tune[..2] == [2, 3], around: "2nd up")
   heard = last_sound()[5..]
   write(tab, [2, 3])
   flip(tab)
@@ -139,7 +116,7 @@ test "turning it on leaves the tune in hand and her answer, and applies from the
   wait(5s)
   check(tab, tune[2..])
   expect tab.is_visible("Every note right")
-  expect is_on_do(start(tab))
+  expect is_on_do(next_tune(tab))
 }
 
 test "turning it off by the keyboard leaves the tune in hand and her answer too" {
@@ -179,12 +156,13 @@ test "it's kept through a reload and Start over, until she turns it off" {
   tab.reload()
   expect is_on(tab)
   check(tab, start(tab))
-  for label in ["Progress", "Start over", "Erase", "Practice"] { tab.click(label) }
+  start_over(tab)
+  tab.click("Practice")
   expect is_on(tab) and is_on_do(start(tab))
   tab.click("I lost it")
   wait(1s)
 
   flip(tab)
-  choose(tab, "2nd up")
+  choose_leap(tab, "2nd up")
   expect hear_tunes(tab, 50, 4).any(tune => tune[0] != 0)
 }

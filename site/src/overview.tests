@@ -1,7 +1,9 @@
 import test_tabs { BrowserTab, css, open_tab, role, wait }
 import ./listener {
-  FakeSpeaker, attempt, check, last_sound, open_after, open_after_attempts, start_where, write,
+  FakeSpeaker, check, last_sound, open_after, open_after_attempts, start, start_over, start_where,
+  store_progress, write,
 }
+import ./rules/notation { attempt }
 import ./speaker { Speaker }
 
 with test_tabs, Speaker = FakeSpeaker {}
@@ -100,7 +102,7 @@ test "every tooltip can be reached by Tab, unless the table says the same" {
 
 test "a half-written answer waits while the other screen is open" {
   tab = open_tab("/")
-  _ = start_where(tab, _ => true)
+  _ = start(tab)
   write(tab, [0, 4])
   tab.click("Progress")
   tab.press("3")
@@ -234,8 +236,8 @@ fn go_on_from_200(first: Int) -> BrowserTab {
     `"attempt":{"melody":[0,4,3],"leap":4,"answer":[0,4,3],"listens":1,"key":"c"},"mistakes":[]`
   entries = List.filled_by(200, i => "\{\"number\":{first + i},{rest}\}").join(",")
   tab = open_tab("/")
-  tab.store(:local, "play-back-the-tune.progress", `{"progress":{"history":[` + entries + "]\}\}")
-  check(tab, start_where(tab, _ => true))
+  store_progress(tab, `{"progress":{"history":[` + entries + "]\}\}")
+  check(tab, start(tab))
   tab.click("Progress")
   tab
 }
@@ -261,9 +263,7 @@ test "starting over asks first, and then erases the progress and the tune in han
 
   tab.click("Practice")
   tab.click("Start")
-  tab.click("Progress")
-  tab.click("Start over")
-  tab.click("Erase")
+  start_over(tab)
   expect tab.is_visible("Nothing to show yet")
   tab.click("Practice")
   expect tab.is_enabled("Start") and tab.is_enabled("sol") and tab.count(css(".ear li")) == 0
@@ -274,7 +274,7 @@ test "starting over asks first, and then erases the progress and the tune in han
 
 test "the table says how many listens a tune took" {
   tab = open_tab("/")
-  tune = start_where(tab, _ => true)
+  tune = start(tab)
   tab.click("Hear the tune")
   wait(5s)
   check(tab, tune)

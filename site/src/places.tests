@@ -1,16 +1,10 @@
 import test_tabs { BrowserTab, css, open_blank_tab, open_tab, wait }
-import ./listener { FakeSpeaker, last_sound, spell, start_where, take_down }
-import ./rules/notation { notes }
+import ./listener { FakeSpeaker, set_length, start }
 import ./speaker { Speaker }
 
 with test_tabs, Speaker = FakeSpeaker {}
 
-// Starts a tune of this length, and gives it in digits.
-fn start(tab: BrowserTab, length: Int) -> Text {
-  saved = `{"progress":{"memory":{"length":` + "{length}\}\}\}"
-  tab.store(:local, "play-back-the-tune.progress", saved)
-  start_where(tab, _ => true).map(note => "{note + 1}").join("")
-}
+fn in_digits(tune: [Int]) -> Text { tune.map(note => "{note + 1}").join("") }
 
 fn press(tab: BrowserTab, digits: Str) {
   for digit in digits.chars { tab.press("{digit}") }
@@ -27,7 +21,8 @@ fn shows(tab: BrowserTab, beads: Str, selected: Str) -> Bool {
 
 test "she changes a note in its place, undoes that, and writes over the rest" {
   tab = open_tab("/")
-  tune = start(tab, 5)
+  set_length(tab, 5)
+  tune = in_digits(start(tab))
   expect shows(tab, "", "Place 1: empty")
   press(tab, "143")
   select(tab, 2)
@@ -44,7 +39,8 @@ test "she changes a note in its place, undoes that, and writes over the rest" {
 
 test "she writes the ending first, and fills in the opening after a second listen" {
   tab = open_tab("/")
-  tune = start(tab, 5)
+  set_length(tab, 5)
+  tune = in_digits(start(tab))
   select(tab, 4)
   expect shows(tab, "", "Place 4: empty") and tab.is_visible("I lost it")
   press(tab, "32")
@@ -67,7 +63,7 @@ test "she writes the ending first, and fills in the opening after a second liste
 
 test "a full answer takes nothing more, until she selects a place to change" {
   tab = open_tab("/")
-  _ = start(tab, 4)
+  _ = start(tab)
   press(tab, "154320" + each("", "1", "0"))
   tab.press("right")
   expect tab.texts(css(".bead")).join(" ") == "do sol fa mi re ?"
@@ -82,7 +78,7 @@ test "a full answer takes nothing more, until she selects a place to change" {
 
 test "Left and Right stop at the ends, repeat if they're held, and make no sound" {
   tab = open_tab("/")
-  _ = start(tab, 4)
+  _ = start(tab)
   sounds = Speaker.play.calls.size
   tab.press("left")
   expect shows(tab, "", "Place 1: empty")
@@ -93,7 +89,7 @@ test "Left and Right stop at the ends, repeat if they're held, and make no sound
 
 test "replaying keeps the selection, and a new tune starts at its first place" {
   tab = open_tab("/")
-  _ = start(tab, 4)
+  _ = start(tab)
   press(tab, "103")
   select(tab, 2)
   for key in ["y", "k", "t"] {
@@ -113,7 +109,7 @@ test "replaying keeps the selection, and a new tune starts at its first place" {
 
 test "the arrows are left to the screens' tabs and the list of leaps" {
   tab = open_tab("/")
-  _ = start(tab, 4)
+  _ = start(tab)
   select(tab, 3)
   tab.focus("Practice")
   tab.press("right")
@@ -129,7 +125,8 @@ test "on a small phone, a tap on a note selects its place, and the bars never mo
   tab.add_touch_screen()
   tab.resize(340, 740)
   tab.visit("/")
-  _ = start(tab, 12)
+  set_length(tab, 12)
+  _ = start(tab)
   gap = tab.bounding_box(css(".keyboard")).y - tab.bounding_box(css(".stage")).y
   for place in 1..=14 {
     tab.tap(if place % 3 == 0 { "Blank" } else { "sol" })

@@ -1,5 +1,5 @@
 import test_tabs { BrowserTab, css, open_tab, wait }
-import ./listener { FakeSpeaker, check, last_sound, open_after, start_where, take_down, write }
+import ./listener { FakeSpeaker, check, last_sound, open_after, start, take_down, write }
 import ./speaker { Speaker }
 
 with test_tabs, Speaker = FakeSpeaker {}
@@ -21,13 +21,11 @@ fn sound_the_stage(tab: BrowserTab) {
     "example" => tab.click(each("Lost middle", "Compare mistake 1"))
     "new tune" => tab.click("Start")
     "draft" => {
-      tab.click("Start")
-      write(tab, take_down())
+      write(tab, start(tab))
       tab.click(each("Hear the tune", "Hear yours"))
     }
     else => {
-      tab.click("Start")
-      check(tab, take_down()[1..])
+      check(tab, start(tab)[1..])
       tab.click(each("Hear the tune", "Hear yours", "Compare mistake 1"))
     }
   }
@@ -62,7 +60,7 @@ test "a past tune's sound lights up that tune, and nothing else" {
 
 test "a past tune is locked during a listen, and closing it stops only its own sound" {
   tab = open_tab("/")
-  _ = start_where(tab, _ => true)
+  _ = start(tab)
   check(tab, [0])
   tab.click("Next tune")
   (new_tune, hushes) = (last_sound(), Speaker.hush.calls.size)

@@ -1,6 +1,6 @@
 import json
 import test_tabs { BrowserTab, css, open_tab, role }
-import ./listener { FakeSpeaker, check, start_where, write }
+import ./listener { FakeSpeaker, check, start, start_over, store_progress, write }
 import ./speaker { Speaker }
 
 with test_tabs, Speaker = FakeSpeaker {}
@@ -10,15 +10,9 @@ const notice = "Your saved progress couldn't be read, so you're starting afresh.
 
 fn open_with(progress: Str) -> BrowserTab {
   tab = open_tab("/")
-  tab.store(:local, "play-back-the-tune.progress", progress)
+  store_progress(tab, progress)
   tab.reload()
   tab
-}
-
-fn start_over(tab: BrowserTab) {
-  tab.click("Progress")
-  tab.click("Start over")
-  tab.click("Erase")
 }
 
 test "progress that can't be read is owned up to on both screens, until a tune is checked" {
@@ -27,7 +21,7 @@ test "progress that can't be read is owned up to on both screens, until a tune i
   tab.click("Progress")
   expect tab.is_visible(notice)
   tab.reload()
-  tune = start_where(tab, _ => true)
+  tune = start(tab)
   expect tune.size == 4 and tab.is_visible(notice)
   check(tab, tune)
   expect not tab.is_visible(notice)
@@ -42,7 +36,7 @@ test "starting over erases the progress that couldn't be read, and keeps the set
   tab.click("Settings")
   tab.type("Tempo", "Slow")
   tab.click("Done")
-  check(tab, start_where(tab, _ => true))
+  check(tab, start(tab))
   start_over(tab)
   for key in tab.stored_keys(:local) { expect tab.stored(:local, key) != too_long }
   tab.reload()
@@ -53,9 +47,9 @@ test "starting over erases the progress that couldn't be read, and keeps the set
 
 test "a tune that's checked in another tab after starting over is the first of the new history" {
   tab = open_with(too_long)
-  check(tab, start_where(tab, _ => true))
+  check(tab, start(tab))
   other = open_tab("/")
-  tune = start_where(other, _ => true)
+  tune = start(other)
   start_over(tab)
   check(other, tune)
   expect tab.texts(css("tbody button")) == ["Tune 1"]
@@ -64,7 +58,7 @@ test "a tune that's checked in another tab after starting over is the first of t
 
 test "a half-written answer is dropped at a reload" {
   tab = open_tab("/")
-  write(tab, start_where(tab, _ => true)[..2])
+  write(tab, start(tab)[..2])
   tab.reload()
   expect tab.is_enabled("Start")
   tab.click("Progress")
@@ -97,7 +91,7 @@ fn all_kept(tab: BrowserTab) -> List<(Text, Text?)> {
 test "whatever was saved, starting over leaves just what it leaves in a new browser" {
   (used, fresh) = (open_with(any_saved_text()), open_tab("/", browser: "new"))
   for tab in [used, fresh] {
-    check(tab, start_where(tab, _ => true))
+    check(tab, start(tab))
     start_over(tab)
   }
 

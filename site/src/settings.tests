@@ -1,5 +1,5 @@
 import test_tabs { BrowserTab, css, open_tab }
-import ./listener { FakeSpeaker, check, last_sound, start_where, write }
+import ./listener { FakeSpeaker, check, last_sound, start, start_where, write }
 import ./speaker { Speaker }
 
 with test_tabs, Speaker = FakeSpeaker {}
@@ -48,7 +48,7 @@ test "silent bars make no sound until the answer is checked" {
   tab.click("Settings")
   tab.click("Silent bars while I write, as in a dictation exam")
   tab.click("Done")
-  tune = start_where(tab, _ => true)
+  tune = start(tab)
   write(tab, tune[..2])
   expect last_sound() == [] and tab.count(css(".bead")) == 2 and tab.is_disabled("Hear yours")
   check(tab, tune[2..])

@@ -1,12 +1,8 @@
 import random
 import ./alignment { without_blanks }
 import ./composer { Tune }
-import ./notation { answer_of, notes }
+import ./notation { attempt }
 import ./scale { Note }
-
-fn attempt(melody: Str, answer: Str, listens: Int = 1) -> Attempt {
-  Attempt { melody: Melody(notes(melody)), leap: 4, answer: Answer(answer_of(answer)), listens }
-}
 
 fn lengths_after(attempts: [Attempt]) -> List<Int> {
   var progress = Progress {}, lengths = List<Int>()
