@@ -1,7 +1,7 @@
+// How the next tunes follow her ear and her memory.
 import test_tabs { BrowserTab, css, open_tab, wait }
 import ./listener {
-  FakeSpeaker, check, choose_leap, next_tune, open_after, shrunk, start, start_with_a_fifth,
-  store_progress, write,
+  FakeSpeaker, check, choose_leap, next_tune, open_after, shrunk, start, start_with_a_fifth, write,
 }
 import ./speaker { Speaker }
 
@@ -94,11 +94,4 @@ test "two tabs that are both in the middle of a tune both count" {
   second.click("Check")
   wait(1s)
   expect memory(first) == ["5 notes"] and memory(second) == ["5 notes"]
-}
-
-test "saved progress that makes no sense is set aside" {
-  tab = open_tab("/")
-  store_progress(tab, `{"progress":{"memory":{"length":400}}}`)
-  tab.reload()
-  expect start(tab).size == 4
 }

@@ -1,3 +1,4 @@
+// The stage, from the opening example to a written answer.
 import test_tabs { BrowserTab, css, open_tab, wait }
 import ./listener { FakeSpeaker, last_sound, open_after, spell, start, take_down, write }
 import ./speaker { Speaker }
@@ -147,4 +148,15 @@ test "each note lights up as it sounds, first in the tune and then in the answer
   expect tab.texts(css(".ring.lit")) == ["la"] and tab.count(css(".bead.lit")) == 0
   wait(1900ms)
   expect tab.texts(css(".bead.lit")) == ["sol"] and tab.count(css(".ring.lit")) == 0
+}
+
+test "a half-written answer waits while the other screen is open" {
+  tab = open_tab("/")
+  _ = start(tab)
+  write(tab, [0, 4])
+  tab.click("Progress")
+  tab.press("3")
+  wait(1s)
+  tab.click("Practice")
+  expect tab.texts(css(".bead")) == ["do", "sol"]
 }

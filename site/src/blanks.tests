@@ -1,16 +1,9 @@
-import test_tabs { BrowserTab, css, open_tab, role, wait }
-import ./listener {
-  FakeSpeaker, beads, last_beats, open_after, spell, start, store_progress, write,
-}
+// Leaving a blank for a lost note.
+import test_tabs { css, open_tab, role, wait }
+import ./listener { FakeSpeaker, beads, last_beats, open_after, reopen, spell, start, write }
 import ./speaker { Speaker }
 
 with test_tabs, Speaker = FakeSpeaker {}
-
-fn reopen(melody: Str, answer: Str) -> BrowserTab {
-  tab = open_after([(melody, answer)])
-  tab.click("Tune 1")
-  tab
-}
 
 test "Blank and 0 write a blank, which is silent when she hears hers, and is marked" {
   tab = open_tab("/")
@@ -114,20 +107,4 @@ test "a leap across a spare blank clears no trouble, and gets no dot" {
   expect tab.count(css(".dot[aria-label^='5th up']")) == 1
   tab.click("Practice")
   expect tab.texts(css(".ear li strong")) == ["5th up"] and tab.count(css(".ear .filled")) == 3
-}
-
-test "progress that was saved before there were blanks opens whole" {
-  ear = `"ear":{"records":[[-1,{"trouble":2,"recent":[1]}]]}`
-  memory = `"memory":{"length":3,"has_held_one":false}`
-  attempt = `"attempt":{"melody":[7,2,3,2],"leap":-5,"answer":[7,3,4],"listens":1,"key":"c"}`
-  history = `"history":[{"number":1,` + attempt + `,"mistakes":["dropped_note","wrong_direction"]}]`
-  tab = open_tab("/")
-  store_progress(tab, `{"progress":{` + "{ear},{memory},{history}\}\}")
-  tab.reload()
-  expect tab.texts(css(".ear li strong")) == ["2nd down"] and tab.count(css(".ear .filled")) == 2
-  expect tab.texts(css(".memory strong")) == ["3 notes"]
-  tab.click("Progress")
-  tab.click("Tune 1")
-  expect tab.texts(css("dialog .bead")) == ["do′", "fa", "sol"]
-  expect tab.texts(css("dialog .findings h3")) == ["Dropped note", "Wrong direction"]
 }

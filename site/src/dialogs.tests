@@ -1,3 +1,4 @@
+// Where a dialog is scrolled to when it opens.
 import test_tabs { BrowserTab, css, role }
 import ./listener { FakeSpeaker, open_after }
 import ./speaker { Speaker }

@@ -1,3 +1,4 @@
+// The keyboard shortcuts.
 import test_tabs { css, open_tab, role, wait }
 import ./listener { FakeSpeaker, last_sound, start, take_down, write }
 import ./speaker { Speaker }

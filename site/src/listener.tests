@@ -116,3 +116,27 @@ pub fn open_after_attempts(attempts: [Attempt]) -> BrowserTab {
   tab.click("Progress")
   tab
 }
+
+// These are right, shrunk, shrunk again, and short of a note.
+pub const four_answers: List<(Str, Str)> = [
+  ("154", "154"), ("2654", "2543"), ("26543", "25432"), ("135864", "15864"),
+]
+
+// Opens the page on this one past tune.
+pub fn reopen(melody: Str, answer: Str) -> BrowserTab {
+  tab = open_after([(melody, answer)])
+  tab.click("Tune 1")
+  tab
+}
+
+// The numbers of the tunes in the CSV.
+pub fn downloaded(tab: BrowserTab) -> List<Int?> {
+  tab.click("Download CSV")
+  tab.downloads()[0].text().lines()[1..].map(row => row.cut(',').0.to_int())
+}
+
+// Sorting by number puts the oldest tune first.
+pub fn oldest_in_table(tab: BrowserTab) -> Text {
+  tab.click("Tune")
+  tab.texts(css("tbody button"))[0]
+}

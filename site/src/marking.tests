@@ -1,7 +1,8 @@
+// How an answer is marked on the page, and what that is held against.
 import test_tabs { css, open_tab, wait }
 import ./listener {
-  FakeSpeaker, beads, check, last_sound, next_tune, shrunk, spell, start, start_where,
-  start_with_a_fifth, write,
+  FakeSpeaker, beads, check, last_sound, next_tune, open_after, reopen, shrunk, spell, start,
+  start_where, start_with_a_fifth, write,
 }
 import ./speaker { Speaker }
 
@@ -86,4 +87,41 @@ test "a double click on Check doesn't skip the marking" {
   expect tab.is_visible("Every note right")
   wait(1s)
   expect next_tune(tab).size == 4 and tab.count(css(".bead")) == 0
+}
+
+test "a dropped note and one that fills out the length are held against memory, and no leap" {
+  tab = reopen("56723", "56233")
+  expect tab.texts(css("dialog .findings p")) == [
+    "You left out note 3, ti. That doesn't count against the others.",
+    "You added mi after note 5.",
+  ]
+  expect tab.texts(css("dialog .bead[data-mark=right]")) == ["sol", "la", "re", "mi"]
+  tab.click("Done")
+  tab.click("Practice")
+  expect tab.count(css(".ear li")) == 0 and tab.texts(css(".memory strong")) == ["3 notes"]
+}
+
+test "shrinking every leap is held against those leaps, and doesn't shorten the tunes" {
+  (melody, answer, way) = each(("1358", "1235", "up"), ("8641", "8764", "down"))
+  tab = reopen(melody, answer)
+  expect tab.is_visible("Tune 1: 3 hearing mistakes")
+  expect tab.texts(css("dialog .findings h3")) == List.filled(3, "Leap too small")
+  tab.click("Done")
+  tab.click("Practice")
+  expect tab.texts(css(".ear li strong")) == ["3rd {way}", "4th {way}"]
+  expect tab.count(css(".ear li:first-child .filled")) == 6
+  expect tab.count(css(".ear li:last-child .filled")) == 3
+  expect tab.texts(css(".memory strong")) == ["4 notes"]
+}
+
+test "a leap with an extra note inside it clears no trouble, and gets no dot or right line" {
+  tab = open_after([("1543", "1432"), ("1543", "14543")])
+  expect tab.count(css(".dot[aria-label^='5th up']")) == 1
+  expect tab.count(css(".dot[aria-label='5th up, written as a 4th up 1 time']")) == 1
+  tab.click("Tune 2")
+  expect tab.texts(css("dialog .findings h3")) == ["Extra note"]
+  expect tab.count(css("dialog .answer-link[data-mark=right]")) == 2
+  tab.click("Done")
+  tab.click("Practice")
+  expect tab.texts(css(".ear li strong")) == ["5th up"] and tab.count(css(".ear .filled")) == 3
 }

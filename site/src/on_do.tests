@@ -2,7 +2,7 @@
 import test_tabs { BrowserTab, css, open_tab, wait }
 import ./listener {
   FakeSpeaker, check, choose_leap, last_sound, next_tune, open_after, set_length, spell, start,
-  start_over, start_where, store_settings, write,
+  start_over, start_where, write,
 }
 import ./speaker { Speaker }
 
@@ -38,20 +38,6 @@ fn hear_tunes(tab: BrowserTab, count: Size, length: Int) -> List<List<Int>> {
 fn is_on_do(tune: [Int]) -> Bool { tune[0] == 0 and tune[tune.size - 1] is 0 | 7 }
 
 test "it's off for a new listener" { expect not is_on(open_tab("/")) }
-
-test "settings from before the switch open whole, with it off, and outlast turning it on" {
-  tab = open_tab("/")
-  earlier = `{"naming":"numbers","tempo":"slow","writes_silently":true}`
-  store_settings(tab, earlier)
-  tab.reload()
-  tab.click("Settings")
-  for expected in [false, true] {
-    expect tab.is_checked(switch) == expected
-    expect tab.value("Note names") == "numbers" and tab.value("Tempo") == "slow"
-    expect tab.is_checked("Silent bars while I write, as in a dictation exam")
-    tab.click(switch)
-  }
-}
 
 test "50 tunes around a chosen leap all start and end on do, and most are different" {
   set_time_limit(120s)

@@ -1,3 +1,4 @@
+// Selecting a place in the answer, and writing there.
 import test_tabs { BrowserTab, css, open_blank_tab, open_tab, wait }
 import ./listener { FakeSpeaker, set_length, start }
 import ./speaker { Speaker }

@@ -1,5 +1,8 @@
+// What lights up to a sound, and the lock on a listen.
 import test_tabs { BrowserTab, css, open_tab, wait }
-import ./listener { FakeSpeaker, check, last_sound, open_after, start, take_down, write }
+import ./listener {
+  FakeSpeaker, check, four_answers, last_sound, open_after, start, take_down, write,
+}
 import ./speaker { Speaker }
 
 with test_tabs, Speaker = FakeSpeaker {}
@@ -128,4 +131,18 @@ test "whatever is pressed, a listen sounds to its last note, and the bars are lo
   expect tab.count(css(".pulse.lit")) == 1 and tab.count(css(".bar[aria-disabled=true]")) == 8
   wait(200ms)
   expect tab.is_visible("Your turn") and tab.is_enabled("sol")
+}
+
+test "a past tune doesn't light up to the sound of a new one" {
+  tab = open_after(four_answers)
+  tab.click("Practice")
+  tab.click("Start")
+  wait(4200ms)
+  expect tab.count(css(".pulse.lit")) == 1
+  tab.click("Progress")
+  tab.click("Tune 1")
+  expect tab.count(css("dialog .lit")) == 0
+  wait(1400ms)
+  tab.click("Hear the tune")
+  expect tab.count(css("dialog .ring.lit")) == 1
 }

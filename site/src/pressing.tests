@@ -1,3 +1,4 @@
+// A click or a tap never moves the stage.
 import random
 import test_tabs { css, open_blank_tab, open_tab, wait }
 import ./listener { FakeSpeaker }

@@ -1,6 +1,9 @@
+// What's kept between visits, what can't be read, and Start over.
 import json
 import test_tabs { BrowserTab, css, open_tab, role }
-import ./listener { FakeSpeaker, check, start, start_over, store_progress, write }
+import ./listener {
+  FakeSpeaker, check, four_answers, open_after, start, start_over, store_progress, write,
+}
 import ./speaker { Speaker }
 
 with test_tabs, Speaker = FakeSpeaker {}
@@ -96,4 +99,25 @@ test "whatever was saved, starting over leaves just what it leaves in a new brow
   }
 
   expect all_kept(used) == all_kept(fresh)
+}
+
+test "saved progress that makes no sense is set aside" {
+  expect start(open_with(too_long)).size == 4
+}
+
+test "starting over asks first, and then erases the progress and the tune in hand" {
+  tab = open_after(four_answers)
+  tab.click("Start over")
+  tab.click("Cancel")
+  expect tab.count(css("tbody tr")) == 4
+
+  tab.click("Practice")
+  tab.click("Start")
+  start_over(tab)
+  expect tab.is_visible("Nothing to show yet")
+  tab.click("Practice")
+  expect tab.is_enabled("Start") and tab.is_enabled("sol") and tab.count(css(".ear li")) == 0
+  tab.reload()
+  tab.click("Progress")
+  expect tab.is_visible("Nothing to show yet")
 }

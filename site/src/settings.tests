@@ -1,3 +1,4 @@
+// The note names, the tempo and the silent bars.
 import test_tabs { BrowserTab, css, open_tab }
 import ./listener { FakeSpeaker, check, last_sound, start, start_where, write }
 import ./speaker { Speaker }
