@@ -2,31 +2,26 @@
 // Leaves the built page while it's sounding, and presses Back. Chromium holds a page's sound still
 // while it's away, and lets it go on when it's restored, so the recorder's clock does the same here.
 import assert from "node:assert/strict"
-import { readFile } from "node:fs/promises"
 import { after, describe, test } from "node:test"
 import { setTimeout as sleep } from "node:timers/promises"
 import { launch } from "./helpers/chromium.mjs"
-import { controls } from "./helpers/controls.mjs"
 import { pitchesAt } from "./helpers/hearing.mjs"
+import { barOf, openPage } from "./helpers/page.mjs"
 
-const helper = name => readFile(new URL(`helpers/${name}`, import.meta.url), "utf8")
-const scripts = [await helper("recorder.js"), await helper("watcher.js")]
 const browser = await launch(process.env.SITE)
 after(browser.close)
 
-const bars = ["do", "re", "mi", "fa", "sol", "la", "ti", "do′"]
-const majorScale = [0, 2, 4, 5, 7, 9, 11, 12]
 const homes = { A: 57, "B♭": 58, C: 60, D: 62, "E♭": 63, F: 65, G: 67 }
 
 // She has one past tune, which is do sol fa re in C, and wrote its first three notes.
 const attempt = { melody: [0, 4, 3, 1], leap: 4, answer: [0, 4, 3], listens: 1, key: "c" }
-const saved = { progress: { history: [{ number: 1, attempt, mistakes: ["dropped_note"] }] } }
-const store = `localStorage["play-back-the-tune.progress"] ??= '${JSON.stringify(saved)}'`
+const history = [{ number: 1, attempt, mistakes: ["dropped_note"] }]
+const saved = { progress: { progress: { history } } }
 
 // The closures that are passed to `inPage` run in Chromium.
-async function openPage() {
-  const inPage = await browser.open([...scripts, store].join(";"))
-  const { waitFor, click, leaveFor } = controls(inPage)
+async function openWatched() {
+  const page = await openPage(browser, { scripts: ["recorder.js", "watcher.js"], saved })
+  const { inPage } = page
   let secondsPlayed = 0
 
   async function stayFor(seconds) {
@@ -44,8 +39,7 @@ async function openPage() {
     return lights.map(light => ({ ...light, pitches: heardAt(light.seconds) }))
   }
 
-  await waitFor("Start")
-  return { inPage, waitFor, click, leaveFor, stayFor, lightsAndSounds }
+  return { ...page, stayFor, lightsAndSounds }
 }
 
 // Presses Blank and 3 as soon as the tune's first note lights up, if it ever does.
@@ -75,7 +69,7 @@ async function assertWholeListen(page, listens) {
   const home = homes[facts.split(" ")[0]]
   for (const { pitches } of lights) {
     assert.equal(pitches.length, 1, "one note sounds with each light")
-    await page.click(bars[majorScale.indexOf(pitches[0] - home)])
+    await page.click(barOf(pitches[0], home))
   }
 
   await page.click("Check")
@@ -93,7 +87,7 @@ const listens = {
 describe("after Back", { concurrency: 2 }, () => {
   for (const [name, { stays, away }] of Object.entries(listens)) {
     test(`from ${name}, a new tune is heard whole, lit and locked`, async () => {
-      const page = await openPage()
+      const page = await openWatched()
       await page.click("Start")
       for (const seconds of stays) {
         await page.stayFor(seconds)
@@ -105,7 +99,7 @@ describe("after Back", { concurrency: 2 }, () => {
   }
 
   test("so is a second listen, but one that was over doesn't come again", async () => {
-    const page = await openPage()
+    const page = await openWatched()
     await page.click("Start")
     await page.stayFor(6.5)
     await page.waitFor("Your turn")
@@ -120,7 +114,7 @@ describe("after Back", { concurrency: 2 }, () => {
   })
 
   test("a sound that's no listen has its lights in step too", async () => {
-    const page = await openPage()
+    const page = await openWatched()
     for (const label of ["Progress", "Tune 1", "Hear the tune"]) await page.click(label)
     await page.stayFor(0.3)
     await page.leaveFor(2)

@@ -4,12 +4,12 @@
 import assert from "node:assert/strict"
 import { after, test } from "node:test"
 import { launch } from "./helpers/chromium.mjs"
-import { controls } from "./helpers/controls.mjs"
+import { openPage, storageKey } from "./helpers/page.mjs"
 
 const browser = await launch(process.env.SITE)
 after(browser.close)
 
-const key = "play-back-the-tune.progress"
+const key = storageKey("progress")
 const immediateMs = 200
 
 const attempt = {
@@ -22,18 +22,14 @@ const attempt = {
 const longestAnswer = "do Blank sol re Blank Blank ti mi la Blank do fa ti Blank".split(" ")
 const mistakes = Array(12).fill("wrong_direction")
 const history = Array.from({ length: 2000 }, (_, i) => ({ number: i + 1, attempt, mistakes }))
-const saved = JSON.stringify({ progress: { memory: { length: 12 }, history } })
-
-// A tune on do is the more work to compose.
-const settings = JSON.stringify({ starts_and_ends_on_do: true })
+const saved = {
+  progress: { progress: { memory: { length: 12 }, history } },
+  // A tune on do is the more work to compose.
+  settings: { starts_and_ends_on_do: true },
+}
 
 test("with 2,000 tunes, Start, Check and Progress are immediate", async () => {
-  const inPage = await browser.open(`
-    localStorage.setItem("${key}", ${JSON.stringify(saved)})
-    localStorage.setItem("play-back-the-tune.settings", ${JSON.stringify(settings)})`)
-  const { waitFor, click } = controls(inPage)
-  await waitFor("Start")
-
+  const { inPage, waitFor, click } = await openPage(browser, { saved })
   const times = { Start: [], Check: [], Progress: [] }
   for (const [i, start] of ["Start", "Next tune", "Next tune"].entries()) {
     times.Start.push(await click(start))

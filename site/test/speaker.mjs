@@ -1,23 +1,18 @@
 #!/usr/bin/env node
 // Records what the built page's real speaker sounds, and checks its pitches, order and timing.
 import assert from "node:assert/strict"
-import { readFile } from "node:fs/promises"
 import { after, test } from "node:test"
 import { launch } from "./helpers/chromium.mjs"
-import { controls } from "./helpers/controls.mjs"
 import { centsOff, glimpse, nameOf, pitchesAt } from "./helpers/hearing.mjs"
+import { barOf, bars, majorScale, openPage } from "./helpers/page.mjs"
 
-const recorderScript = await readFile(new URL("helpers/recorder.js", import.meta.url), "utf8")
 const browser = await launch(process.env.SITE)
 after(browser.close)
 
-const bars = ["do", "re", "mi", "fa", "sol", "la", "ti", "do′"]
-const majorScale = [0, 2, 4, 5, 7, 9, 11, 12]
-
 // The closures that are passed to `inPage` run in Chromium.
-async function openPage() {
-  const inPage = await browser.open(recorderScript)
-  const { waitFor, click } = controls(inPage)
+async function openRecorded() {
+  const page = await openPage(browser, { scripts: ["recorder.js"] })
+  const { inPage } = page
 
   async function record() {
     const recording = await inPage(() => recorder.finish())
@@ -25,9 +20,8 @@ async function openPage() {
     return recording
   }
 
-  await waitFor("Start")
   const playUntil = seconds => inPage(seconds => recorder.playUntil(seconds), seconds)
-  return { inPage, waitFor, click, playUntil, record }
+  return { ...page, playUntil, record }
 }
 
 // Each beat is its notes' names, or "" for silence, and its length in seconds. They follow one
@@ -47,7 +41,7 @@ function assertSounds(recording, start, beats) {
 const steady = names => names.split(" ").map(name => [name, 0.62])
 
 test("each bar sounds its own note, in tune, when it's pressed", async () => {
-  const page = await openPage()
+  const page = await openRecorded()
   for (const [i, bar] of bars.entries()) {
     await page.click(bar)
     await page.playUntil(i + 1)
@@ -62,7 +56,7 @@ test("each bar sounds its own note, in tune, when it's pressed", async () => {
 })
 
 test("an example sounds its tune, a rest and its answer, in order and in time", async () => {
-  const page = await openPage()
+  const page = await openRecorded()
   await page.click("Wrong way")
   assertSounds(await page.record(), 0, [
     ...steady("C4 A4 G4 E4 F4 D4 E4"),
@@ -73,7 +67,7 @@ test("an example sounds its tune, a rest and its answer, in order and in time", 
 })
 
 test("a new sound cuts off the last one, with all of its notes that were still to come", async () => {
-  const page = await openPage()
+  const page = await openRecorded()
   await page.click("Wrong way")
   await page.playUntil(0.9)
   await page.click("re")
@@ -82,7 +76,7 @@ test("a new sound cuts off the last one, with all of its notes that were still t
 })
 
 test("sound comes back after the browser has suspended it", async () => {
-  const page = await openPage()
+  const page = await openRecorded()
   await page.click("do")
   await page.playUntil(1)
   await page.inPage(() => (recorder.isAwake = false))
@@ -91,7 +85,7 @@ test("sound comes back after the browser has suspended it", async () => {
 })
 
 test("a new tune, taken down from its sound alone, is marked right", async () => {
-  const page = await openPage()
+  const page = await openRecorded()
   await page.click("Start")
   const recording = await page.record()
 
@@ -111,7 +105,7 @@ test("a new tune, taken down from its sound alone, is marked right", async () =>
   ])
 
   await page.waitFor("Your turn")
-  for (const pitch of tune) await page.click(bars[majorScale.indexOf(pitch - home)])
+  for (const pitch of tune) await page.click(barOf(pitch, home))
   await page.click("Check")
   await page.waitFor("Every note right")
 })
