@@ -1,7 +1,8 @@
 // How the next tunes follow her ear and her memory.
 import test_tabs { BrowserTab, css, open_tab, wait }
 import ./listener {
-  FakeSpeaker, check, choose_leap, next_tune, open_after, shrunk, start, start_with_a_fifth, write,
+  FakeSpeaker, check, choose_leap, next_tune, open_after, shrunk, start, start_over,
+  start_with_a_fifth, write,
 }
 import ./speaker { Speaker }
 
@@ -94,4 +95,50 @@ test "two tabs that are both in the middle of a tune both count" {
   second.click("Check")
   wait(1s)
   expect memory(first) == ["5 notes"] and memory(second) == ["5 notes"]
+}
+
+// These leave six leaps tricky, which is two more than the panel lists.
+fn open_with_six_tricky_leaps() -> BrowserTab {
+  tab = open_after([("1358", "1235"), ("8641", "8764"), ("154", "165"), ("623", "634")])
+  tab.click("Practice")
+  tab
+}
+
+test "the four trickiest leaps are listed, worst first, and the rest are counted" {
+  tab = open_with_six_tricky_leaps()
+  expect tab.texts(css(".ear li strong")) == ["3rd down", "3rd up", "5th down", "4th down"]
+  expect [1, 2, 3, 4].map(row => tab.count(css(".ear li:nth-child({row}) .filled"))) == [6, 6, 3, 3]
+  expect tab.texts(css(".ear p"))
+    == ["And 2 more. New tunes feature these. Each right hearing clears a dot."]
+  expect memory(tab) == ["6 notes"]
+}
+
+fn chosen_leap(tab: BrowserTab) -> List<Text> {
+  tab.texts(css(".ear option[value='{tab.value("Compose the next tunes around")}']"))
+}
+
+test "while she has chosen a leap, her tricky ones aren't promised, until a reload or Start over" {
+  tab = open_with_six_tricky_leaps()
+  choose_leap(tab, "octave down")
+  expect tab.texts(css(".ear p")) == ["And 2 more. Each right hearing clears a dot."]
+  tab.reload()
+  expect chosen_leap(tab) == ["Whatever I need"]
+
+  choose_leap(tab, "octave down")
+  expect chosen_leap(tab) == ["octave down"]
+  start_over(tab)
+  tab.click("Practice")
+  expect chosen_leap(tab) == ["Whatever I need"]
+}
+
+test "sixteen right tunes reach the longest, with no mistakes to chart" {
+  tab = open_tab("/")
+  check(tab, start(tab))
+  for _ in 1..15 { check(tab, next_tune(tab)) }
+  expect memory(tab) == ["11 notes"] and tab.has_text(css(".memory"), "Keep one more tune in mind")
+  check(tab, next_tune(tab))
+  expect memory(tab) == ["12 notes"] and tab.is_visible("That's as long as the tunes get.")
+  tab.click("Progress")
+  expect tab.texts(css(".panel", showing: "Your mistakes, by kind"))
+    == ["Your mistakes, by kind You haven't made any."]
 }

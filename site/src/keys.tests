@@ -1,6 +1,6 @@
 // The keyboard shortcuts.
 import test_tabs { css, open_tab, role, wait }
-import ./listener { FakeSpeaker, last_sound, start, take_down, write }
+import ./listener { FakeSpeaker, last_beats, last_sound, start, take_down, write }
 import ./speaker { Speaker }
 
 with test_tabs, Speaker = FakeSpeaker {}
@@ -67,4 +67,21 @@ test "the help lists the keys, which are left alone while it's open" {
   tab.press("3")
   tab.press("escape")
   expect tab.count(css(".bead")) == 0 and not tab.is_visible(role(:dialog))
+}
+
+test "on the opening screen, T plays the example again, and that's no listen" {
+  tab = open_tab("/")
+  tab.click("Dropped note")
+  wait(10s)
+  tab.press("t")
+  expect Speaker.play.calls.size == 2
+  expect last_beats()
+    == [[60], [69], [67], [64], [65], [62], [64], [], [60], [69], [64], [65], [62], [64]]
+  for _ in 0..10 {
+    expect tab.count(css(".bar[aria-disabled=true]")) == 0
+    wait(1s)
+  }
+
+  tab.click("Progress")
+  expect tab.is_visible("Nothing to show yet")
 }

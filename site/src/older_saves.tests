@@ -66,3 +66,19 @@ test "settings from before the switch open whole, with it off, and outlast turni
     tab.click("Start and end on do")
   }
 }
+
+test "a row and the CSV keep the marking of their day, but a reopened tune is marked afresh" {
+  attempt = `"attempt":{"melody":[0,2,4,7],"leap":2,"answer":[0,1,2,4],"listens":1,"key":"c"}`
+  entry = `{"number":1,` + attempt + `,"mistakes":["extra_note","dropped_note"]}`
+  tab = open_tab("/")
+  store_progress(tab, `{"progress":{"history":[` + entry + `]}}`)
+  tab.click("Progress")
+  expect tab.texts(css("tbody tr")) == ["Tune 1 3rd up 4 1 Extra note, Dropped note"]
+  tab.click("Download CSV")
+  expect tab.downloads()[0].text().lines()[1]
+    == "1,c,3rd up,4,1,1 3 5 8,1 2 3 5,0,2,extra_note dropped_note"
+
+  tab.click("Tune 1")
+  expect tab.is_visible("Tune 1: 3 hearing mistakes")
+  expect tab.texts(css("dialog .findings h3")) == List.filled(3, "Leap too small")
+}

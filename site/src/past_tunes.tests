@@ -34,3 +34,11 @@ test "the longest tune reopens with the longest answer" {
   expect tab.is_visible("Tune 1: 2 memory slips") and tab.count(css("dialog .bead")) == 14
   expect tab.texts(css("dialog .findings p")) == List.filled(2, "You added do′ after note 12.")
 }
+
+test "a tune that she gave up on reopens as forgotten, with nothing of hers to hear" {
+  tab = reopen("318", "")
+  expect tab.texts(css("dialog .findings h3")) == ["Forgotten tune"]
+  expect tab.attribute(css("dialog .ladder svg"), "aria-label")
+    == "The tune was mi do do′. You wrote nothing."
+  expect tab.is_enabled("Hear the tune") and tab.is_disabled("Hear yours")
+}

@@ -1,6 +1,6 @@
 // The note names, the tempo and the silent bars.
 import test_tabs { BrowserTab, css, open_tab }
-import ./listener { FakeSpeaker, check, last_sound, start, start_where, write }
+import ./listener { FakeSpeaker, check, last_sound, open_after, start, start_where, write }
 import ./speaker { Speaker }
 
 with test_tabs, Speaker = FakeSpeaker {}
@@ -62,4 +62,17 @@ test "a browser that can't make sound says so" {
   Speaker.play.answer_next(false)
   tab.click("Start")
   expect tab.is_visible("This browser can't make sound, so there's nothing to hear.")
+}
+
+test "numbers name each bar just once, and a past tune's beads and words too" {
+  tab = open_after([("26543", "25432")])
+  set(tab, "Note names", "1 2 3")
+  tab.click("Practice")
+  expect tab.texts(css(".bar")) == ["1", "2", "3", "4", "5", "6", "7", "8"]
+  tab.click("Progress")
+  tab.click("Tune 1")
+  expect tab.texts(css("dialog .bead")) == ["2", "5", "4", "3", "2"]
+  expect tab.texts(css("dialog .findings p")) == [
+    "The tune went a 5th up, from 2 to 6. You wrote a 4th up. The next 3 notes are off pitch only because of that.",
+  ]
 }

@@ -83,6 +83,15 @@ test "a seed gives the tunes that it always has" {
   }
 }
 
+test "a seed gives the tunes on do that it always has" {
+  var rng = random.new(7)
+  for (leap, digits) in [
+    (1, "1241"), (-1, "135765456548"), (4, "154578"), (-7, "13758121"), (2, "123254687658"),
+  ] {
+    expect compose_on_do(Leap(leap), Length(digits.size), edit rng).notes == notation.notes(digits)
+  }
+}
+
 fn tunes_on_do(leap: Leap, length: Length, count: Size = 100) -> List<List<Note>> {
   var rng = random.new(1)
   List.filled_by(count, _ => compose_on_do(leap, length, edit rng).notes)
