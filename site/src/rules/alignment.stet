@@ -9,7 +9,7 @@
 // In an answer, none is a blank, which she left for a note that she'd lost. That shows where she
 // meant her notes to go, so such an answer's ties go to the places that she chose.
 import ./least_cost { least_cost }
-import ./scale { Note, top_note }
+import ./scale { Distance, Note, top_note }
 
 must not panic
 
@@ -31,9 +31,6 @@ pub type Mark =
 
 // How many notes of the melody, or of the answer, come before some point.
 pub type Position = Int where 0 <= it <= most_notes
-
-// How far one note of the row is above another.
-pub type Distance = Int where -top_note <= it <= top_note
 
 // One of the melody's leaps, beside the leap that was written for it. Either may be 0.
 pub data Hearing { played: Distance, written: Distance }

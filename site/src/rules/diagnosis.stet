@@ -260,9 +260,12 @@ pub fn Kind.is_lost_stretch(self) -> Bool {
   self is :lost_opening | :lost_middle | :lost_ending | :lost_tune
 }
 
-pub fn Diagnosis.count(self, cause: Cause) -> Int {
-  @mistakes.count(mistake => mistake.kind.cause == cause)
-}
+// How many of these mistakes are put down to this cause. The history keeps only their kinds.
+pub fn Cause.count_in(self, kinds: [Kind]) -> Int { kinds.count(kind => kind.cause == self) }
+
+pub fn Diagnosis.kinds(self) -> List<Kind> { @mistakes.map(mistake => mistake.kind) }
+
+pub fn Diagnosis.count(self, cause: Cause) -> Int { cause.count_in(@kinds()) }
 
 // Whether one of the mistakes says that this leap went the wrong way, or was too small or too big.
 pub spec fn Diagnosis.names_as_misheard(self, leap: Leap) -> Bool {

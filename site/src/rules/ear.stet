@@ -2,7 +2,7 @@
 import random
 import ./alignment { Hearing }
 import ./diagnosis { Kind, is_miss_of }
-import ./scale { Leap, top_note }
+import ./scale { Distance, Leap }
 
 pub const most_trouble = 9
 pub const hearings_kept = 12
@@ -10,20 +10,17 @@ pub const hearings_kept = 12
 // This is how many right hearings it will take to clear a leap.
 pub type Trouble = Int where 0 <= it <= most_trouble
 
-// A leap as it was written, which may be a repeated note.
-pub type Written = Int where -top_note <= it <= top_note
-
-pub data Record { trouble: Trouble = 0, recent: List<Written> = [] }
+pub data Record { trouble: Trouble = 0, recent: List<Distance> = [] }
 
 pub data Ear { records: Map<Leap, Record> = Map() }
 
 pub fn Ear.trouble(self, leap: Leap) -> Trouble { @records.get(leap)?.trouble else 0 }
 
 // How the leap was written the last few times, oldest first.
-pub fn Ear.recent(self, leap: Leap) -> List<Written> { @records.get(leap)?.recent else [] }
+pub fn Ear.recent(self, leap: Leap) -> List<Distance> { @records.get(leap)?.recent else [] }
 
 // What the leap has most often been mistaken for. A tie goes to the latest.
-pub fn Ear.usual_miss(self, leap: Leap) -> Written? {
+pub fn Ear.usual_miss(self, leap: Leap) -> Distance? {
   misses = @recent(leap).filter(written => written != leap).reversed()
   misses.min_by(written => -misses.count(other => other == written))
 }

@@ -2,7 +2,7 @@
 // tune's leap, and her memory its length.
 import random
 import ./composer { Tune }
-import ./diagnosis { Diagnosis, Kind }
+import ./diagnosis { Cause, Diagnosis, Kind }
 import ./ear { Ear }
 import ./memory { Memory }
 import ./scale { Key, Leap, Note, longest_melody, shortest_melody }
@@ -23,6 +23,8 @@ pub fn Attempt.diagnose(self) -> Diagnosis { diagnosis.diagnose(@melody, @answer
 
 // An attempt in the history. Its mistakes are kept so that a list needn't align every row again.
 pub data Entry { number: Int, attempt: Attempt, mistakes: List<Kind> }
+
+pub fn Entry.count(self, cause: Cause) -> Int { cause.count_in(@mistakes) }
 
 pub data Progress { ear: Ear = Ear {}, memory: Memory = Memory {}, history: List<Entry> = [] }
 
@@ -78,9 +80,8 @@ pub fn Progress.record(edit self, attempt: Attempt) {
   @ear.learn_from(found.hearings())
   @memory = @memory.after(memory.recall_of(found.count(:memory), attempt.listens))
 
-  mistakes = found.mistakes.map(mistake => mistake.kind)
   number = @tunes_done().checked_add(1) else panic("nobody writes that many tunes")
-  @history.push(Entry { number, attempt, mistakes })
+  @history.push(Entry { number, attempt, mistakes: found.kinds() })
   if @history.size > attempts_kept { _ = @history.remove(0) }
 }
 

@@ -11,6 +11,9 @@ pub type Note = Int where 0 <= it <= top_note
 // down. A step is just the smallest leap.
 pub type Leap = Int where -top_note <= it <= top_note and it != 0
 
+// How far one note of the row is above another. Unlike a leap it may be 0, as for a repeated note.
+pub type Distance = Int where -top_note <= it <= top_note
+
 pub type Length = Int where shortest_melody <= it <= longest_melody
 
 // Every leap that fits on the row, from an octave down to an octave up.

@@ -27,8 +27,8 @@ fn cells(entry: Entry) -> List<Text> {
     "{listens}",
     melody.map(note => digit(note)).join(" "),
     answer.map(digit).join(" "),
-    "{entry.mistakes.count(kind => kind.cause == :hearing)}",
-    "{entry.mistakes.count(kind => kind.cause == :memory)}",
+    "{entry.count(:hearing)}",
+    "{entry.count(:memory)}",
     entry.mistakes.map(kind => kind.name).join(" "),
   ]
 }

@@ -1,11 +1,11 @@
 // The figures that the progress screen shows.
 import ./diagnosis { Kind }
-import ./ear { Ear, Written }
+import ./ear { Ear }
 import ./memory { fair_listens }
 import ./progress { Entry }
-import ./scale { Leap }
+import ./scale { Distance, Leap }
 
-pub fn has_slipped(entry: Entry) -> Bool { entry.mistakes.any(kind => kind.cause == :memory) }
+pub fn has_slipped(entry: Entry) -> Bool { entry.count(:memory) > 0 }
 
 pub fn perfect_count(history: [Entry]) -> Int { history.count(entry => entry.mistakes.is_empty()) }
 
@@ -30,7 +30,7 @@ pub fn kind_counts(history: [Entry]) -> List<KindCount> {
 }
 
 // How many times, lately, one leap was written as another or as itself.
-pub data Confusion { played: Leap, written: Written, count: Int }
+pub data Confusion { played: Leap, written: Distance, count: Int }
 
 pub fn confusions(ear: Ear) -> List<Confusion> {
   var found = List<Confusion>()

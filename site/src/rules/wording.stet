@@ -1,7 +1,7 @@
 // Puts a diagnosis into words.
-import ./alignment { Column, Distance }
+import ./alignment { Column }
 import ./diagnosis { Diagnosis, Kind, Mistake }
-import ./scale { Names, Note }
+import ./scale { Distance, Names, Note }
 
 must not panic
 

@@ -1,7 +1,7 @@
 // The drawings on the progress screen.
-import ../rules/ear { Ear, Written }
+import ../rules/ear { Ear }
 import ../rules/progress { Entry }
-import ../rules/scale { Leap, longest_melody, top_note }
+import ../rules/scale { Distance, Leap, longest_melody, top_note }
 import ../rules/summary { Confusion, KindCount }
 import ../rules/wording
 import ./ladder { percent }
@@ -60,7 +60,7 @@ fn leap_middle(leap: Leap) -> F64 {
   ladder.across(F64(column) + 0.5, scale.leaps.size)
 }
 
-fn short_name(size: Written) -> Text {
+fn short_name(size: Distance) -> Text {
   if size == 0 {
     "same"
   } else {
