@@ -1,5 +1,8 @@
 // Plays one thing at a time, and says which beat is sounding so that the page can light it up.
-// Only Start over may cut off a listen, so the lock is kept here, where every sound passes.
+//
+// Only Start over may cut off a listen, so its lock is kept here, where every sound passes. The
+// player refuses any other sound, and the session refuses a press that would change the round. A
+// view only shows the lock, and passes every press on.
 import ./rules/score { Beat, Cue }
 import ./speaker { Speaker }
 

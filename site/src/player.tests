@@ -146,3 +146,17 @@ test "a past tune doesn't light up to the sound of a new one" {
   tab.click("Hear the tune")
   expect tab.count(css("dialog .ring.lit")) == 1
 }
+
+// The keyboard can press a button that only looks locked.
+test "a press that's locked during a second listen leaves the round as it was" {
+  tab = open_tab("/")
+  write(tab, start(tab)[..2])
+  tab.click("Hear the tune")
+  (before, sounds) = (tab.texts(css(".stage")), Speaker.play.calls.size)
+  for button in ["sol", "Blank", "Check", "Hear the tune", "Hear the key", "Hear yours"] {
+    expect tab.is_disabled(button)
+    tab.focus(button)
+    tab.press("enter")
+    expect tab.texts(css(".stage")) == before and Speaker.play.calls.size == sounds
+  }
+}

@@ -1,4 +1,7 @@
 // The tune in hand, and what the listener can do with it.
+//
+// During a listen she can't write, listen again or hand in, or the tune wouldn't be held in memory
+// at all. Those presses are refused here. One that only makes a sound is left to the player.
 import random
 import widgets/dialog
 import ./player
@@ -15,15 +18,12 @@ pub var current: Round? = none
 pub var chosen_leap: Leap? = none
 pub var example = Example.shrunk
 
-// The notes can't be written while the tune is sounding, or it wouldn't be held in memory at all.
-pub live is_listening = player.is_listening
-
 live tempo = saved.settings.tempo
 pub live key = @current?.key else Key.c
 pub live names = Names { naming: saved.settings.naming, key: @key }
 pub live is_writing = @current is some(round) and not round.is_handed_in
 live is_muted = @is_writing and saved.settings.writes_silently
-pub live can_hear_answer = @current?.answer is some([_, ..]) and not @is_listening and not @is_muted
+pub live can_hear_answer = @current?.answer is some([_, ..]) and not @is_muted
 
 // What the stage shows marked, which is an example until the first tune.
 pub live marking: Diagnosis? = match @current {
@@ -62,7 +62,9 @@ fn next_round() -> Round {
 }
 
 pub fn hear_again() {
-  if @is_listening { return }
+  claim if old player.is_listening { @current == old @current }
+
+  if player.is_listening { return }
   if @current is none { return show_example(@example) }
   if edit @current is some(round) { round.count_listen() }
   present([])
@@ -84,14 +86,18 @@ pub fn hear_answer() {
 }
 
 pub fn press(note: Note) {
-  if @is_listening { return }
+  claim if old player.is_listening { @current == old @current }
+
+  if player.is_listening { return }
   if edit @current is some(round) { round.write(note) }
   beat = score.single(@key, note)
   player.play(:stage, [if @is_muted { score.Beat { ..beat, pitches: [] } } else { beat }])
 }
 
 pub fn leave_blank() {
-  if @is_listening { return }
+  claim if old player.is_listening { @current == old @current }
+
+  if player.is_listening { return }
   if edit @current is some(round) { round.write(none) }
 }
 
@@ -114,7 +120,7 @@ pub fn undo() {
 pub action hand_in() {
   skip if running
 
-  if @is_listening { return }
+  if player.is_listening { return }
   if edit @current is some(round) and round.hand_in() is some(attempt) { saved.record(attempt) }
 
   // "Next tune" appears where "Check" was, and the second half of a double click mustn't press it.

@@ -1,5 +1,6 @@
 // The buttons along the bottom of the stage.
 import icons { Icon }
+import ../player
 import ../rules/examples { Example }
 import ../rules/round { Round }
 import ../session
@@ -30,7 +31,7 @@ view RoundControls(round: Round) {
       "Next tune"<Icon name={icons.arrow_right}/>
     </button>
   } else {
-    <button aria-disabled={session.is_listening} on.click={session.leave_blank()}>
+    <button aria-disabled={player.is_listening} on.click={session.leave_blank()}>
       <Icon name={icons.circle_question_mark}/>"Blank"
     </button>
     <button disabled={not @has_answer} on.click={session.undo()}>
@@ -39,7 +40,7 @@ view RoundControls(round: Round) {
     <button
       class="hand-in"
       class.primary={@has_answer}
-      aria-disabled={session.is_listening}
+      aria-disabled={player.is_listening}
       on.click={session.hand_in()}
     >
       if @has_answer { "Check" } else { "I lost it" }
@@ -51,21 +52,21 @@ view Replays() {
   <div class="group" role="group" aria-label="Listen again">
     <button
       aria-label="Hear the tune"
-      aria-disabled={session.is_listening}
+      aria-disabled={player.is_listening}
       on.click={session.hear_again()}
     >
       <Icon name={icons.rotate_ccw}/>"Tune"
     </button>
     <button
       aria-label="Hear the key"
-      aria-disabled={session.is_listening}
+      aria-disabled={player.is_listening}
       on.click={session.hear_key()}
     >
       <Icon name={icons.house}/>"Key"
     </button>
     <button
       aria-label="Hear yours"
-      aria-disabled={not session.can_hear_answer}
+      aria-disabled={player.is_listening or not session.can_hear_answer}
       on.click={session.hear_answer()}
     >
       <Icon name={icons.volume_2}/>"Yours"

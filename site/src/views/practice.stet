@@ -58,7 +58,7 @@ view Stage() {
     <Keyboard
       names={session.names}
       lit={player.pressed}
-      is_locked={session.is_listening}
+      is_locked={player.is_listening}
       on.press={session.press(value)}
     />
     if player.is_silent {
@@ -105,7 +105,7 @@ view Heading() {
 }
 
 view Prompt(round: Round) {
-  if not session.is_listening {
+  if not player.is_listening {
     <h2>"Your turn"</h2>
     <p>{advice(round)}</p>
   } else if player.played(:stage) is none {
