@@ -49,10 +49,18 @@ main > .alert { margin-block: 0 1rem }
 }
 
 /* This holds a ladder and any legend, and keeps one height so that the bars below never move. */
-.board { display: flex; flex-direction: column; gap: 0.6rem; height: clamp(18rem, 100dvh - 25.5rem, 26rem) }
+.board {
+  /* The gutter has the names of the rungs. */
+  --ladder-gutter: 2.2rem;
+
+  display: flex;
+  flex-direction: column;
+  gap: 0.6rem;
+  height: clamp(18rem, 100dvh - 25.5rem, 26rem);
+}
 
 @media (max-width: 40rem) {
-  .board { height: 18.5rem }
+  .board { --ladder-gutter: 1.8rem; height: 18.5rem }
 }
 
 .panel {

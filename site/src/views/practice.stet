@@ -7,9 +7,9 @@ import ../saved
 import ../session
 import ./comparison { Comparison }
 import ./controls { Controls }
+import ./draft { Draft }
 import ./findings { Findings }
 import ./keyboard { Keyboard }
-import ./ladder { Draft }
 import ./standing { EarPanel, MemoryPanel }
 
 pub view Practice() {
