@@ -18,10 +18,23 @@
   --stage-line: #34365e;
   --stage-text: #f6f1e4;
   --stage-muted: #b4b5d6;
+  --stage-hearing: #ff8f7d;
+  --stage-memory: #cdb0ff;
+  --stage-right: #7fe0b4;
+
+  /* The bars are brass, and a note is gold while it sounds. */
+  --brass: #e2b35b;
+  --lit: #ffd98a;
 }
 
 @media (prefers-color-scheme: dark) {
-  :root { --hearing: #ff8f7d; --memory: #cdb0ff; --right: #7fe0b4; --paper: #0f0f1a; --panel: #1a1a28 }
+  :root {
+    --hearing: var(--stage-hearing);
+    --memory: var(--stage-memory);
+    --right: var(--stage-right);
+    --paper: #0f0f1a;
+    --panel: #1a1a28;
+  }
 }
 
 html, body { background: var(--paper) }

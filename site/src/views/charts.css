@@ -8,7 +8,7 @@ svg { display: block; width: 100%; height: 100%; overflow: visible }
 
 .axis { dominant-baseline: central; text-anchor: end; font-size: 11px; fill: var(--muted-foreground) }
 
-.true-size { fill: #e2b35b; opacity: 0.35 }
+.true-size { fill: var(--brass); opacity: 0.35 }
 
 .dot { fill: var(--hearing); stroke: var(--panel); stroke-width: 1.5 }
 

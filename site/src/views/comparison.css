@@ -1,14 +1,14 @@
-[data-mark="right"] { --bead: #7fe0b4 }
+[data-mark="right"] { --bead: var(--stage-right) }
 [data-mark="carried"] { --bead: #9fd0ff }
-[data-mark="wrong"] { --bead: #ff8f7d }
-[data-mark="extra"], [data-mark="blank"], [data-mark="spare"] { --bead: #cdb0ff }
+[data-mark="wrong"] { --bead: var(--stage-hearing) }
+[data-mark="extra"], [data-mark="blank"], [data-mark="spare"] { --bead: var(--stage-memory) }
 [data-mark="unjudged"] { --bead: #7d7fab }
 
 text { dominant-baseline: central; text-anchor: middle; font-size: 11.5px }
 
-.band { --tint: #ff8f7d }
+.band { --tint: var(--stage-hearing) }
 
-.band[data-cause="memory"] { --tint: #cdb0ff }
+.band[data-cause="memory"] { --tint: var(--stage-memory) }
 
 .band rect { fill: var(--tint); opacity: 0.12 }
 
@@ -33,7 +33,7 @@ text { dominant-baseline: central; text-anchor: middle; font-size: 11.5px }
 
 .ring text { fill: var(--stage-text) }
 
-.ring.lit circle { scale: 1.3; stroke: #ffd98a; stroke-width: 3; filter: drop-shadow(0 0 7px #ffd98a) }
+.ring.lit circle { scale: 1.3; stroke: var(--lit); stroke-width: 3; filter: drop-shadow(0 0 7px var(--lit)) }
 
 .legend {
   display: flex;

@@ -15,6 +15,6 @@
 
 .pulse { fill: #4b4e80; transform-box: fill-box; transform-origin: center; transition: scale 250ms, fill 250ms }
 
-.pulse.lit { fill: #ffd98a; scale: 1.9; filter: drop-shadow(0 0 5px #ffd98a); transition-duration: 40ms }
+.pulse.lit { fill: var(--lit); scale: 1.9; filter: drop-shadow(0 0 5px var(--lit)); transition-duration: 40ms }
 
-.path { stroke: #e2b35b; stroke-width: 3; stroke-linecap: round }
+.path { stroke: var(--brass); stroke-width: 3; stroke-linecap: round }

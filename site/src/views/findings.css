@@ -11,10 +11,10 @@ li { display: grid; grid-template-columns: auto 1fr auto; align-items: center; g
   font-size: 0.75rem;
   font-weight: 700;
   color: var(--stage);
-  background: #ff8f7d;
+  background: var(--stage-hearing);
 }
 
-[data-cause="memory"] .marker { background: #cdb0ff }
+[data-cause="memory"] .marker { background: var(--stage-memory) }
 
 h3 { margin: 0; font: 600 0.95rem / 1.25 var(--font-sans) }
 

@@ -26,7 +26,7 @@
   background:
     radial-gradient(circle at 50% 10px, #7a5519 2.5px, transparent 3.5px),
     radial-gradient(circle at 50% calc(100% - 10px), #7a5519 2.5px, transparent 3.5px),
-    linear-gradient(100deg, #f6d996, #e2b35b);
+    linear-gradient(100deg, #f6d996, var(--brass));
   box-shadow: 0 4px 0 #8a6220;
   transition: translate 90ms, box-shadow 90ms, filter 200ms;
   touch-action: manipulation;
@@ -40,7 +40,7 @@
 .bar.lit {
   translate: 0 3px;
   filter: brightness(1.18);
-  box-shadow: 0 1px 0 #8a6220, 0 0 22px #ffd98a88;
+  box-shadow: 0 1px 0 #8a6220, 0 0 22px color-mix(in srgb, var(--lit) 53.33%, transparent);
 }
 
 .bar[aria-disabled="true"] { opacity: 1; filter: saturate(0.35) brightness(0.55); cursor: default }
