@@ -1,6 +1,6 @@
 // Composes a short tune around one leap. It sketches several, and keeps the most singable.
 import random
-import ./scale { Leap, Length, Note, longest_melody, shortest_melody, top_note }
+import ./scale { Leap, Length, Note, is_do, longest_melody, shortest_melody, top_note }
 
 // More sketches would make smoother tunes, but the short ones would start to repeat.
 const sketch_count = 10
@@ -33,9 +33,14 @@ pub fn compose(leap: Leap, length: Length, edit rng: random.Rng) -> Tune {
 
   // At least one note follows the leap, to show whether a listener who missed it carried on.
   landing = rng.between(1, length - 2)
-  var best = sketch(leap, length, landing, edit rng)
+  most_singable(() => sketch(leap, length, landing, edit rng))
+}
+
+// Sketches several tunes, and keeps the first of those that are least awkward.
+fn most_singable(next_sketch: fn() -> Tune) -> Tune {
+  var best = next_sketch()
   for _ in 1..sketch_count {
-    rival = sketch(leap, length, landing, edit rng)
+    rival = next_sketch()
     if awkwardness(rival.notes) < awkwardness(best.notes) { best = rival }
   }
 
@@ -48,12 +53,8 @@ fn sketch(leap: Leap, length: Length, landing: Int, edit rng: random.Rng) -> Tun
 
   takeoff = rng.between(max(0, -leap), min(top_note, top_note - leap))
   var notes: List<Note> = [Note(takeoff), Note(takeoff + leap)]
-
-  // Someone who shrinks a 3rd or wider carries on a note nearer to one end of the row. So that leap
-  // comes no earlier than `landing`, and after it that end is kept spare.
-  needs_room = leap.abs() >= 2
   for _ in 1..landing {
-    early_takeoff = if needs_room { Note.of(notes[0] - leap) } else { none }
+    early_takeoff = if needs_room(leap) { Note.of(notes[0] - leap) } else { none }
     notes.insert(0, neighbor_except(early_takeoff, notes[0], edit rng))
   }
 
@@ -64,8 +65,12 @@ fn sketch(leap: Leap, length: Length, landing: Int, edit rng: random.Rng) -> Tun
   Tune { notes, leap, landing }
 }
 
+// Someone who shrinks a 3rd or wider carries on a note nearer to one end of the row. So a sketch
+// doesn't let such a leap come before its landing, and from there on it keeps off the spare bar.
+fn needs_room(leap: Leap) -> Bool { leap.abs() >= 2 }
+
 fn spare_bar(leap: Leap) -> Note? {
-  if leap.abs() < 2 { none } else if leap > 0 { 0 } else { top_note }
+  if not needs_room(leap) { none } else if leap > 0 { 0 } else { top_note }
 }
 
 // In place of the note that's barred, this takes a step toward the middle of the row.
@@ -97,13 +102,7 @@ pub fn compose_on_do(leap: Leap, length: Length, edit rng: random.Rng) -> Tune {
   claim never panics
 
   outline = draw(outlines(leap, length), it => it.strain(leap, length), edit rng)
-  var best = fill_in(outline, leap, length, edit rng)
-  for _ in 1..sketch_count {
-    rival = fill_in(outline, leap, length, edit rng)
-    if awkwardness(rival.notes) < awkwardness(best.notes) { best = rival }
-  }
-
-  best
+  most_singable(() => fill_in(outline, leap, length, edit rng))
 }
 
 fn outlines(leap: Leap, length: Length) -> List<Outline> {
@@ -124,12 +123,15 @@ fn Outline.fits(self, leap: Leap, length: Length) -> Bool {
   // A short tune has few ways, or none, to climb to a leap down and still have a note after it.
   may_land_last = leap < 0 and length <= 5
   0 <= @takeoff + leap <= top_note
-    and @ending is 0 | 7
+    and is_do(@ending)
     and @ending != spare_bar(leap)
     and (@landing > 1 or (@landing == 1 and @takeoff == 0))
     and (@landing < length - 1
       or (@landing == length - 1 and may_land_last and @takeoff + leap == @ending))
 }
+
+// A note after the leap shows whether she carried on. Doing without one counts as much as a 5th.
+const strain_of_landing_last = 4
 
 fn Outline.strain(self, leap: Leap, length: Length) -> Int {
   require @fits(leap, length)
@@ -137,20 +139,23 @@ fn Outline.strain(self, leap: Leap, length: Length) -> Int {
   arrival = Note(@takeoff + leap)
   moves_after = length - 1 - @landing
   lead_in = if @landing == 1 { 0 } else { strain_between(0, @takeoff, @landing - 1) }
+  way_home = if moves_after == 0 {
+    strain_of_landing_last
+  } else {
+    strain_between(arrival, @ending, moves_after)
+  }
 
-  // A note after the leap shows whether she carried on, so doing without one counts as strain too.
-  way_home = if moves_after == 0 { 4 } else { strain_between(arrival, @ending, moves_after) }
   lead_in + way_home + (if is_tritone(@takeoff, arrival) { tolerance } else { 0 })
 }
 
-// Walks from do to the leap, and from there to the ending. It leaves the same room as `sketch`.
+// Walks from do to the leap, and from there to the ending.
 fn fill_in(outline: Outline, leap: Leap, length: Length, edit rng: random.Rng) -> Tune {
   require outline.fits(leap, length)
 
   Outline { landing, takeoff, ending } = outline
   var notes: List<Note> = [0]
   for at in 1..landing - 1 {
-    early_landing = if leap.abs() >= 2 { Note.of(notes[at - 1] + leap) } else { none }
+    early_landing = if needs_room(leap) { Note.of(notes[at - 1] + leap) } else { none }
     notes.push(next_toward(takeoff, landing - at, early_landing, notes[at - 1], edit rng))
   }
 
@@ -202,6 +207,9 @@ fn strain_between(from: Note, to: Note, moves: Int) -> Int {
   (moves - wider) * strain_of(size) + wider * strain_of(size + 1)
 }
 
+// This is so far past `tolerance` that such a move is drawn only if every option has one.
+const last_resort = 50
+
 // These give about the same mix of moves as `neighbor`. Like it, they leave out a repeated note and
 // anything wider than a 5th, unless there's no other way.
 table strain_of(size: Int) -> Int {
@@ -209,14 +217,14 @@ table strain_of(size: Int) -> Int {
   2    => 1
   3    => 3
   4    => 4
-  else => 50
+  else => last_resort
 }
 
 // Counts how far a melody strays from the habits of folk tunes and hymns.
 fn awkwardness(notes: [Note]) -> Int {
   [first, .., last] = notes else return 0
   opening = if is_restful(first) { 0 } else { 3 }
-  ending = if last is 0 | 7 { 0 } else if is_restful(last) { 1 } else { 4 }
+  ending = if is_do(last) { 0 } else if is_restful(last) { 1 } else { 4 }
   var faults = opening + ending
   for i in 1..notes.size {
     if is_tritone(notes[i - 1], notes[i]) { faults += 6 }
@@ -229,7 +237,7 @@ fn awkwardness(notes: [Note]) -> Int {
 }
 
 // These are the notes of the key's own chord: do, mi and sol.
-fn is_restful(note: Note) -> Bool { note is 0 | 2 | 4 | 7 }
+fn is_restful(note: Note) -> Bool { is_do(note) or note is 2 | 4 }
 
 fn is_tritone(from: Note, to: Note) -> Bool {
   (scale.semitones_above_do(from) - scale.semitones_above_do(to)).abs() == 6

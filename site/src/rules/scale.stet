@@ -19,6 +19,9 @@ pub type Length = Int where shortest_melody <= it <= longest_melody
 // Every leap that fits on the row, from an octave down to an octave up.
 pub const leaps: List<Leap> = [-7, -6, -5, -4, -3, -2, -1, 1, 2, 3, 4, 5, 6, 7]
 
+// The row has a do at each end.
+pub fn is_do(note: Note) -> Bool { note == 0 or note == top_note }
+
 pub table semitones_above_do(note: Note) -> Int {
   0 => 0
   1 => 2

@@ -1,6 +1,6 @@
 // Draws notes on a ladder that has a rung for each note of the row. Places are in percent, so that
 // the drawing stretches to any size while its notes and words stay legible.
-import ../rules/scale { Names, Note, top_note }
+import ../rules/scale { Names, Note, is_do, top_note }
 
 pub data Point { x: F64, y: F64 }
 
@@ -24,7 +24,7 @@ pub view Ladder(names: Names, label: Str, children: view()) {
     <svg role="img" aria-label={label}>
       for note in 0..=top_note {
         y = percent(rung_height(Note(note)))
-        <line class="rung" class.home={note is 0 | 7} x1="0" x2="100%" y1={y} y2={y}/>
+        <line class="rung" class.home={is_do(Note(note))} x1="0" x2="100%" y1={y} y2={y}/>
         <text class="rung-name" x="-10" y={y}>{names.of(Note(note))}</text>
       }
       children()
