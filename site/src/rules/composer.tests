@@ -45,7 +45,7 @@ fn is_ever_sketched(leap: Leap, digits: Str) -> Bool {
   var rng = random.new(1)
   sought = notation.notes(digits)
   for _ in 0..20_000 {
-    if sketch(leap, 5, rng.between(1, 3), edit rng).notes == sought { return true }
+    if sketch_freely(leap, 5, rng.between(1, 3), edit rng).notes == sought { return true }
   }
 
   false
