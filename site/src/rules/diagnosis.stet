@@ -1,5 +1,6 @@
 // Turns an alignment into named mistakes, each of which is put down to hearing or to memory.
-import ./alignment { Column, Hearing, most_notes }
+import ./alignment
+import ./column { Column, Hearing, follows_extra, most_notes }
 import ./scale { Leap, Note }
 
 // This many missed notes together suggest guessing, and not mishearing.
@@ -285,7 +286,7 @@ pub spec fn is_miss_of(hearing: Hearing, leap: Leap) -> Bool {
 
 spec fn has_direct_leap(columns: [Column], hearing: Hearing) -> Bool {
   any at in 0..columns.size {
-    columns[at].leap == hearing and not alignment.follows_extra(columns, at)
+    columns[at].leap == hearing and not follows_extra(columns, at)
   }
 }
 
@@ -312,7 +313,7 @@ pub fn Diagnosis.hearings(self) -> List<Hearing> {
     leap = column.leap else continue
     is_guess = @mistakes.any(it => it.kind.is_lost_stretch() and it.start <= at < it.end)
     is_recovery = column.mark == :right and leap.written != leap.played
-    is_detour = leap.written == leap.played and alignment.follows_extra(@columns, at)
+    is_detour = leap.written == leap.played and follows_extra(@columns, at)
     if not is_guess and not is_recovery and not is_detour { hearings.push(leap) }
   }
 

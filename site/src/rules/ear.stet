@@ -1,6 +1,6 @@
 // What's known about how the listener hears each leap, and which one she should practice next.
 import random
-import ./alignment { Hearing }
+import ./column { Hearing }
 import ./diagnosis { Kind, is_miss_of }
 import ./scale { Distance, Leap }
 

@@ -1,5 +1,5 @@
 import random
-import ./alignment { Hearing }
+import ./column { Hearing }
 import ./scale { Leap }
 
 fn ear_after(hearings: [(Int, Int)]) -> Ear {

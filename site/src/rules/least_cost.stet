@@ -1,6 +1,6 @@
 // Defines the cost of the best alignment by trying every one, and proves some facts about it. None
 // of this is built into the page. alignment.stet proves that it finds an alignment of this cost.
-import ./alignment { slip_cost }
+import ./column { slip_cost }
 import ./scale { Note }
 
 // `shift` is how far above the melody the answer was just before this point.

@@ -1,8 +1,8 @@
 // What the page promises about its marking and its tunes, proved for every melody and every answer.
 import ./alignment {
-  Column, Mark, count, has_leap, has_written_leap, is_padded, is_unbroken_leap, most_notes, slips,
-  without_blanks,
+  count, has_leap, has_written_leap, is_padded, is_unbroken_leap, slips, without_blanks,
 }
+import ./column { Column, Mark, most_notes, slip_cost }
 import ./composer { Tune }
 import ./diagnosis { Diagnosis, diagnose }
 import ./least_cost { is_with_gap }
@@ -98,7 +98,7 @@ pub proof fn shrinking_is_only_leaps_too_small(melody: [Note], notes: [Note]) {
 
   require melody.size <= longest_melody and only_shrinks(melody, notes)
   require every gap in 0..melody.size { not is_padded(melody, answer, gap) }
-  require least_cost.least_cost(melody, answer, 0, false) >= alignment.slip_cost * slips_in_place
+  require least_cost.least_cost(melody, answer, 0, false) >= slip_cost * slips_in_place
 
   spec found = diagnose(melody, answer)
   claim found.columns.size == melody.size
@@ -156,7 +156,7 @@ proof fn cost_in_place(melody: [Note], notes: [Note], from: Int) {
   spec shift = if from == 0 { 0 } else { notes[from - 1] - melody[from - 1] }
   spec later = range_list(from, melody.size).count(at => is_slip_in_place(melody, notes, at))
   claim least_cost.least_cost(melody[from..], without_blanks(notes)[from..], shift, false)
-    <= alignment.slip_cost * later + melody.size - from
+    <= slip_cost * later + melody.size - from
 
   decreases melody.size - from
 
@@ -297,7 +297,7 @@ proof fn padding_saves_no_slips(melody: [Note], answer: [Note?]) {
 
   prove every gap in 0..melody.size {
     if is_padded(melody, answer, gap) {
-      least_cost.least_cost(melody, answer, 0, false) <= 3 * alignment.slip_cost
+      least_cost.least_cost(melody, answer, 0, false) <= 3 * slip_cost
     }
   } by {
     if is_padded(melody, answer, gap) {

@@ -1,5 +1,6 @@
 // Works out what to sound and when, for a key, a tune or a part of one.
-import ./alignment { Column, without_blanks }
+import ./alignment { without_blanks }
+import ./column { Column }
 import ./diagnosis { Diagnosis, Mistake }
 import ./scale { Key, Note }
 

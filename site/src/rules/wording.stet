@@ -1,5 +1,5 @@
 // Puts a diagnosis into words.
-import ./alignment { Column }
+import ./column { Column }
 import ./diagnosis { Diagnosis, Kind, Mistake }
 import ./scale { Distance, Names, Note }
 

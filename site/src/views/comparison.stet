@@ -1,6 +1,6 @@
 // Draws an answer over its tune, column by column as they were aligned.
 import ../player
-import ../rules/alignment { Column }
+import ../rules/column { Column }
 import ../rules/diagnosis { Diagnosis, Mistake }
 import ../rules/scale { Names, Note }
 import ../rules/score { Voice }
