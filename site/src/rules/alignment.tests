@@ -1,4 +1,5 @@
 import random
+import ./column { Column, Hearing }
 import ./notation { answer_of, notes }
 import ./scale { Note }
 

@@ -1,5 +1,5 @@
 // Defines the cost of the best alignment by trying every one, and proves some facts about it. None
-// of this is built into the page. alignment.stet proves that it finds an alignment of this cost.
+// of this is built into the page. alignment/search.stet proves that it finds one of this cost.
 import ./column { slip_cost }
 import ./scale { Note }
 

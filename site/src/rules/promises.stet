@@ -1,6 +1,10 @@
 // What the page promises about its marking and its tunes, proved for every melody and every answer.
-import ./alignment {
-  count, has_leap, has_written_leap, is_padded, is_unbroken_leap, slips, without_blanks,
+import ./alignment { align, without_blanks }
+import ./alignment/search { read_cheapest }
+import ./alignment/shrinking { read_note_for_note }
+import ./alignment/specs {
+  count, has_leap, has_written_leap, is_marked_as_padded, is_note_for_note, is_padded,
+  is_unbroken_leap, slips, unpaired,
 }
 import ./column { Column, Mark, most_notes, slip_cost }
 import ./composer { Tune }
@@ -27,7 +31,7 @@ spec fn has_one_wrong_leap(melody: [Note], answer: [Note], at: Int) -> Bool {
 pub proof fn one_wrong_leap_is_one_mistake(melody: [Note], answer: [Note], at: Int) {
   require melody.size <= longest_melody and has_one_wrong_leap(melody, answer, at)
 
-  spec columns = alignment.align(melody, without_blanks(answer))
+  spec columns = align(melody, without_blanks(answer))
   spec mistakes = diagnose(melody, without_blanks(answer)).mistakes
   spec played = leap_into(melody, at)
   spec written = leap_into(answer, at)
@@ -47,10 +51,10 @@ proof fn one_wrong_leap_is_one_wrong_note(melody: [Note], notes: [Note], answer:
   require melody.size <= longest_melody and has_one_wrong_leap(melody, notes, at)
   require is_blanked(notes, answer) and answer[at - 1] is not none and answer[at] is not none
 
-  spec columns = alignment.align(melody, answer)
+  spec columns = align(melody, answer)
   spec played = leap_into(melody, at)
   spec written = leap_into(notes, at)
-  claim columns.size == melody.size and alignment.unpaired(columns) == 0
+  claim columns.size == melody.size and unpaired(columns) == 0
   claim count(columns, :wrong) == 1 and not columns[at].follows_gap
   claim every i in 0..columns.size {
     (columns[i].mark == :wrong) == (i == at) and columns[i].mark is not :dropped | :extra | :spare
@@ -68,8 +72,8 @@ proof fn one_wrong_leap_is_one_wrong_note(melody: [Note], notes: [Note], answer:
 
   // A dropped note would need an extra one or a spare blank to make up the length, which costs too
   // much.
-  prove alignment.unpaired(columns) == 0 and columns.size == melody.size
-  prove alignment.is_in_step(melody, answer, columns)
+  prove unpaired(columns) == 0 and columns.size == melody.size
+  prove is_note_for_note(melody, answer, columns)
   prove columns[at].leap is some(leap) and leap.played == played and leap.written == written
   prove columns[at].mark == :wrong
   lone_mark_has_one_place(columns, :wrong)
@@ -84,7 +88,7 @@ spec fn only_shrinks(melody: [Note], answer: [Note]) -> Bool {
 }
 
 // Note for note, a wrong leap is a slip unless it lands on the right pitch.
-spec fn is_slip_in_place(melody: [Note], answer: [Note], at: Int) -> Bool {
+spec fn is_note_for_note_slip(melody: [Note], answer: [Note], at: Int) -> Bool {
   1 <= at < min(melody.size, answer.size)
     and answer[at] != melody[at]
     and leap_into(answer, at) != leap_into(melody, at)
@@ -94,30 +98,31 @@ spec fn is_slip_in_place(melody: [Note], answer: [Note], at: Int) -> Bool {
 // it's padded or another reading has fewer slips.
 pub proof fn shrinking_is_only_leaps_too_small(melody: [Note], notes: [Note]) {
   spec answer = without_blanks(notes)
-  spec slips_in_place = range_list(0, melody.size).count(at => is_slip_in_place(melody, notes, at))
+  spec note_for_note_slips =
+    range_list(0, melody.size).count(at => is_note_for_note_slip(melody, notes, at))
 
   require melody.size <= longest_melody and only_shrinks(melody, notes)
   require every gap in 0..melody.size { not is_padded(melody, answer, gap) }
-  require least_cost.least_cost(melody, answer, 0, false) >= slip_cost * slips_in_place
+  require least_cost.least_cost(melody, answer, 0, false) >= slip_cost * note_for_note_slips
 
   spec found = diagnose(melody, answer)
   claim found.columns.size == melody.size
   claim every it in found.mistakes { it.kind == :shrunk }
   claim every at in 0..melody.size {
-    is_slip_in_place(melody, notes, at) == any it in found.mistakes { it.start == at }
+    is_note_for_note_slip(melody, notes, at) == any it in found.mistakes { it.start == at }
   }
 
-  spec columns = alignment.align_in_step(melody, answer)
-  prove every at in 0..melody.size { is_marked_in_place(melody, notes, columns[at], at) } by {
-    shrunk_note_in_place(melody, notes, at)
+  spec columns = read_note_for_note(melody, answer)
+  prove every at in 0..melody.size { is_marked_note_for_note(melody, notes, columns[at], at) } by {
+    shrunk_note_is_so_marked(melody, notes, at)
   }
 
-  slips_add_up_in_place(melody, notes, columns, melody.size)
-  cost_in_place(melody, notes, 0)
+  note_for_note_slips_add_up(melody, notes, columns, melody.size)
+  cost_note_for_note(melody, notes, 0)
 
   // Note for note ties with the cheapest reading, and so it's the one that's taken.
-  prove slips(columns) == slips(alignment.align_cheaply(melody, answer))
-  prove alignment.only_shrinks(melody, answer)
+  prove slips(columns) == slips(read_cheapest(melody, answer))
+  prove shrinking.only_shrinks(melody, answer)
   prove found.columns == columns
   shrunk_notes_are_misheard(found)
 }
@@ -130,37 +135,39 @@ spec fn is_in_order_or_shrunk(column: Column) -> Bool {
     }
 }
 
-spec fn is_marked_in_place(melody: [Note], notes: [Note], column: Column, at: Int) -> Bool {
-  is_in_order_or_shrunk(column) and (column.mark == :wrong) == is_slip_in_place(melody, notes, at)
+spec fn is_marked_note_for_note(melody: [Note], notes: [Note], column: Column, at: Int) -> Bool {
+  is_in_order_or_shrunk(column)
+    and (column.mark == :wrong) == is_note_for_note_slip(melody, notes, at)
 }
 
-proof fn shrunk_note_in_place(melody: [Note], notes: [Note], at: Int) {
+proof fn shrunk_note_is_so_marked(melody: [Note], notes: [Note], at: Int) {
   require 0 <= at < melody.size <= longest_melody and only_shrinks(melody, notes)
 
-  spec columns = alignment.align_in_step(melody, without_blanks(notes))
-  claim is_marked_in_place(melody, notes, columns[at], at)
+  spec columns = read_note_for_note(melody, without_blanks(notes))
+  claim is_marked_note_for_note(melody, notes, columns[at], at)
 }
 
-proof fn slips_add_up_in_place(melody: [Note], notes: [Note], columns: [Column], end: Int) {
+proof fn note_for_note_slips_add_up(melody: [Note], notes: [Note], columns: [Column], end: Int) {
   require 0 <= end <= columns.size
-  require every at in 0..end { is_marked_in_place(melody, notes, columns[at], at) }
-  claim slips(columns[..end]) == range_list(0, end).count(at => is_slip_in_place(melody, notes, at))
+  require every at in 0..end { is_marked_note_for_note(melody, notes, columns[at], at) }
+  claim slips(columns[..end])
+    == range_list(0, end).count(at => is_note_for_note_slip(melody, notes, at))
 
-  if end > 0 { slips_add_up_in_place(melody, notes, columns, end - 1) }
+  if end > 0 { note_for_note_slips_add_up(melody, notes, columns, end - 1) }
 }
 
 // From any place on, the cheapest reading has no more slips than note for note.
-proof fn cost_in_place(melody: [Note], notes: [Note], from: Int) {
+proof fn cost_note_for_note(melody: [Note], notes: [Note], from: Int) {
   require 0 <= from <= melody.size and notes.size == melody.size > 0 and notes[0] == melody[0]
 
   spec shift = if from == 0 { 0 } else { notes[from - 1] - melody[from - 1] }
-  spec later = range_list(from, melody.size).count(at => is_slip_in_place(melody, notes, at))
+  spec later = range_list(from, melody.size).count(at => is_note_for_note_slip(melody, notes, at))
   claim least_cost.least_cost(melody[from..], without_blanks(notes)[from..], shift, false)
     <= slip_cost * later + melody.size - from
 
   decreases melody.size - from
 
-  if from < melody.size { cost_in_place(melody, notes, from + 1) }
+  if from < melody.size { cost_note_for_note(melody, notes, from + 1) }
 }
 
 proof fn shrunk_notes_are_misheard(found: Diagnosis) {
@@ -176,7 +183,7 @@ pub proof fn any_other_answer_is_read_cheaply(melody: [Note], notes: [Note], ans
   require melody.size <= most_notes and answer.size <= most_notes and is_blanked(notes, answer)
   require answer.has(none) or not only_shrinks(melody, notes)
   require every gap in 0..melody.size { not is_padded(melody, answer, gap) }
-  claim diagnose(melody, answer).columns == alignment.align_cheaply(melody, answer)
+  claim diagnose(melody, answer).columns == read_cheapest(melody, answer)
 }
 
 // If a note is dropped and the rest are written, that's the only mistake, and the rest are right.
@@ -219,14 +226,14 @@ pub proof fn padding_spoils_no_other_note(melody: [Note], answer: [Note?], at: I
 
   // With no slip it would be the melody, and with one it would be one hearing mistake.
   only_the_melody_has_no_mistakes(melody, answer)
-  one_slip_in_step_is_misheard(melody, answer)
+  lone_slip_is_misheard(melody, answer)
   padded_marks_are_two_mistakes(found, melody.size)
 }
 
-proof fn one_slip_in_step_is_misheard(melody: [Note], answer: [Note?]) {
+proof fn lone_slip_is_misheard(melody: [Note], answer: [Note?]) {
   require melody.size <= most_notes and answer.size == melody.size and not answer.has(none)
 
-  spec columns = alignment.align_cheaply(melody, answer)
+  spec columns = read_cheapest(melody, answer)
   claim if slips(columns) == 1 { is_one_hearing_mistake(diagnose(melody, answer)) }
 
   if slips(columns) == 1 {
@@ -246,7 +253,7 @@ proof fn lone_mark_has_one_place(columns: [Column], mark: Mark) {
 }
 
 proof fn padded_marks_are_two_mistakes(found: Diagnosis, size: Int) {
-  require alignment.is_marked_as_padded(found.columns, size)
+  require is_marked_as_padded(found.columns, size)
   claim found.mistakes.size == 2 and found.mistakes[1].start == size
   claim found.mistakes[0].kind == :dropped_note and found.mistakes[1].kind == :extra_note
 
@@ -282,8 +289,8 @@ pub proof fn a_dropped_note_adds_at_most_one_slip(melody: [Note], answer: [Note?
   claim shortened.count(column => column.mark == :wrong) <= slips(whole) + 1
 
   least_cost.cost_of_one_drop(melody, answer, at, 0, false)
-  spec cheapest = alignment.align_cheaply(melody, answer)
-  prove slips(alignment.align_cheaply(melody, answer.without(at))) <= slips(cheapest) + 1
+  spec cheapest = read_cheapest(melody, answer)
+  prove slips(read_cheapest(melody, answer.without(at))) <= slips(cheapest) + 1
 
   padding_saves_no_slips(melody, answer)
 
@@ -293,7 +300,7 @@ pub proof fn a_dropped_note_adds_at_most_one_slip(melody: [Note], answer: [Note?
 
 proof fn padding_saves_no_slips(melody: [Note], answer: [Note?]) {
   require melody.size <= longest_melody and answer.size <= most_notes
-  claim slips(alignment.align_cheaply(melody, answer)) <= slips(alignment.align(melody, answer))
+  claim slips(read_cheapest(melody, answer)) <= slips(align(melody, answer))
 
   prove every gap in 0..melody.size {
     if is_padded(melody, answer, gap) {
@@ -345,7 +352,7 @@ pub proof fn only_the_melody_has_no_mistakes(melody: [Note], answer: [Note?]) {
   require melody.size <= most_notes and answer.size <= most_notes
   claim diagnose(melody, answer).mistakes.is_empty() == (answer == without_blanks(melody))
 
-  spec columns = alignment.align(melody, answer)
+  spec columns = align(melody, answer)
   if answer == without_blanks(melody) { least_cost.cost_in_parallel(melody, answer, 0, false) }
   if diagnose(melody, answer).mistakes.is_empty() {
     prove every i in 0..melody.size { answer[i] == melody[i] } by {
@@ -355,7 +362,7 @@ pub proof fn only_the_melody_has_no_mistakes(melody: [Note], answer: [Note?]) {
 }
 
 proof fn no_fault_keeps_pitch(melody: [Note], answer: [Note?], columns: [Column], at: Int) {
-  require alignment.is_in_step(melody, answer, columns) and 0 <= at < columns.size
+  require is_note_for_note(melody, answer, columns) and 0 <= at < columns.size
   require every column in columns { column.mark is :right | :carried }
   claim answer[at] == melody[at]
 
@@ -488,7 +495,7 @@ pub proof fn blanks_spoil_no_right_note(melody: [Note], answer: [Note?]) {
   claim every it in found.mistakes { it.kind.cause == :memory }
 
   least_cost.cost_in_parallel(melody, answer, 0, false)
-  prove alignment.is_in_step(melody, answer, found.columns) and found.columns.size == melody.size
+  prove is_note_for_note(melody, answer, found.columns) and found.columns.size == melody.size
 }
 
 // One wrong leap followed by correct leaps is still one hearing mistake, in that place and of that
