@@ -2,10 +2,8 @@
 import ../alignment { without_blanks }
 import ../column { Column, most_notes }
 import ../scale { Note }
-import ./specs {
-  adds_up, answer_in, count, has_real_leaps, has_unbroken_leaps, is_marked_as_padded, is_padded,
-}
-import ./walk { Cursor, add, drop, leads_to, pair }
+import ./specs { count, is_marked_as_padded, is_padded, is_reading }
+import ./walk { Walk, add, drop, pair }
 
 must not panic
 
@@ -30,31 +28,24 @@ pub fn find_gap(melody: [Note], answer: [Note?]) -> Int? {
 
 pub fn read_as_padded(melody: [Note], answer: [Note?], gap: Int) -> List<Column> {
   proved require melody.size <= most_notes and is_padded(melody, answer, gap)
-  claim result.filter_map(column => column.played) == melody
-  claim answer_in(result) == answer
-  claim adds_up(result, melody.size, answer.size) and is_marked_as_padded(result, melody.size)
-  claim has_real_leaps(melody, answer, result) and has_unbroken_leaps(result)
+  claim is_reading(melody, answer, result) and is_marked_as_padded(result, melody.size)
 
-  var cursor = Cursor {}, columns = List<Column>()
+  var walk = Walk(melody, answer)
   for at in 0..melody.size {
-    invariant columns.size == at and cursor.played == at and cursor.shift == 0
-    invariant cursor.written == (if at > gap { at - 1 } else { at })
-    invariant cursor.follows_gap == (at == gap + 1) and not cursor.follows_blank
-    invariant columns.filter_map(column => column.played) == melody[..at]
-    invariant answer_in(columns) == answer[..cursor.written]
+    invariant walk.melody == melody and walk.answer == answer and walk.columns.size == at
+    invariant walk.cursor.played == at and walk.cursor.shift == 0
+    invariant walk.cursor.written == (if at > gap { at - 1 } else { at })
+    invariant walk.cursor.follows_gap == (at == gap + 1)
     invariant every i in 0..at {
-      columns[i].mark == (if i == gap { :dropped } else { :right })
+      walk.columns[i].mark == (if i == gap { :dropped } else { :right })
     }
 
-    invariant if at > gap { not columns[gap].follows_gap }
-    invariant adds_up(columns, at, cursor.written) and count(columns, :right) == cursor.written
-    invariant has_real_leaps(melody, answer, columns) and leads_to(melody, columns, cursor)
+    invariant if at > gap { not walk.columns[gap].follows_gap }
+    invariant count(walk.columns, :right) == walk.cursor.written
 
-    column = if at == gap { drop(melody, cursor) } else { pair(melody, answer, cursor) }
-    cursor = cursor.after(column)
-    columns.push(column)
+    walk.step(if at == gap { drop(melody, walk.cursor) } else { pair(melody, answer, walk.cursor) })
   }
 
-  columns.push(add(answer, cursor))
-  columns
+  walk.step(add(answer, walk.cursor))
+  walk.finish()
 }

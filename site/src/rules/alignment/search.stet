@@ -5,56 +5,32 @@
 import ../column { Column, most_notes }
 import ../least_cost { least_cost }
 import ../scale { Note }
-import ./specs {
-  adds_up, answer_in, count, has_real_leaps, has_unbroken_leaps, is_note_for_note,
-  note_for_note_cursor, unpaired,
-}
-import ./walk { Cursor, add, can_come_next, drop, leads_to, pair }
+import ./specs { is_reading }
+import ./walk { Cursor, Walk, add, can_come_next, drop, pair }
 
 must not panic
 
 pub fn read_cheapest(melody: [Note], answer: [Note?]) -> List<Column> {
   proved require melody.size <= most_notes and answer.size <= most_notes
   claim terminates
-  claim result.filter_map(column => column.played) == melody
-  claim answer_in(result) == answer
+  claim is_reading(melody, answer, result)
 
-  // No other alignment costs less.
+  // No other reading costs less.
   claim result.sum(column => column.cost()) == least_cost(melody, answer, 0, false)
-  claim adds_up(result, melody.size, answer.size) and has_real_leaps(melody, answer, result)
-  claim has_unbroken_leaps(result)
-  claim if unpaired(result) == 0 { is_note_for_note(melody, answer, result) }
 
-  var search = Search { melody, answer }, cursor = Cursor {}, columns = List<Column>()
-  while not search.is_finished(cursor) {
-    invariant search.melody == melody
-      and search.answer == answer
-      and cursor.is_within(melody, answer)
-    decreases cursor.room_left()
-    invariant columns.filter_map(column => column.played) == melody[..cursor.played]
-    invariant answer_in(columns) == answer[..cursor.written]
-    invariant columns.sum(column => column.cost()) + cost_from(melody, answer, cursor)
+  var search = Search { melody, answer }, walk = Walk(melody, answer)
+  while not walk.cursor.is_at_end(melody, answer) {
+    invariant search.melody == melody and search.answer == answer
+    invariant walk.melody == melody and walk.answer == answer
+    invariant walk.columns.sum(column => column.cost()) + cost_from(melody, answer, walk.cursor)
       == least_cost(melody, answer, 0, false)
-    invariant adds_up(columns, cursor.played, cursor.written)
-    invariant has_real_leaps(melody, answer, columns) and leads_to(melody, columns, cursor)
-    invariant if cursor.follows_note() and columns.last()?.mark != :extra {
-      cursor.written > 0
-        and answer[cursor.written - 1] is some(note)
-        and cursor.shift == note - melody[cursor.played - 1]
-    }
+    decreases walk.cursor.room_left()
 
-    invariant if cursor.follows_gap { count(columns, :dropped) > 0 }
-    invariant if unpaired(columns) == 0 {
-      is_note_for_note(melody, answer, columns)
-        and cursor == note_for_note_cursor(melody, answer, columns.size)
-    }
-
-    (column, _) = search.best_column(cursor)
-    cursor = cursor.after(column)
-    columns.push(column)
+    (column, _) = search.best_column(walk.cursor)
+    walk.step(column)
   }
 
-  columns
+  walk.finish()
 }
 
 // What it takes to finish from some cursor. `kept` counts the notes and blanks that stay in the
@@ -66,14 +42,10 @@ type Search { melody: [Note], answer: [Note?], known: Map<Cursor, Price> = Map()
   where melody.size <= most_notes and answer.size <= most_notes
   claim every cursor, price in @known { is_price_from(@melody, @answer, cursor, price) }
 
-fn Search.is_finished(self, cursor: Cursor) -> Bool {
-  cursor.played == @melody.size and cursor.written == @answer.size
-}
-
 // Returns the best column to put next, and the price of finishing that way. The functions that
 // recurse do as little as they can, so as to fit on the stack.
 fn Search.best_column(edit self, cursor: Cursor) -> Choice {
-  proved require cursor.is_within(@melody, @answer) and not @is_finished(cursor)
+  proved require cursor.is_within(@melody, @answer) and not cursor.is_at_end(@melody, @answer)
   claim @melody == old @melody and @answer == old @answer
   claim can_come_next(@melody, @answer, cursor, result.0)
   claim is_price_from(@melody, @answer, cursor, result.1)
@@ -131,7 +103,7 @@ fn Search.price_to_finish(edit self, cursor: Cursor) -> Price {
   claim is_price_from(@melody, @answer, cursor, result)
   decreases 3 * cursor.room_left() + 2
 
-  if @is_finished(cursor) { return Price {} }
+  if cursor.is_at_end(@melody, @answer) { return Price {} }
   if @known.get(cursor) is some(price) { return price }
 
   (_, price) = @best_column(cursor)

@@ -1,11 +1,8 @@
 // Shrinking: she followed every rise and fall, but made some of the leaps too small.
 import ../column { Column, most_notes }
 import ../scale { Note }
-import ./specs {
-  adds_up, answer_in, has_real_leaps, has_unbroken_leaps, is_note_for_note, note_for_note_cursor,
-  unpaired,
-}
-import ./walk { Cursor, leads_to, pair }
+import ./specs { is_note_for_note, is_reading, unpaired }
+import ./walk { Walk, pair }
 
 must not panic
 
@@ -24,27 +21,17 @@ pub fn only_shrinks(melody: [Note], answer: [Note?]) -> Bool {
 
 pub fn read_note_for_note(melody: [Note], answer: [Note?]) -> List<Column> {
   proved require answer.size == melody.size <= most_notes and not answer.has(none)
-  claim result.size == melody.size
-    and unpaired(result) == 0
-    and is_note_for_note(melody, answer, result)
-  claim result.filter_map(column => column.played) == melody
-  claim answer_in(result) == answer
-  claim adds_up(result, melody.size, answer.size)
-  claim has_real_leaps(melody, answer, result) and has_unbroken_leaps(result)
+  claim is_reading(melody, answer, result)
+  claim result.size == melody.size and unpaired(result) == 0
+  claim is_note_for_note(melody, answer, result)
 
-  var cursor = Cursor {}, columns = List<Column>()
+  var walk = Walk(melody, answer)
   for at in 0..melody.size {
-    invariant columns.size == at and cursor == note_for_note_cursor(melody, answer, at)
-    invariant unpaired(columns) == 0 and is_note_for_note(melody, answer, columns)
-    invariant columns.filter_map(column => column.played) == melody[..at]
-    invariant answer_in(columns) == answer[..at]
-    invariant adds_up(columns, at, at)
-    invariant has_real_leaps(melody, answer, columns) and leads_to(melody, columns, cursor)
+    invariant walk.melody == melody and walk.answer == answer
+    invariant walk.columns.size == at and unpaired(walk.columns) == 0
 
-    column = pair(melody, answer, cursor)
-    cursor = cursor.after(column)
-    columns.push(column)
+    walk.step(pair(melody, answer, walk.cursor))
   }
 
-  columns
+  walk.finish()
 }

@@ -4,7 +4,17 @@ import ../column { Column, Hearing, Mark, follows_extra, most_notes, slip_cost }
 import ../scale { Distance, Note }
 import ./walk { Cursor, pair }
 
-pub fn answer_in(columns: [Column]) -> List<Note?> {
+// What's true of the columns, whichever way an answer is read.
+pub spec fn is_reading(melody: [Note], answer: [Note?], columns: [Column]) -> Bool {
+  columns.filter_map(column => column.played) == melody
+    and answer_in(columns) == answer
+    and adds_up(columns, melody.size, answer.size)
+    and has_real_leaps(melody, answer, columns)
+    and has_unbroken_leaps(columns)
+    and if unpaired(columns) == 0 { is_note_for_note(melody, answer, columns) }
+}
+
+pub spec fn answer_in(columns: [Column]) -> List<Note?> {
   columns.filter(column => column.mark != :dropped).map(column => column.written)
 }
 
