@@ -1,20 +1,16 @@
-// Lines an answer up with the melody, by both pitch and leap.
+// Lines an answer up with the melody, by both pitch and leap. A written note is in order if it has
+// the right pitch, or if it's the right leap from the note before it. In an answer, none is a
+// blank, which she left for a note that she'd lost.
 //
-// A written note is in order if it has the right pitch, or if it's the right leap from the note
-// before it. Of all the ways to line the two up, this finds one that needs the fewest slips, and
-// among those, one with the fewest notes off pitch. There are two exceptions. An answer that drops
-// a note and then fills out the length is read as just that, and one that only shrinks its leaps is
-// read note for note if that needs no more slips.
-//
-// In an answer, none is a blank, which she left for a note that she'd lost. That shows where she
-// meant her notes to go, so such an answer's ties go to the places that she chose.
-import ./alignment/padding { find_gap, read_as_padded }
+// This file only chooses among three readings, which are in alignment/. It takes the cheapest,
+// unless the rule for padding or the rule for shrinking applies, in that order.
+import ./alignment/padding { read_if_padded }
 import ./alignment/search { read_cheapest }
-import ./alignment/shrinking { only_shrinks, read_note_for_note }
+import ./alignment/shrinking { only_shrinks, read_if_shrunk, read_note_for_note }
 import ./alignment/specs {
   adds_up, answer_in, has_real_leaps, has_unbroken_leaps, is_marked_as_padded, is_padded, slips,
 }
-import ./column { Column, most_notes }
+import ./column { Column, most_notes, slips_in }
 import ./scale { Note }
 
 must not panic
@@ -42,21 +38,11 @@ pub fn align(melody: [Note], answer: [Note?]) -> List<Column> {
     result == cheapest
   }
 
-  columns = read_cheapest(melody, answer)
-  fewest_slips = columns.sum(column => column.slips())
-
-  // In an answer of the right length, a lone slip can only be one mistake of hearing.
-  if fewest_slips > 1 and find_gap(melody, answer) is some(gap) {
-    return read_as_padded(melody, answer, gap)
-  }
-
-  // Shrunk leaps can land on the melody's other notes, and those right pitches are only luck.
-  if only_shrinks(melody, answer) {
-    note_for_note = read_note_for_note(melody, answer)
-    if note_for_note.sum(column => column.slips()) == fewest_slips { return note_for_note }
-  }
-
-  columns
+  cheapest_columns = read_cheapest(melody, answer)
+  fewest_slips = slips_in(cheapest_columns)
+  read_if_padded(melody, answer, fewest_slips)
+    else read_if_shrunk(melody, answer, fewest_slips)
+    else cheapest_columns
 }
 
 pub fn without_blanks(notes: [Note]) -> List<Note?> { notes.map(note => some(note)) }

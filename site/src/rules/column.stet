@@ -62,6 +62,8 @@ pub fn Column.slips(self) -> Int {
   }
 }
 
+pub fn slips_in(columns: [Column]) -> Int { columns.sum(column => column.slips()) }
+
 pub fn Column.has_blank(self) -> Bool { @mark is :blank | :spare }
 
 pub fn Column.is_off_pitch(self) -> Bool { @mark is :carried | :wrong }

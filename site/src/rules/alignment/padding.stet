@@ -7,8 +7,17 @@ import ./walk { Walk, add, drop, pair }
 
 must not panic
 
+// Marks just those two notes, even if another reading would cost less.
+pub fn read_if_padded(melody: [Note], answer: [Note?], fewest_slips: Int) -> List<Column>? {
+  proved require melody.size <= most_notes
+
+  // In an answer of the right length, a lone slip can only be one mistake of hearing.
+  if fewest_slips <= 1 { return none }
+  read_as_padded(melody, answer, try find_gap(melody, answer))
+}
+
 // Says which note was left out, if the answer has all the others and then one more.
-pub fn find_gap(melody: [Note], answer: [Note?]) -> Int? {
+fn find_gap(melody: [Note], answer: [Note?]) -> Int? {
   claim if result is some(gap) {
     is_padded(melody, answer, gap)
   } else {
@@ -26,7 +35,7 @@ pub fn find_gap(melody: [Note], answer: [Note?]) -> Int? {
   none
 }
 
-pub fn read_as_padded(melody: [Note], answer: [Note?], gap: Int) -> List<Column> {
+fn read_as_padded(melody: [Note], answer: [Note?], gap: Int) -> List<Column> {
   proved require melody.size <= most_notes and is_padded(melody, answer, gap)
   claim is_reading(melody, answer, result) and is_marked_as_padded(result, melody.size)
 

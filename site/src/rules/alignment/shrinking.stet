@@ -1,10 +1,20 @@
 // Shrinking: she followed every rise and fall, but made some of the leaps too small.
-import ../column { Column, most_notes }
+import ../column { Column, most_notes, slips_in }
 import ../scale { Note }
 import ./specs { is_note_for_note, is_reading, unpaired }
 import ./walk { Walk, pair }
 
 must not panic
+
+// Shrunk leaps can land on the melody's other notes, and those right pitches are only luck. So such
+// an answer is read note for note, unless that takes more slips.
+pub fn read_if_shrunk(melody: [Note], answer: [Note?], fewest_slips: Int) -> List<Column>? {
+  proved require melody.size <= most_notes
+
+  if not only_shrinks(melody, answer) { return none }
+  columns = read_note_for_note(melody, answer)
+  if slips_in(columns) == fewest_slips { columns } else { none }
+}
 
 // Whether the answer has no blank, has the melody's length and first note, and takes each leap the
 // melody's way and no further. A repeated note goes neither way.
