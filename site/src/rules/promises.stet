@@ -8,7 +8,7 @@ import ./alignment/specs {
 }
 import ./column { Column, Mark, most_notes, slip_cost }
 import ./composer { Tune }
-import ./diagnosis { Diagnosis, diagnose }
+import ./diagnosis { Diagnosis, Kind, diagnose }
 import ./least_cost { is_with_gap }
 import ./progress { Attempt, Progress }
 import ./scale { Leap, Note, longest_melody, shortest_melody, top_note }
@@ -27,6 +27,13 @@ spec fn has_one_wrong_leap(melody: [Note], answer: [Note], at: Int) -> Bool {
     and every i in 1..melody.size { (leap_into(answer, i) != leap_into(melody, i)) == (i == at) }
 }
 
+// The three ways to miss a leap. This checks `diagnosis.kind_of`, and so doesn't call it.
+spec fn names_the_miss(kind: Kind, played: Int, written: Int) -> Bool {
+  (kind == :wrong_direction) == (played * written < 0)
+    and (kind == :shrunk) == (played * written >= 0 and written.abs() < played.abs())
+    and (kind == :stretched) == (played * written >= 0 and written.abs() > played.abs())
+}
+
 // One wrong leap followed by correct leaps is one hearing mistake, in that place and of that kind.
 pub proof fn one_wrong_leap_is_one_mistake(melody: [Note], answer: [Note], at: Int) {
   require melody.size <= longest_melody and has_one_wrong_leap(melody, answer, at)
@@ -37,9 +44,7 @@ pub proof fn one_wrong_leap_is_one_mistake(melody: [Note], answer: [Note], at: I
   spec written = leap_into(answer, at)
   claim mistakes.size == 1 and mistakes[0].kind.cause == :hearing
   claim mistakes[0].start == at and mistakes[0].end == at + 1
-  claim (mistakes[0].kind == :wrong_direction) == (played * written < 0)
-  claim (mistakes[0].kind == :shrunk) == (played * written >= 0 and written.abs() < played.abs())
-  claim (mistakes[0].kind == :stretched) == (played * written >= 0 and written.abs() > played.abs())
+  claim names_the_miss(mistakes[0].kind, played, written)
   claim columns[at].leap?.played == played
 
   one_wrong_leap_is_one_wrong_note(melody, answer, without_blanks(answer), at)
@@ -202,9 +207,17 @@ pub proof fn one_dropped_note_is_one_mistake(melody: [Note], at: Int) {
   prove count(columns, :dropped) == 1
     and count(columns, :wrong) == 0
     and count(columns, :extra) == 0
-  prove any i in 0..columns.size { columns[i].mark == :dropped and not columns[i].follows_gap }
+  lone_drop_is_only_fault(columns)
+}
+
+proof fn lone_drop_is_only_fault(columns: [Column]) {
+  require slips(columns) == 1 and count(columns, :dropped) == 1
+  require every column in columns { column.mark is :right | :carried | :dropped }
+  claim any at in 0..columns.size { diagnosis.is_only_fault(columns, at) }
+
+  prove any at in 0..columns.size { columns[at].slips() > 0 }
+
   lone_mark_has_one_place(columns, :dropped)
-  prove any i in 0..columns.size { diagnosis.is_only_fault(columns, i) }
 }
 
 spec fn is_one_hearing_mistake(found: Diagnosis) -> Bool {
@@ -295,7 +308,16 @@ pub proof fn a_dropped_note_adds_at_most_one_slip(melody: [Note], answer: [Note?
   padding_saves_no_slips(melody, answer)
 
   // If leaving the note out makes it a padded answer, with three slips, it had an extra note's two.
-  prove if answer.size > melody.size and not answer.has(none) { slips(whole) >= 2 }
+  longer_answer_has_two_slips(melody, answer)
+}
+
+proof fn longer_answer_has_two_slips(melody: [Note], answer: [Note?]) {
+  require melody.size <= most_notes and answer.size <= most_notes
+
+  spec columns = align(melody, answer)
+  claim if answer.size > melody.size and not answer.has(none) { slips(columns) >= 2 }
+
+  prove if not answer.has(none) { count(columns, :spare) == 0 }
 }
 
 proof fn padding_saves_no_slips(melody: [Note], answer: [Note?]) {
@@ -327,6 +349,8 @@ pub proof fn a_forgotten_stretch_has_lost_its_shape(melody: [Note], answer: [Not
   lost_stretches_have_lost_shape(found)
 }
 
+// This repeats its caller's claim for any Diagnosis, so that the prover goes by that type's claim
+// alone. Without it, the prover also looks into the alignment, and the search is long and may fail.
 proof fn lost_stretches_have_lost_shape(found: Diagnosis) {
   claim every it in found.mistakes {
     if it.kind.is_lost_stretch() { has_lost_shape(found.columns, it.start, it.end) }
@@ -510,15 +534,14 @@ pub proof fn blanks_hide_no_wrong_leap(melody: [Note], notes: [Note], answer: [N
   claim found.columns.size == melody.size and found.columns[at].leap?.played == played
   claim every it in found.mistakes { (it.kind.cause == :hearing) == (it.start == at) }
   claim any it in found.mistakes {
-    it.start == at
-      and it.end == at + 1
-      and (it.kind == :wrong_direction) == (played * written < 0)
-      and (it.kind == :shrunk) == (played * written >= 0 and written.abs() < played.abs())
-      and (it.kind == :stretched) == (played * written >= 0 and written.abs() > played.abs())
+    it.start == at and it.end == at + 1 and names_the_miss(it.kind, played, written)
   }
 
   one_wrong_leap_is_one_wrong_note(melody, notes, answer, at)
   lone_wrong_note_is_misheard(found, at)
+  prove every it in found.mistakes {
+    if it.start == at { names_the_miss(it.kind, played, written) }
+  }
 }
 
 proof fn lone_wrong_note_is_misheard(found: Diagnosis, at: Int) {

@@ -45,6 +45,8 @@ pub fn Walk.new(melody: [Note], answer: [Note?]) -> Walk {
 // Takes a column that `pair`, `drop` or `add` has made at the cursor.
 pub fn Walk.step(edit self, column: Column) {
   proved require can_come_next(@melody, @answer, @cursor, column)
+  claim @melody == old @melody and @answer == old @answer
+  claim @columns == old @columns + [column] and @cursor == (old @cursor).after(column)
 
   @cursor = @cursor.after(column)
   @columns.push(column)
