@@ -55,12 +55,6 @@ pub fn Ear.learn_from(edit self, hearings: [Hearing]) {
 
   for at, hearing in hearings {
     invariant every leap: Leap {
-      if not hearings.any(other => other.played == leap) {
-        @records.get(leap) == (old @records).get(leap)
-      }
-    }
-
-    invariant every leap: Leap {
       @trouble(leap) == max((old @trouble(leap)) - right_count(hearings[..at], leap), 0)
     }
 
@@ -69,12 +63,6 @@ pub fn Ear.learn_from(edit self, hearings: [Hearing]) {
 
   spec cleared_ear = self
   for at, hearing in hearings {
-    invariant every leap: Leap {
-      if not hearings.any(other => other.played == leap) {
-        @records.get(leap) == (old @records).get(leap)
-      }
-    }
-
     invariant every leap: Leap {
       @trouble(leap)
         == min(cleared_ear.trouble(leap) + miss_points(hearings[..at], leap), most_trouble)

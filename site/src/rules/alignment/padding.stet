@@ -44,7 +44,6 @@ fn read_as_padded(melody: [Note], answer: [Note?], gap: Int) -> List<Column> {
     invariant walk.melody == melody and walk.answer == answer and walk.columns.size == at
     invariant walk.cursor.played == at and walk.cursor.shift == 0
     invariant walk.cursor.written == (if at > gap { at - 1 } else { at })
-    invariant walk.cursor.follows_gap == (at == gap + 1)
     invariant every i in 0..at {
       walk.columns[i].mark == (if i == gap { :dropped } else { :right })
     }

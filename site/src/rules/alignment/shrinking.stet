@@ -37,7 +37,6 @@ pub fn read_note_for_note(melody: [Note], answer: [Note?]) -> List<Column> {
 
   var walk = Walk(melody, answer)
   for at in 0..melody.size {
-    invariant walk.melody == melody and walk.answer == answer
     invariant walk.columns.size == at and unpaired(walk.columns) == 0
 
     walk.step(pair(melody, answer, walk.cursor))

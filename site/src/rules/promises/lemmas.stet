@@ -62,10 +62,6 @@ proof fn lone_drop_is_only_fault(columns: [Column]) {
   require slips(columns) == 1 and count(columns, :dropped) == 1
   require every column in columns { column.mark is :right | :carried | :dropped }
   claim any at in 0..columns.size { diagnosis.is_only_fault(columns, at) }
-
-  prove any at in 0..columns.size { columns[at].slips() > 0 }
-
-  lone_mark_has_one_place(columns, :dropped)
 }
 
 // In an answer of the right length, a dropped note would need an extra one too.
