@@ -118,10 +118,11 @@ test "an answer that only shrinks is read note for note, unless it's padded or t
   melody = List.filled_by(Size(rng.between(3, 5)), _ => Note(rng.below(8)))
   for answer in shrunk_answers(melody) {
     written = without_blanks(answer)
-    in_place = weigh(melody, written, List.filled_by(melody.size, i => some(Int(i)))).slips
-    is_cheapest = in_place == fewest_slips(melody, answer)
+    note_for_note = weigh(melody, written, List.filled_by(melody.size, i => some(Int(i)))).slips
+    is_cheapest = note_for_note == fewest_slips(melody, answer)
     is_note_for_note = align(melody, written).size == melody.size
-    expect is_note_for_note == (is_cheapest and not (has_padding(melody, answer) and in_place > 1))
+    expect is_note_for_note
+      == (is_cheapest and not (has_padding(melody, answer) and note_for_note > 1))
   }
 }
 
